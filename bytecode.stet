@@ -1,0 +1,95 @@
+// The machine's instruction set.
+
+import ./bay { Actuator, Sensor }
+
+// The position of an instruction in its program.
+pub type Address = u32
+
+// Each holds a 64-bit word, which is 0 when a run starts.
+pub type Register =
+  | r0
+  | r1
+  | r2
+  | r3
+  | r4
+  | r5
+  | r6
+  | r7
+  | r8
+  | r9
+  | r10
+  | r11
+  | r12
+  | r13
+  | r14
+  | r15
+
+pub type Operand = register(Register) | constant(Int)
+pub type Comparison = equals | differs_from | below | at_most | above | at_least
+
+// Arithmetic changes its first register, and wraps around as a processor's does.
+pub type Instruction =
+  | set(Register, Operand)
+  | add(Register, Operand)
+  | subtract(Register, Operand)
+  | multiply(Register, Operand)
+  | sense(Register, Sensor)
+  | drive(Actuator, Operand)
+  | wait(Operand)
+  | jump(Address)
+  | jump_if(Register, Comparison, Operand, Address)
+  | halt
+
+// Where the instruction can jump to, if it jumps at all.
+pub fn Instruction.target(self) -> Address? {
+  match self {
+    :jump(target) | :jump_if(_, _, _, target) => target
+    else => none
+  }
+}
+
+// Whether the instruction after this one can be the next to run.
+pub fn Instruction.falls_through(self) -> Bool { self is not :jump(_) | :halt }
+
+// Changes where the instruction jumps to, if it jumps at all.
+pub fn Instruction.retarget(edit self, new_target: fn(Address) -> Address) {
+  match edit self {
+    :jump(target) | :jump_if(_, _, _, target) => target = new_target(target)
+    else => {}
+  }
+}
+
+Operand is Shown {
+  fn text(self) -> Text {
+    match self {
+      :register(register) => register.name
+      :constant(value) => "{value}"
+    }
+  }
+}
+
+Instruction is Shown {
+  fn text(self) -> Text {
+    match self {
+      :set(register, value) => "set {register.name}, {value}"
+      :add(register, value) => "add {register.name}, {value}"
+      :subtract(register, value) => "subtract {register.name}, {value}"
+      :multiply(register, value) => "multiply {register.name}, {value}"
+      :sense(register, sensor) => "sense {register.name}, {sensor.name}"
+      :drive(actuator, level) => "drive {actuator.name}, {level}"
+      :wait(seconds) => "wait {seconds}"
+      :jump(target) => "jump {target}"
+      :jump_if(register, comparison, value, target) => {
+        "jump {target} if {register.name} {comparison.name} {value}"
+      }
+      :halt => "halt"
+    }
+  }
+}
+
+// One line for each instruction, with its address.
+pub fn listing(code: [Instruction]) -> Text {
+  var text = ""
+  for address, instruction in code { text.add("{address}: {instruction}\n") }
+  text
+}

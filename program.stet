@@ -1,0 +1,127 @@
+// Programs, and the builder that makes them. A Program can only come from `Builder.build`, so every
+// jump in one lands on an instruction, and no run can pass its end.
+
+import ./bay { Actuator, Sensor }
+import ./bytecode { Address, Comparison, Instruction, Operand, Register }
+
+pub data Label { name: Text, address: Address }
+
+// The labels are in order of address.
+pub type Program { internal readonly code: List<Instruction>, labels: List<Label> }
+
+// One line for each instruction, with its address.
+pub fn Program.listing(self) -> Text { bytecode.listing(@code) }
+
+// Names an address by the nearest label at or before it, as in "rinse" or "rinse+3". With no such
+// label, it's just the number.
+pub fn Program.name_of(self, address: Address) -> Text {
+  labels_before = @labels.partition_point(label => label.address <= address)
+  label = @labels[..labels_before].last() else return "{address}"
+  if label.address == address { label.name } else { "{label.name}+{address - label.address}" }
+}
+
+// A register or a whole number. An instruction can read either.
+pub trait Value { operand(self) -> Operand }
+
+pub Register is Value {
+  fn operand(self) -> Operand { :register(self) }
+}
+
+pub Int is Value {
+  fn operand(self) -> Operand { :constant(self) }
+}
+
+pub type BuildError = missing_label(Text) | duplicate_label(Text) | runs_past_end
+
+BuildError is Shown {
+  fn text(self) -> Text {
+    match self {
+      :missing_label(name) => "a jump goes to the label {name}, which isn't in the program"
+      :duplicate_label(name) => "the label {name} is in the program twice"
+      :runs_past_end => "the program has to end with a halt or a jump"
+    }
+  }
+}
+
+// Builds a program, an instruction for each call. A jump may come before its label.
+pub type Builder {
+  // Until `build`, a jump's target is an index into `jumps`, which has the name of its label.
+  code: List<Instruction> = [],
+  jumps: List<Text> = [],
+  labels: List<Label> = [],
+}
+
+pub fn Builder.new() -> Builder { Builder {} }
+
+// Names the next instruction.
+pub fn Builder.label(edit self, name: Str) {
+  @labels.push(Label { name, address: Address(@code.size) })
+}
+
+pub fn Builder.set(edit self, register: Register, value: any Value) {
+  @code.push(:set(register, value.operand()))
+}
+
+pub fn Builder.add(edit self, register: Register, value: any Value) {
+  @code.push(:add(register, value.operand()))
+}
+
+pub fn Builder.subtract(edit self, register: Register, value: any Value) {
+  @code.push(:subtract(register, value.operand()))
+}
+
+pub fn Builder.multiply(edit self, register: Register, value: any Value) {
+  @code.push(:multiply(register, value.operand()))
+}
+
+// Reads a sensor into a register.
+pub fn Builder.sense(edit self, register: Register, sensor: Sensor) {
+  @code.push(:sense(register, sensor))
+}
+
+pub fn Builder.drive(edit self, actuator: Actuator, level: any Value) {
+  @code.push(:drive(actuator, level.operand()))
+}
+
+pub fn Builder.wait(edit self, seconds: any Value) { @code.push(:wait(seconds.operand())) }
+
+pub fn Builder.jump(edit self, label: Str) {
+  target = @refer_to(label)
+  @code.push(:jump(target))
+}
+
+// Jumps if the comparison holds, as in `jump_if(dirt, :below, 50, "rinse")`.
+pub fn Builder.jump_if(
+  edit self,
+  register: Register,
+  comparison: Comparison,
+  value: any Value,
+  label: Str,
+) {
+  target = @refer_to(label)
+  @code.push(:jump_if(register, comparison, value.operand(), target))
+}
+
+pub fn Builder.halt(edit self) { @code.push(:halt) }
+
+fn Builder.refer_to(edit self, label: Str) -> Address {
+  @jumps.push(label)
+  Address(@jumps.size - 1)
+}
+
+pub fn Builder.build(self) -> Program fails BuildError {
+  last = @code.last() else fail :runs_past_end
+  if last.falls_through() { fail :runs_past_end }
+
+  var addresses = Map<Text, Address>()
+  for label in @labels {
+    if label.address == @code.size { fail :runs_past_end }
+    if addresses.has(label.name) { fail :duplicate_label(label.name) }
+    addresses[label.name] = label.address
+  }
+
+  targets = @jumps.map(name => addresses.get(name) else fail BuildError.missing_label(name))
+  var code = copy @code
+  for edit instruction in code { instruction.retarget(jump => targets[jump]) }
+  Program { code, labels: @labels }
+}
