@@ -3,6 +3,7 @@
 pub module
 
 import ./bytecode
+import ./machine
 import ./program
 
 pub type Address = bytecode.Address
@@ -12,3 +13,5 @@ pub type Comparison = bytecode.Comparison
 pub type Builder = program.Builder
 pub type BuildError = program.BuildError
 pub type Program = program.Program
+pub type Cost = machine.Cost
+pub type OutOfSteps = machine.OutOfSteps

@@ -1,13 +1,21 @@
 // Programs, and the builder that makes them. A Program can only come from `Builder.build`, so every
 // jump in one lands on an instruction, and no run can pass its end.
 
-import ./bay { Actuator, Sensor }
+import ./bay { Actuator, Bay, Sensor }
 import ./bytecode { Address, Comparison, Instruction, Operand, Register }
+import ./machine { Cost, OutOfSteps }
 
 pub data Label { name: Text, address: Address }
 
 // The labels are in order of address.
 pub type Program { internal readonly code: List<Instruction>, labels: List<Label> }
+
+// Runs one wash. A program that's still running after `step_limit` instructions is stopped at its
+// next jump.
+pub fn Program.run(self, edit bay: any Bay, step_limit: Int = machine.no_step_limit) -> Cost
+    fails OutOfSteps {
+  machine.run(@code, edit bay, step_limit)
+}
 
 // One line for each instruction, with its address.
 pub fn Program.listing(self) -> Text { bytecode.listing(@code) }

@@ -1,0 +1,69 @@
+// The interpreter.
+
+import ./bay { Bay }
+import ./bytecode { Comparison, Instruction, Operand, Register }
+
+pub const no_step_limit = Int.max_value()
+
+// How many instructions a run executed.
+pub data Cost { steps: Int }
+
+// The run was stopped before it halted, and the bay is as the program left it.
+pub data OutOfSteps { step_limit: Int }
+
+OutOfSteps is Shown {
+  fn text(self) -> Text {
+    "the program hadn't halted after its step_limit of {@step_limit} steps"
+  }
+}
+
+type Registers = [Int; Register.all.size]
+
+// Runs code from its first instruction until it halts. Only a jump can keep a program running, so
+// the limit is tested only there: the run stops at the first jump that's past it, taken or not.
+pub fn run(code: [Instruction], edit bay: any Bay, step_limit: Int) -> Cost fails OutOfSteps {
+  var registers: Registers = [0; Register.all.size]
+  var next = 0, steps = 0
+  loop {
+    instruction = code[next]
+    next += 1
+    steps += 1
+
+    match instruction {
+      :set(register, value) => registers[Int(register)] = value_of(value, registers)
+      :add(register, value) => registers[Int(register)] +%= value_of(value, registers)
+      :subtract(register, value) => registers[Int(register)] -%= value_of(value, registers)
+      :multiply(register, value) => registers[Int(register)] *%= value_of(value, registers)
+      :sense(register, sensor) => registers[Int(register)] = bay.sense(sensor)
+      :drive(actuator, level) => bay.drive(actuator, value_of(level, registers))
+      :wait(seconds) => bay.wait(value_of(seconds, registers))
+      :jump(target) => {
+        if steps > step_limit { fail OutOfSteps { step_limit } }
+        next = target
+      }
+      :jump_if(register, comparison, value, target) => {
+        if steps > step_limit { fail OutOfSteps { step_limit } }
+        if holds(registers[Int(register)], comparison, value_of(value, registers)) { next = target }
+      }
+      :halt => return Cost { steps }
+    }
+  }
+}
+
+inline fn value_of(operand: Operand, registers: Registers) -> Int {
+  match operand {
+    :register(register) => registers[Int(register)]
+    :constant(value) => value
+  }
+}
+
+inline fn holds(left: Int, comparison: Comparison, right: Int) -> Bool {
+  match comparison {
+    :equals => left == right
+    :differs_from => left != right
+    :below => left < right
+    :at_most => left <= right
+    :above => left > right
+    :at_least => left >= right
+  }
+}
