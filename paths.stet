@@ -36,6 +36,7 @@ fn forward_target(exit: flow.Exit) -> Size? {
 }
 
 // A header has one entrance however many back edges it has, or its paths would be numbered twice.
+// The start of a run comes first, and then the headers from the last block of the list down.
 fn find_entrances(blocks: [Block]) -> List<Entrance> {
   var is_header = List.filled(blocks.size, false)
   for block in blocks {
@@ -55,6 +56,15 @@ fn find_entrances(blocks: [Block]) -> List<Entrance> {
 }
 
 pub fn Paths.count(self) -> Int { @numbering.path_count() }
+
+// What a path's number gains by leaving a block through one of its exits.
+pub fn Paths.exit_value(self, block: Size, choice: Size) -> Int { @numbering.value(block, choice) }
+
+// What a path's number begins as after a back edge to this header. At the start of a run, it's 0.
+pub fn Paths.restart_value(self, header: Size) -> Int {
+  choice = 1 + @entrances[1..].partition_point(entrance => entrance.block > header)
+  @numbering.value(@blocks.size, choice)
+}
 
 pub fn Paths.decode(self, number: Int) -> Path {
   require 0 <= number < @count()
