@@ -39,22 +39,31 @@ pub type Instruction =
   | jump(Address)
   | jump_if(Register, Comparison, Operand, Address)
   | halt
+  // The rest are probes, which only the profiler writes. They touch nothing but the path register
+  // and the counters, which nothing else can. One that stands on an edge goes on to its Address.
+  | path_add(Int, Address)
+  | path_count(Int)                  // Adds 1 to the counter at the path register plus this offset.
+  | path_restart(Int, Int, Address)  // Counts likewise, and then sets the path register.
 
 // Where the instruction can jump to, if it jumps at all.
 pub fn Instruction.target(self) -> Address? {
   match self {
     :jump(target) | :jump_if(_, _, _, target) => target
+    :path_add(_, target) | :path_restart(_, _, target) => target
     else => none
   }
 }
 
 // Whether the instruction after this one can be the next to run.
-pub fn Instruction.falls_through(self) -> Bool { self is not :jump(_) | :halt }
+pub fn Instruction.falls_through(self) -> Bool {
+  self is not :jump(_) | :halt | :path_add(_, _) | :path_restart(_, _, _)
+}
 
 // Changes where the instruction jumps to, if it jumps at all.
 pub fn Instruction.retarget(edit self, new_target: fn(Address) -> Address) {
   match edit self {
     :jump(target) | :jump_if(_, _, _, target) => target = new_target(target)
+    :path_add(_, target) | :path_restart(_, _, target) => target = new_target(target)
     else => {}
   }
 }
@@ -83,6 +92,9 @@ Instruction is Shown {
         "jump {target} if {register.name} {comparison.name} {value}"
       }
       :halt => "halt"
+      :path_add(amount, next) => "path_add {amount}, then {next}"
+      :path_count(offset) => "path_count {offset}"
+      :path_restart(offset, start, next) => "path_restart {offset}, {start}, then {next}"
     }
   }
 }

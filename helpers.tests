@@ -24,6 +24,11 @@ pub ScriptedBay is Bay {
   fn wait(edit self, seconds: Int) { @events.push(:waited(seconds)) }
 }
 
+// Readings that send a random program's comparisons both ways.
+pub fn random_bay(edit rng: random.Rng) -> ScriptedBay {
+  ScriptedBay { readings: List.filled_by(100, _ => rng.below(4) - 1) }
+}
+
 // Adds a sensor's reading and a jump that's taken if it isn't 0, so a ScriptedBay can steer it.
 pub fn choose(edit code: Builder, label: Str) {
   code.sense(:r0, :dirt)

@@ -5,8 +5,8 @@ import ./bytecode { Comparison, Instruction, Operand, Register }
 
 pub const no_step_limit = Int.max_value()
 
-// How many instructions a run executed.
-pub data Cost { steps: Int }
+// How many instructions a run executed. Steps are the program's own, and probes are the profiler's.
+pub data Cost { steps: Int, probes: Int }
 
 // The run was stopped before it halted, and the bay is as the program left it.
 pub data OutOfSteps { step_limit: Int }
@@ -21,13 +21,15 @@ type Registers = [Int; Register.all.size]
 
 // Runs code from its first instruction until it halts. Only a jump can keep a program running, so
 // the limit is tested only there: the run stops at the first jump that's past it, taken or not.
-pub fn run(code: [Instruction], edit bay: any Bay, step_limit: Int) -> Cost fails OutOfSteps {
+// Probes aren't steps, so a rewritten program stops at the same point as its original.
+pub fn run(code: [Instruction], edit bay: any Bay, edit counts: [Int], step_limit: Int) -> Cost
+    fails OutOfSteps {
   var registers: Registers = [0; Register.all.size]
-  var next = 0, steps = 0
+  var next = 0, path = 0, executed = 0, probes = 0
   loop {
     instruction = code[next]
     next += 1
-    steps += 1
+    executed += 1
 
     match instruction {
       :set(register, value) => registers[Int(register)] = value_of(value, registers)
@@ -38,14 +40,29 @@ pub fn run(code: [Instruction], edit bay: any Bay, step_limit: Int) -> Cost fail
       :drive(actuator, level) => bay.drive(actuator, value_of(level, registers))
       :wait(seconds) => bay.wait(value_of(seconds, registers))
       :jump(target) => {
-        if steps > step_limit { fail OutOfSteps { step_limit } }
+        if executed - probes > step_limit { fail OutOfSteps { step_limit } }
         next = target
       }
       :jump_if(register, comparison, value, target) => {
-        if steps > step_limit { fail OutOfSteps { step_limit } }
+        if executed - probes > step_limit { fail OutOfSteps { step_limit } }
         if holds(registers[Int(register)], comparison, value_of(value, registers)) { next = target }
       }
-      :halt => return Cost { steps }
+      :halt => return Cost { steps: executed - probes, probes }
+      :path_add(amount, target) => {
+        probes += 1
+        path += amount
+        next = target
+      }
+      :path_count(offset) => {
+        probes += 1
+        counts[path + offset] += 1
+      }
+      :path_restart(offset, start, target) => {
+        probes += 1
+        counts[path + offset] += 1
+        path = start
+        next = target
+      }
     }
   }
 }

@@ -12,15 +12,11 @@
 
 import graph { UnionFind }
 
+import ./bytecode { Instruction }
 import ./paths { Paths }
 
 // An edge between two blocks that isn't a back edge. It's the source's exit number `choice`.
 pub data Edge { source: Size, choice: Size, target: Size }
-
-pub type Probe =
-  | add(Int)                     // Adds to the path register.
-  | count(Int)                   // Counts the path whose number is the register plus this.
-  | count_and_restart(Int, Int)  // Counts likewise, and then sets the register to the second.
 
 pub fn forward_edges(paths: Paths) -> List<Edge> {
   var edges = List<Edge>()
@@ -43,8 +39,9 @@ pub fn spanning_tree(busiest_first: [Edge]) -> List<Edge> {
   tree
 }
 
-// Returns the probe, if any, for each exit of each block.
-pub fn place_probes(paths: Paths, tree: [Edge]) -> List<List<Probe?>> {
+// Returns the probe, if any, for each exit of each block. Its target is an address in the original
+// program.
+pub fn place_probes(paths: Paths, tree: [Edge]) -> List<List<Instruction?>> {
   debts = find_debts(paths, tree)
   List.filled_by(paths.blocks.size, source => {
     List.filled_by(
@@ -54,12 +51,15 @@ pub fn place_probes(paths: Paths, tree: [Edge]) -> List<List<Probe?>> {
   })
 }
 
-fn probe_on(paths: Paths, debts: [Int], source: Size, choice: Size) -> Probe? {
+fn probe_on(paths: Paths, debts: [Int], source: Size, choice: Size) -> Instruction? {
   owed = debts[source] + paths.exit_value(source, choice)
   match paths.blocks[source].exits[choice] {
-    :forward(target) => if owed == debts[target] { none } else { :add(owed - debts[target]) }
-    :back(header) => :count_and_restart(owed, paths.restart_value(header) - debts[header])
-    :halt => :count(owed)
+    :forward(target) if owed == debts[target] => none
+    :forward(target) => :path_add(owed - debts[target], paths.blocks[target].start)
+    :back(header) => {
+      :path_restart(owed, paths.restart_value(header) - debts[header], paths.blocks[header].start)
+    }
+    :halt => :path_count(owed)
   }
 }
 

@@ -17,7 +17,7 @@ test "the tree takes the busiest edges that don't close a cycle" {
 test "two choices in a row need two additions" {
   paths = Paths.of(soap_and_rinse().code, any_size)
   probes = place_probes(paths, spanning_tree(forward_edges(paths)))
-  expect probes.sum(exits => exits.count(probe => probe is some(:add(_)))) == 2
+  expect probes.sum(exits => exits.count(probe => probe is some(:path_add(_, _)))) == 2
 }
 
 fn block_at(paths: Paths, address: u32) -> Size {
@@ -25,7 +25,7 @@ fn block_at(paths: Paths, address: u32) -> Size {
 }
 
 // Runs the probes along a path, and returns the number that the last one counts.
-fn counted_number(paths: Paths, probes: [List<Probe?>], path: Path, start: Int) -> Int? {
+fn counted_number(paths: Paths, probes: [List<Instruction?>], path: Path, start: Int) -> Int? {
   var register = start
   for at, address in path.blocks {
     exit: Exit = match (path.blocks.get(at + 1), path.ending) {
@@ -36,9 +36,9 @@ fn counted_number(paths: Paths, probes: [List<Probe?>], path: Path, start: Int) 
 
     block = block_at(paths, address)
     match probes[block][try paths.blocks[block].exits.find(exit)] {
-      some(:add(amount)) => register += amount
-      some(:count(offset)) | some(:count_and_restart(offset, _)) => return register + offset
-      none => {}
+      some(:path_add(amount, _)) => register += amount
+      some(:path_count(offset)) | some(:path_restart(offset, _, _)) => return register + offset
+      else => {}
     }
   }
 
@@ -46,13 +46,13 @@ fn counted_number(paths: Paths, probes: [List<Probe?>], path: Path, start: Int) 
 }
 
 // Every value that the register can have as this path begins.
-fn starting_values(paths: Paths, probes: [List<Probe?>], path: Path) -> List<Int> {
+fn starting_values(paths: Paths, probes: [List<Instruction?>], path: Path) -> List<Int> {
   if path.beginning is :start { return [0] }
 
   var values = List<Int>()
   for source, block in paths.blocks {
     choice = block.exits.find(:back(block_at(paths, path.blocks[0]))) else continue
-    if probes[source][choice] is some(:count_and_restart(_, value)) { values.push(value) }
+    if probes[source][choice] is some(:path_restart(_, value, _)) { values.push(value) }
   }
 
   values

@@ -14,7 +14,8 @@ pub type Program { internal readonly code: List<Instruction>, labels: List<Label
 // next jump.
 pub fn Program.run(self, edit bay: any Bay, step_limit: Int = machine.no_step_limit) -> Cost
     fails OutOfSteps {
-  machine.run(@code, edit bay, step_limit)
+  var no_counts = List<Int>()
+  machine.run(@code, edit bay, edit no_counts, step_limit)
 }
 
 // One line for each instruction, with its address.
