@@ -1,9 +1,13 @@
-// A tiny bytecode machine for a car wash's controller.
+// A tiny bytecode machine for a car wash's controller, and a Ball-Larus profiler that counts the
+// paths that a program takes and lists those that never ran.
 
 pub module
 
 import ./bytecode
 import ./machine
+import ./numbering
+import ./paths
+import ./profiler
 import ./program
 
 pub type Address = bytecode.Address
@@ -15,3 +19,10 @@ pub type BuildError = program.BuildError
 pub type Program = program.Program
 pub type Cost = machine.Cost
 pub type OutOfSteps = machine.OutOfSteps
+
+pub type Profiler = profiler.Profiler
+pub type PathLimit = numbering.PathLimit
+pub type TooManyPaths = numbering.TooManyPaths
+pub type Path = paths.Path
+pub type Beginning = paths.Beginning
+pub type Ending = paths.Ending

@@ -1,7 +1,8 @@
 // A slow and plain version of the profiler, which only the tests use. It's written from the spec's
 // words, and shares nothing with the real one but types. Keep it that way.
 
-import ./bytecode { Address, Instruction }
+import ./bay { Bay }
+import ./bytecode { Address, Comparison, Instruction, Operand }
 import ./paths { Beginning, Path }
 import ./program { Program }
 
@@ -80,4 +81,69 @@ fn Reference.walk(self, beginning: Beginning, blocks: List<Address>, edit found:
       @walk(beginning, blocks + [next], edit found)
     }
   }
+}
+
+// Runs the original program, writing down each block that it enters, and counts each path that it
+// finishes. Returns the number of steps, or none if it was stopped.
+pub fn Reference.trace(
+  self,
+  edit bay: any Bay,
+  edit counts: Map<Path, Int>,
+  step_limit: Int,
+) -> Int? {
+  var registers = List.filled(16, 0), steps = 0, address: Address = 0
+  var beginning = Beginning.start, blocks: List<Address> = [0]
+  loop {
+    instruction = @code[address]
+    steps += 1
+    if instruction is :halt {
+      counts.increment(Path { beginning, blocks, ending: :halt })
+      return steps
+    }
+
+    if instruction is :jump(_) | :jump_if(_, _, _, _) and steps > step_limit { return none }
+    address = execute(instruction, edit registers, edit bay) else (address + 1)
+    if not @block_starts.has(address) { continue }
+
+    if @back_edges.has((blocks[blocks.size - 1], address)) {
+      counts.increment(Path { beginning, blocks, ending: :back_edge(address) })
+      beginning = :after_back_edge
+      blocks.clear()
+    }
+
+    blocks.push(address)
+  }
+}
+
+// Returns the target if it jumps.
+fn execute(instruction: Instruction, edit registers: [Int], edit bay: any Bay) -> Address? {
+  match instruction {
+    :set(to, value) => registers[Int(to)] = evaluate(value, registers)
+    :add(to, value) => registers[Int(to)] +%= evaluate(value, registers)
+    :subtract(to, value) => registers[Int(to)] -%= evaluate(value, registers)
+    :multiply(to, value) => registers[Int(to)] *%= evaluate(value, registers)
+    :sense(to, sensor) => registers[Int(to)] = bay.sense(sensor)
+    :drive(actuator, level) => bay.drive(actuator, evaluate(level, registers))
+    :wait(seconds) => bay.wait(evaluate(seconds, registers))
+    :jump(target) => return target
+    :jump_if(register, comparison, value, target) => {
+      if compare(registers[Int(register)], comparison, evaluate(value, registers)) { return target }
+    }
+    else => panic("an original program has no probes, and its halts aren't executed here")
+  }
+
+  none
+}
+
+fn evaluate(operand: Operand, registers: [Int]) -> Int {
+  match operand {
+    :register(register) => registers[Int(register)]
+    :constant(value) => value
+  }
+}
+
+fn compare(left: Int, comparison: Comparison, right: Int) -> Bool {
+  if left < right { return comparison is :differs_from | :below | :at_most }
+  if left > right { return comparison is :differs_from | :above | :at_least }
+  comparison is :equals | :at_most | :at_least
 }

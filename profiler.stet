@@ -1,0 +1,63 @@
+// Puts the steps together: it numbers a program's paths, rewrites the program, and keeps the
+// counts.
+
+import ./bay { Bay }
+import ./bytecode { Instruction }
+import ./machine { Cost, OutOfSteps }
+import ./numbering { PathLimit, TooManyPaths }
+import ./paths { Path, Paths }
+import ./placement
+import ./program { Program }
+import ./rewrite
+
+// The counters for this many paths take 8 MiB.
+pub const default_path_limit = 1 << 20
+
+pub type Profiler {
+  paths: Paths,
+  rewritten: List<Instruction>,
+
+  // How often each path has run, by its number.
+  pub readonly counts: List<Int>,
+}
+
+pub fn Profiler.new(program: Program, path_limit: PathLimit = default_path_limit) -> Profiler
+    fails TooManyPaths {
+  paths = Paths.of(program.code, path_limit)
+  tree = placement.spanning_tree(placement.forward_edges(paths))
+  rewritten = rewrite.rewrite(program.code, paths.blocks, placement.place_probes(paths, tree))
+  counts = List.filled(paths.count(), 0)
+  Profiler { paths, rewritten, counts }
+}
+
+// Runs one wash just as `Program.run` would, and counts its paths. If it runs out of steps, the
+// paths that it finished stay counted.
+pub fn Profiler.run(edit self, edit bay: any Bay, step_limit: Int = machine.no_step_limit) -> Cost
+    fails OutOfSteps {
+  machine.run(@rewritten, edit bay, edit @counts, step_limit)
+}
+
+// The paths are numbered from 0 up to, but not including, this.
+pub fn Profiler.path_count(self) -> Int { @counts.size }
+
+pub fn Profiler.path(self, number: Int) -> Path {
+  require 0 <= number < @path_count()
+
+  @paths.decode(number)
+}
+
+// Returns none if the program has no such path.
+pub fn Profiler.number_of(self, path: Path) -> Int? { @paths.encode(path) }
+
+// The numbers of the paths that have never run, in order. Some of them may be impossible to take.
+pub fn Profiler.unexercised(self) -> List<Int> {
+  var numbers = List<Int>()
+  for number, count in @counts {
+    if count == 0 { numbers.push(number) }
+  }
+
+  numbers
+}
+
+// The rewritten program, with one line for each instruction.
+pub fn Profiler.listing(self) -> Text { bytecode.listing(@rewritten) }

@@ -1,0 +1,85 @@
+import random
+
+import ./helpers { ScriptedBay, choose, random_bay, random_program, soap_and_rinse }
+import ./program { Builder }
+import ./reference { Reference }
+
+test "a wash counts a path for each time around its loop, and counts add up over washes" {
+  var profiler = Profiler.new(soap_and_rinse())
+  for _ in 0..3 {
+    // Soap only, then twice rinse only, and then both.
+    var bay = ScriptedBay { readings: [0, 1, 1, 1, 0, 1, 1, 0, 1, 0, 0, 0] }
+    _ = profiler.run(edit bay)
+  }
+
+  expect profiler.exercised() == Map.of_pairs([
+    (Path { beginning: :start, blocks: [0, 2, 3, 6], ending: :back_edge(0) }, 3),
+    (Path { beginning: :after_back_edge, blocks: [0, 3, 5, 6], ending: :back_edge(0) }, 6),
+    (Path { beginning: :after_back_edge, blocks: [0, 2, 3, 5, 6, 8], ending: :halt }, 3),
+  ])
+
+  expect profiler.unexercised() == [0, 1, 2, 4, 5, 6, 7, 9, 10, 11, 12, 14, 15]
+}
+
+test "a run that's stopped counts only the paths that it finished" {
+  var code = Builder.new()
+  code.label("spin")
+  code.wait(1)
+  code.jump("spin")
+
+  var profiler = Profiler.new(code.build()), bay = ScriptedBay {}
+  expect profiler.run(edit bay, step_limit: 7) fails OutOfSteps { step_limit: 7 }
+  expect profiler.counts == [1, 2]
+}
+
+// Each choice doubles the paths.
+fn choices_in_a_row(count: Size) -> Program {
+  var code = Builder.new()
+  for choice in 0..count {
+    choose(edit code, "after{choice}")
+    code.wait(1)
+    code.label("after{choice}")
+  }
+
+  code.halt()
+  code.build()
+}
+
+test "the default limit allows 2^20 paths, and a caller can change it" {
+  expect Profiler.new(choices_in_a_row(20)).path_count() == 1_048_576
+  expect Profiler.new(choices_in_a_row(each(21, 100))) fails TooManyPaths { path_limit: 1_048_576 }
+  expect Profiler.new(choices_in_a_row(21), path_limit: 1 << 21) succeeds
+}
+
+fn Profiler.exercised(self) -> Map<Path, Int> {
+  var counts = Map<Path, Int>()
+  for number, count in @counts {
+    if count > 0 { counts[@path(number)] = count }
+  }
+
+  counts
+}
+
+test "the counts match a block-by-block trace, even if runs are stopped" (seed: u32) {
+  var rng = random.new(seed)
+  for size in [1, 2, 3, 5, 8, 13, 21, 34] {
+    program = random_program(edit rng, size)
+    reference = Reference.of(program)
+    var profiler = Profiler.new(program), traced = Map<Path, Int>()
+
+    for _ in 0..8 {
+      step_limit = rng.below(200)
+      var bay = random_bay(edit rng)
+      var traced_bay = copy bay
+      steps = some(profiler.run(edit bay, step_limit).steps) catch _ { none }
+      expect steps == reference.trace(edit traced_bay, edit traced, step_limit)
+      expect bay.events == traced_bay.events
+    }
+
+    never_traced = reference.all_paths().filter(path => not traced.has(path))
+    expect profiler.exercised() == traced
+    expect profiler.unexercised()
+      == never_traced.filter_map(path => profiler.number_of(path)).sorted()
+    expect profiler.unexercised().size == never_traced.size
+  }
+}
