@@ -1,0 +1,95 @@
+// A simulated bay, for running a controller without a car wash.
+
+pub module
+
+import random
+
+import ./bay { Actuator, Bay, Sensor }
+
+// In decimeters. The position stays at this once the vehicle is through.
+pub const tunnel_length = 300
+
+// Equipment can't run backward or above full power, whatever a program asks of it. The conveyor
+// moves a decimeter a second for each 10.
+const full_power = 100
+
+// Whatever was going to happen in the bay has happened after this many seconds, so a longer wait is
+// no different.
+const settling_time = 3600
+
+// One customer's visit, with its vehicle, its weather and its mishaps.
+pub type SimulatedBay {
+  rng: random.Rng,
+  package: Int,
+  height: Int,
+  dirt: Int,
+  has_roof_rack: Bool,
+  has_open_bed: Bool,
+  air_temperature: Int,
+  soap_left: Int,
+
+  // Each counts down the seconds until it happens.
+  ready_in: Int,
+  exit_clear_in: Int,
+  emergency_in: Int?,
+
+  centimeters_moved: Int = 0,
+  levels: [Int; Actuator.all.size] = [0; Actuator.all.size],
+}
+
+// The same seed always gives the same visit.
+pub fn SimulatedBay.new(seed: Int) -> SimulatedBay {
+  var rng = random.new(seed)
+  is_large = rng.chance(0.3)
+  SimulatedBay {
+    package: rng.below(3),
+    height: if is_large { rng.between(175, 232) } else { rng.between(130, 175) },
+    dirt: rng.between(0, 100),
+    has_roof_rack: rng.chance(0.1),
+    has_open_bed: is_large and rng.chance(0.3),
+    air_temperature: rng.between(-8, 35),
+    soap_left: rng.between(0, 100),
+    ready_in: if rng.chance(0.01) { 600 } else { rng.below(15) },
+    exit_clear_in: if rng.chance(0.05) { rng.below(240) } else { 0 },
+    emergency_in: if rng.chance(0.005) { rng.below(150) } else { none },
+    rng,
+  }
+}
+
+// The level that a piece of equipment is running at.
+pub fn SimulatedBay.level(self, actuator: Actuator) -> Int { @levels[Int(actuator)] }
+
+pub SimulatedBay is Bay {
+  fn sense(edit self, sensor: Sensor) -> Int {
+    match sensor {
+      :package => @package
+      :height => @height
+      :dirt => @dirt
+      :roof_rack => Int(@has_roof_rack)
+      :open_bed => Int(@has_open_bed)
+      :air_temperature => @air_temperature
+      :soap_left => @soap_left
+      :water_pressure => 100 - @level(:water) / 4 - @rng.below(20)
+      :car_ready => Int(@ready_in == 0)
+      :position => @centimeters_moved / 10
+      :brush_load => (@level(:top_brush) + @level(:side_brushes)) / 3 + @rng.below(34)
+      :exit_blocked => Int(@exit_clear_in > 0)
+      :emergency_stop => Int(@emergency_in == 0)
+    }
+  }
+
+  fn drive(edit self, actuator: Actuator, level: Int) {
+    @levels[Int(actuator)] = level.clamp(0, full_power)
+  }
+
+  fn wait(edit self, seconds: Int) {
+    elapsed = seconds.clamp(0, settling_time)
+    if @ready_in == 0 {
+      @centimeters_moved = min(@centimeters_moved + @level(:conveyor) * elapsed, tunnel_length * 10)
+    }
+
+    @ready_in = max(@ready_in - elapsed, 0)
+    @exit_clear_in = max(@exit_clear_in - elapsed, 0)
+    @emergency_in = @emergency_in.map(left => max(left - elapsed, 0))
+  }
+}
