@@ -23,6 +23,7 @@ pub fn find_blocks(code: [Instruction]) -> List<Block> {
     for address in successors(code, span.last) { edges.add(span_at[address]) }
   })
 
+  // allow(slow-guard): the list of starts that it checks has one item.
   order = flow.postorder([0])
   var block_of = Map<u32, Size>()
   for block, span in order { block_of[span] = block }

@@ -42,9 +42,9 @@ pub fn soap_and_rinse() -> Program {
   choose(edit code, "rinse")
   code.drive(:soap, 1)
   code.label("rinse")
-  choose(edit code, "again")
+  choose(edit code, "repeat")
   code.drive(:water, 1)
-  code.label("again")
+  code.label("repeat")
   choose(edit code, "soap")
   code.label("done")
   code.halt()

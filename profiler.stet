@@ -14,6 +14,7 @@ import ./rewrite
 pub const default_path_limit = 1 << 20
 
 pub type Profiler {
+  program: Program,
   paths: Paths,
   rewritten: List<Instruction>,
 
@@ -27,7 +28,7 @@ pub fn Profiler.new(program: Program, path_limit: PathLimit = default_path_limit
   tree = placement.spanning_tree(placement.forward_edges(paths))
   rewritten = rewrite.rewrite(program.code, paths.blocks, placement.place_probes(paths, tree))
   counts = List.filled(paths.count(), 0)
-  Profiler { paths, rewritten, counts }
+  Profiler { program, paths, rewritten, counts }
 }
 
 // Runs one wash just as `Program.run` would, and counts its paths. If it runs out of steps, the
@@ -57,6 +58,25 @@ pub fn Profiler.unexercised(self) -> List<Int> {
   }
 
   numbers
+}
+
+// A path in the words of the program's labels, as in "start > soap > soap+2 > back to soap". One
+// that follows a back edge begins with "again".
+pub fn Profiler.describe(self, number: Int) -> Text {
+  require 0 <= number < @path_count()
+
+  path = @path(number)
+  beginning = match path.beginning {
+    :start => "start"
+    :after_back_edge => "again"
+  }
+
+  ending: Text = match path.ending {
+    :halt => "halt"
+    :back_edge(header) => "back to {@program.name_of(header)}"
+  }
+
+  "{beginning} > {path.blocks.map(block => @program.name_of(block)).join(" > ")} > {ending}"
 }
 
 // The rewritten program, with one line for each instruction.

@@ -21,6 +21,12 @@ test "a wash counts a path for each time around its loop, and counts add up over
   expect profiler.unexercised() == [0, 1, 2, 4, 5, 6, 7, 9, 10, 11, 12, 14, 15]
 }
 
+test "a path is described by its labels" {
+  profiler = Profiler.new(soap_and_rinse())
+  expect profiler.describe(0) == "start > soap > soap+2 > rinse > rinse+2 > repeat > done > halt"
+  expect profiler.describe(15) == "again > soap > rinse > repeat > back to soap"
+}
+
 test "a run that's stopped counts only the paths that it finished" {
   var code = Builder.new()
   code.label("spin")

@@ -1,0 +1,56 @@
+// Profiles a controller over simulated washes, and prints what ran most and what never ran.
+
+import carwash { Profiler }
+import carwash/simulation { SimulatedBay }
+
+import ./controller
+
+// Without --all, each list shows only this many paths.
+const sample_size = 3
+
+fn main() -> u8 {
+  args = Env.args()
+  shows_all = args.any(arg => arg == "--all")
+  washes = match args.filter(arg => arg != "--all") {
+    [] => 100_000
+    [arg] if arg.to_int() is some(count) and count > 0 => count
+    else => {
+      Log.line("usage: demo [WASHES] [--all]")
+      return 2
+    }
+  }
+
+  var profiler = Profiler.new(controller.build())
+  var steps = 0, probes = 0
+  for seed in 0..washes {
+    var bay = SimulatedBay.new(seed)
+    cost = profiler.run(edit bay, step_limit: 10_000)
+    steps += cost.steps
+    probes += cost.probes
+  }
+
+  share = 100.0 * F64(probes) / F64(steps)
+  Console.print("{washes.with_noun("wash", "washes")} ran {steps.with_commas()} instructions.")
+  Console.print("Profiling added {probes.with_commas()}, or {share.to_fixed(1)}%.")
+  print_paths(profiler, if shows_all { profiler.path_count() } else { sample_size })
+  0
+}
+
+fn print_paths(profiler: Profiler, most: Size) {
+  counts = profiler.counts
+  exercised = List.filled_by(counts.size, number => number).filter(number => counts[number] > 0)
+  Console.print("\n{exercised.size.with_commas()} of {counts.size.with_commas()} paths ran:")
+  for number in exercised.sorted_by(number => -counts[number]).first_items(most) {
+    Console.print(
+      "  path {number}, {counts[number].with_noun("time", "times")}: {profiler.describe(number)}"
+    )
+  }
+
+  unexercised = profiler.unexercised()
+  Console.print("\n{unexercised.size.with_commas()} never ran:")
+  for number in unexercised.first_items(most) {
+    Console.print("  path {number}: {profiler.describe(number)}")
+  }
+
+  if unexercised.size > most { Console.print("\nAdd --all to list every path.") }
+}

@@ -1,0 +1,24 @@
+import system { FakeEnv, FakeLog, FakeStdout }
+
+// Returns the exit code, and the lines that were printed.
+fn run_demo(arguments: List<Text>) -> (u8, List<Text>) {
+  var stdout = FakeStdout.new()
+  code = with Console = edit stdout, Log = FakeLog.new(), Env = FakeEnv { arguments } { main() }
+  (code, stdout.out.utf8_lossy().lines().map(line => "{line}"))
+}
+
+test "it shows a few paths that ran, and a few that didn't" {
+  (code, lines) = run_demo(["1"])
+  expect code == 0
+  expect lines[0].starts_with("1 wash ran ")
+  expect lines.count(line => line.starts_with("  path ")) == 2 * sample_size
+}
+
+test "with --all, it lists every path" {
+  (_, lines) = run_demo(["1", "--all"])
+  expect lines.count(line => line.starts_with("  path ")) == 15_191
+}
+
+test "it refuses anything but one number of washes" {
+  expect run_demo(each(["0"], ["many"], ["1", "2"])) == (2, [])
+}
