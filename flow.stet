@@ -7,6 +7,10 @@ import ./bytecode { Address, Instruction }
 // A way out of a block. An edge holds its target's index among the blocks.
 pub type Exit = forward(Size) | back(Size) | halt
 
+pub fn Exit.forward_target(self) -> Size? {
+  if self is :forward(target) { target } else { none }
+}
+
 // Control enters a block only at `start`, and leaves it only after `last`. The exit that falls
 // through comes first. A jump to the very next instruction is the same exit as falling through.
 pub data Block { start: Address, last: Address, exits: List<Exit> }

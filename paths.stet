@@ -25,14 +25,10 @@ pub fn Paths.of(code: [Instruction], path_limit: PathLimit) -> Paths fails TooMa
   blocks = flow.find_blocks(code)
   entrances = find_entrances(blocks)
 
-  var targets = blocks.map(block => block.exits.map(forward_target))
+  var targets = blocks.map(block => block.exits.map(exit => exit.forward_target()))
   targets.push(entrances.map(entrance => some(entrance.block)))
   numbering = Numbering.of(targets, path_limit)
   Paths { blocks, entrances, numbering }
-}
-
-fn forward_target(exit: flow.Exit) -> Size? {
-  if exit is :forward(target) { target } else { none }
 }
 
 // A header has one entrance however many back edges it has, or its paths would be numbered twice.
@@ -97,7 +93,7 @@ pub fn Paths.encode(self, path: Path) -> Int? {
     exits = @blocks[block].exits
     choice = try exits.find_where(exit => exit is :forward(to) and @blocks[to].start == address)
     choices.push(choice)
-    block = try forward_target(exits[choice])
+    block = try exits[choice].forward_target()
   }
 
   choices.push(try @blocks[block].exits.find_where(exit => @ending_of(exit) == path.ending))

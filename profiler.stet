@@ -9,6 +9,7 @@ import ./paths { Path, Paths }
 import ./placement
 import ./program { Program }
 import ./rewrite
+import ./traffic
 
 // The counters for this many paths take 8 MiB.
 pub const default_path_limit = 1 << 20
@@ -25,7 +26,7 @@ pub type Profiler {
 pub fn Profiler.new(program: Program, path_limit: PathLimit = default_path_limit) -> Profiler
     fails TooManyPaths {
   paths = Paths.of(program.code, path_limit)
-  tree = placement.spanning_tree(placement.forward_edges(paths))
+  tree = placement.spanning_tree(traffic.estimated(paths))
   rewritten = rewrite.rewrite(program.code, paths.blocks, placement.place_probes(paths, tree))
   counts = List.filled(paths.count(), 0)
   Profiler { program, paths, rewritten, counts }
