@@ -26,10 +26,24 @@ pub type Profiler {
 pub fn Profiler.new(program: Program, path_limit: PathLimit = default_path_limit) -> Profiler
     fails TooManyPaths {
   paths = Paths.of(program.code, path_limit)
-  tree = placement.spanning_tree(traffic.estimated(paths))
-  rewritten = rewrite.rewrite(program.code, paths.blocks, placement.place_probes(paths, tree))
+  rewritten = instrument(program, paths, traffic.estimated(paths))
   counts = List.filled(paths.count(), 0)
   Profiler { program, paths, rewritten, counts }
+}
+
+// Moves the probes to the edges that the washes so far have used least, which helps where the guess
+// that `new` made was wrong. The paths keep their numbers and their counts.
+pub fn Profiler.tune(edit self) {
+  @rewritten = instrument(@program, @paths, traffic.measured(@paths, @counts))
+}
+
+fn instrument(
+  program: Program,
+  paths: Paths,
+  busiest_first: [placement.Edge],
+) -> List<Instruction> {
+  probes = placement.place_probes(paths, placement.spanning_tree(busiest_first))
+  rewrite.rewrite(program.code, paths.blocks, probes)
 }
 
 // Runs one wash just as `Program.run` would, and counts its paths. If it runs out of steps, the

@@ -66,7 +66,9 @@ fn Profiler.exercised(self) -> Map<Path, Int> {
   counts
 }
 
-test "the counts match a block-by-block trace, even if runs are stopped" (seed: u32) {
+test "the counts match a block-by-block trace, even if runs are stopped or probes are moved" (
+  seed: u32,
+) {
   var rng = random.new(seed)
   for size in [1, 2, 3, 5, 8, 13, 21, 34] {
     program = random_program(edit rng, size)
@@ -74,6 +76,7 @@ test "the counts match a block-by-block trace, even if runs are stopped" (seed: 
     var profiler = Profiler.new(program), traced = Map<Path, Int>()
 
     for _ in 0..8 {
+      if rng.below(4) == 0 { profiler.tune() }
       step_limit = rng.below(200)
       var bay = random_bay(edit rng)
       var traced_bay = copy bay

@@ -3,6 +3,7 @@
 
 import graph
 
+import ./bytecode { Address }
 import ./flow { Block }
 import ./paths { Paths }
 import ./placement { Edge }
@@ -19,6 +20,20 @@ pub fn estimated(paths: Paths) -> List<Edge> {
   placement.forward_edges(paths).sorted_by(edge => {
     depth = min(depths[edge.source], depths[edge.target])
     (-depth, -shares[edge.source] * chance_of(blocks[edge.source], edge.choice))
+  })
+}
+
+// Orders the forward edges by how often the counted paths took them, and ties by the estimate.
+pub fn measured(paths: Paths, counts: [Int]) -> List<Edge> {
+  var taken = Map<(Address, Address), Int>()
+  for number, count in counts {
+    if count == 0 { continue }
+    route = paths.decode(number).blocks
+    for at in 1..route.size { taken.get_or_insert((route[at - 1], route[at]), 0) += count }
+  }
+
+  estimated(paths).sorted_by(edge => {
+    -(taken.get((paths.blocks[edge.source].start, paths.blocks[edge.target].start)) else 0)
   })
 }
 

@@ -32,3 +32,13 @@ test "a loop with several ways out has its additions on those, and only counts a
   var bay = ScriptedBay { readings: List.filled_by(3 * 10 + 1, at => Int(at == 3 * 10)) }
   expect profiler.run(edit bay).probes == 10 + 1
 }
+
+test "tuning moves the additions off the edges that turned out to be busy" {
+  var profiler = Profiler.new(soap_and_rinse())
+  var before = ScriptedBay {}, after = ScriptedBay {}
+  expect profiler.run(edit before).probes == 3
+
+  profiler.tune()
+  expect profiler.run(edit after).probes == 1
+  expect profiler.counts[0] == 2
+}
