@@ -1,0 +1,64 @@
+// Profiles programs that are far longer, or have far more paths, than a real controller.
+
+import carwash { Builder, Profiler, Program }
+import carwash/simulation { SimulatedBay }
+
+// Each choice doubles the paths.
+fn choices_in_a_row(count: Size) -> Program {
+  var code = Builder.new()
+  for choice in 0..count {
+    code.sense(:r0, :brush_load)
+    code.jump_if(:r0, :below, 17, "after{choice}")
+    code.wait(1)
+    code.label("after{choice}")
+  }
+
+  code.halt()
+  code.build()
+}
+
+// One path, which jumps from the end of the code to its beginning a block at a time.
+fn long_chain(length: Size) -> Program {
+  var code = Builder.new()
+  code.jump("link{length}")
+  code.label("link0")
+  code.halt()
+  for link in 1..=length {
+    code.label("link{link}")
+    code.jump("link{link - 1}")
+  }
+
+  code.build()
+}
+
+// A path can begin at any header and end at any back edge.
+fn nested_loops(depth: Size) -> Program {
+  var code = Builder.new()
+  for level in 0..depth {
+    code.label("header{level}")
+    code.wait(1)
+  }
+
+  for level in reverse 0..depth { code.jump_if(:r0, :equals, 1, "header{level}") }
+  code.halt()
+  code.build()
+}
+
+fn profile_one_wash(name: Str, program: Program, path_count: Int) {
+  start = Clock.monotonic()
+  var profiler = Profiler.new(program), bay = SimulatedBay.new(0)
+  _ = profiler.run(edit bay)
+  profiler.tune()
+
+  if profiler.path_count() != path_count { panic("{name}: {profiler.path_count()} paths") }
+  if profiler.unexercised().size != path_count - 1 { panic("{name}: one path should have run") }
+  last = path_count - 1
+  if profiler.number_of(profiler.path(last)) != last { panic("{name}: the last path is wrong") }
+  Console.print("{name}: {Clock.monotonic() - start}")
+}
+
+fn main() {
+  profile_one_wash("20 choices", choices_in_a_row(20), 1 << 20)
+  profile_one_wash("a million blocks", long_chain(1_000_000), 1)
+  profile_one_wash("1,023 nested loops", nested_loops(1023), 1 << 20)
+}
