@@ -21,25 +21,63 @@ data Edge { target: Size?, value: Int }
 data Node { edges: List<Edge>, path_count: Int }
 
 pub type Numbering { nodes: List<Node> }
+  claim @nodes.size > 0 and is_numbered(@nodes)
 
 // `targets` has the targets of each node's edges. It fails if too many paths begin at any one node,
 // which is long before a count could overflow.
 pub fn Numbering.of(targets: [List<Size?>], path_limit: PathLimit) -> Numbering fails TooManyPaths {
-  require targets.size > 0
+  require is_acyclic(targets)
+
+  claim if succeeds {
+    result.has_edges(targets) and result.path_count() <= path_limit
+  }
 
   var nodes = List<Node>()
-  for node_targets in targets {
-    var edges = List<Edge>(), path_count = 0
-    for target in node_targets {
-      edges.push(Edge { target, value: path_count })
-      path_count += if target is some(node) { nodes[node].path_count } else { 1 }
-      if path_count > path_limit { fail TooManyPaths { path_limit } }
+  for at, node_targets in targets {
+    invariant nodes.size == at and is_numbered(nodes)
+    invariant every i in 0..at {
+      nodes[i].path_count <= path_limit and leads_to(nodes[i], targets[i])
     }
 
-    nodes.push(Node { edges, path_count })
+    node = number_edges(nodes, node_targets, path_limit)
+    nodes.push(node)
   }
 
   Numbering { nodes }
+}
+
+// Whether there are nodes, each has an edge, and every edge leads to an earlier node or to none.
+fn is_acyclic(targets: [List<Size?>]) -> Bool {
+  targets.size > 0 and every node, node_targets in targets {
+    node_targets.size > 0
+      and node_targets.all(target => if target is some(next) { next < node } else { true })
+  }
+}
+
+fn number_edges(earlier: [Node], targets: [Size?], path_limit: PathLimit) -> Node
+    fails TooManyPaths {
+  proved require is_numbered(earlier) and targets.size > 0
+  proved require every target in targets {
+    if target is some(node) { node < earlier.size }
+  }
+
+  claim if succeeds {
+    leads_to(result, targets) and result.path_count <= path_limit
+  }
+
+  claim if succeeds { shares_out(earlier, result.edges, result.path_count) }
+
+  var edges = List<Edge>(), path_count = 0
+  for at, target in targets {
+    invariant edges.size == at and every i in 0..at { edges[i].target == targets[i] }
+    invariant 0 <= path_count <= path_limit and shares_out(earlier, edges, path_count)
+
+    edges.push(Edge { target, value: path_count })
+    path_count += if target is some(node) { earlier[node].path_count } else { 1 }
+    if path_count > path_limit { fail TooManyPaths { path_limit } }
+  }
+
+  Node { edges, path_count }
 }
 
 pub fn Numbering.path_count(self) -> Int { @nodes[@nodes.size - 1].path_count }
@@ -49,8 +87,18 @@ pub fn Numbering.value(self, node: Size, choice: Size) -> Int { @nodes[node].edg
 
 // Adds up the values along a path. Returns none if the choices aren't a whole path.
 pub fn Numbering.encode(self, choices: [Size]) -> Int? {
+  claim never panics
+  claim (result is not none) == @has_path(choices)
+  claim if result is some(number) { number == sum_from(@nodes, @nodes.size - 1, choices) }
+
+  spec root: Size? = @nodes.size - 1
   var node: Size? = @nodes.size - 1, number = 0
-  for choice in choices {
+  for at, choice in choices {
+    invariant 0 <= number and number + paths_from(@nodes, node) <= @path_count()
+    invariant rank(node) <= @nodes.size
+    invariant is_path_from(@nodes, root, choices) == is_path_from(@nodes, node, choices[at..])
+    invariant sum_from(@nodes, root, choices) == number + sum_from(@nodes, node, choices[at..])
+
     edge = try @nodes[try node].edges.get(choice)
     number += edge.value
     node = edge.target
@@ -63,8 +111,17 @@ pub fn Numbering.encode(self, choices: [Size]) -> Int? {
 pub fn Numbering.decode(self, number: Int) -> List<Size> {
   require 0 <= number < @path_count()
 
+  claim never panics
+  claim terminates
+  claim result == decoded_from(@nodes, @nodes.size - 1, number)
+
   var next: Size? = @nodes.size - 1, rest = number, choices = List<Size>()
   while next is some(node) {
+    invariant 0 <= rest < paths_from(@nodes, next)
+    invariant choices + decoded_from(@nodes, next, rest)
+      == decoded_from(@nodes, @nodes.size - 1, number)
+    decreases rank(next)
+
     edges = @nodes[node].edges
     choice = edges.partition_point(edge => edge.value <= rest) - 1
     choices.push(choice)
@@ -73,4 +130,135 @@ pub fn Numbering.decode(self, number: Int) -> List<Size> {
   }
 
   choices
+}
+
+// Every number below the count decodes to a path that has that number. So there are no gaps.
+pub proof fn every_number_has_a_path(numbering: Numbering, number: Int) {
+  require 0 <= number < numbering.path_count()
+
+  claim numbering.has_path(numbering.decode(number))
+  claim numbering.encode(numbering.decode(number)) == number
+
+  decoded_is_path(numbering.nodes, numbering.nodes.size - 1, number)
+}
+
+// Every path has a number below the count, which decodes back to it. So no two share a number.
+pub proof fn every_path_has_its_own_number(numbering: Numbering, choices: [Size]) {
+  require numbering.has_path(choices)
+
+  claim numbering.encode(choices) is some(number)
+    and 0 <= number < numbering.path_count()
+    and numbering.decode(number) == choices
+
+  path_decodes(numbering.nodes, numbering.nodes.size - 1, choices)
+}
+
+// The claims above are written in terms of these definitions.
+
+// Whether this is the graph that was given.
+pub spec fn Numbering.has_edges(self, targets: [List<Size?>]) -> Bool {
+  @nodes.size == targets.size and every i in 0..targets.size { leads_to(@nodes[i], targets[i]) }
+}
+
+spec fn leads_to(node: Node, targets: [Size?]) -> Bool {
+  node.edges.size == targets.size
+    and every i in 0..targets.size { node.edges[i].target == targets[i] }
+}
+
+pub spec fn Numbering.has_path(self, choices: [Size]) -> Bool {
+  is_path_from(@nodes, @nodes.size - 1, choices)
+}
+
+// Whether each choice is an edge, and the last one, and only that, ends the path.
+spec fn is_path_from(nodes: [Node], from: Size?, choices: [Size]) -> Bool {
+  node = from else return choices.size == 0
+  if node >= nodes.size or choices.size == 0 or choices[0] >= nodes[node].edges.size {
+    return false
+  }
+
+  is_path_from(nodes, nodes[node].edges[choices[0]].target, choices[1..])
+}
+
+spec fn sum_from(nodes: [Node], from: Size?, choices: [Size]) -> Int {
+  node = from else return 0
+  if node >= nodes.size or choices.size == 0 or choices[0] >= nodes[node].edges.size { return 0 }
+  edge = nodes[node].edges[choices[0]]
+  edge.value + sum_from(nodes, edge.target, choices[1..])
+}
+
+spec fn decoded_from(nodes: [Node], from: Size?, number: Int) -> [Size] {
+  decreases rank(from)
+
+  node = from else return []
+  if node >= nodes.size { return [] }
+  choice = choice_for(nodes[node].edges, number)
+  if choice < 0 { return [] }
+  edge = nodes[node].edges[choice]
+  if rank(edge.target) >= rank(from) { return [] }
+  [Size(choice)] + decoded_from(nodes, edge.target, number - edge.value)
+}
+
+// The last edge whose value isn't above the number, or -1 if there's none.
+spec fn choice_for(edges: [Edge], number: Int) -> Int {
+  claim -1 <= result < edges.size
+  claim result < 0 or edges[result].value <= number
+  claim every i in result + 1..edges.size { edges[i].value > number }
+
+  last = edges.last() else return -1
+  if last.value <= number { edges.size - 1 } else { choice_for(edges[..edges.size - 1], number) }
+}
+
+// This falls along every edge.
+spec fn rank(node: Size?) -> Int {
+  if node is some(index) { index + 1 } else { 0 }
+}
+
+spec fn paths_from(nodes: [Node], from: Size?) -> Int {
+  node = from else return 1
+  if node < nodes.size { nodes[node].path_count } else { 0 }
+}
+
+spec fn is_numbered(nodes: [Node]) -> Bool {
+  every i, node in nodes {
+    node.path_count > 0
+      and (every edge in node.edges { rank(edge.target) <= i })
+      and shares_out(nodes, node.edges, node.path_count)
+  }
+}
+
+// Whether the edges divide the numbers below the total between them, in order, with each taking as
+// many as its target has paths.
+spec fn shares_out(nodes: [Node], edges: [Edge], total: Int) -> Bool {
+  (if edges.size == 0 { total == 0 } else { edges[0].value == 0 }) and every i, edge in edges {
+    end = edge.value + paths_from(nodes, edge.target)
+    0 <= edge.value < end <= total
+      and end == (if i + 1 < edges.size { edges[i + 1].value } else { total })
+      and every later in i + 1..edges.size { end <= edges[later].value }
+  }
+}
+
+proof fn decoded_is_path(nodes: [Node], from: Size?, number: Int) {
+  require is_numbered(nodes) and 0 <= number < paths_from(nodes, from)
+
+  claim is_path_from(nodes, from, decoded_from(nodes, from, number))
+  claim sum_from(nodes, from, decoded_from(nodes, from, number)) == number
+  decreases rank(from)
+
+  if from is some(node) {
+    edge = nodes[node].edges[choice_for(nodes[node].edges, number)]
+    decoded_is_path(nodes, edge.target, number - edge.value)
+  }
+}
+
+proof fn path_decodes(nodes: [Node], from: Size?, choices: [Size]) {
+  require is_numbered(nodes) and is_path_from(nodes, from, choices)
+
+  claim 0 <= sum_from(nodes, from, choices) < paths_from(nodes, from)
+  claim decoded_from(nodes, from, sum_from(nodes, from, choices)) == choices
+  decreases choices.size
+
+  if from is some(node) {
+    path_decodes(nodes, nodes[node].edges[choices[0]].target, choices[1..])
+    prove choice_for(nodes[node].edges, sum_from(nodes, from, choices)) == choices[0]
+  }
 }
