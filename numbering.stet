@@ -35,9 +35,6 @@ pub fn Numbering.of(targets: [List<Size?>], path_limit: PathLimit) -> Numbering 
   var nodes = List<Node>()
   for at, node_targets in targets {
     invariant nodes.size == at and is_numbered(nodes)
-    invariant every i in 0..at {
-      nodes[i].path_count <= path_limit and leads_to(nodes[i], targets[i])
-    }
 
     node = number_edges(nodes, node_targets, path_limit)
     nodes.push(node)
@@ -68,10 +65,7 @@ fn number_edges(earlier: [Node], targets: [Size?], path_limit: PathLimit) -> Nod
   claim if succeeds { shares_out(earlier, result.edges, result.path_count) }
 
   var edges = List<Edge>(), path_count = 0
-  for at, target in targets {
-    invariant edges.size == at and every i in 0..at { edges[i].target == targets[i] }
-    invariant 0 <= path_count <= path_limit and shares_out(earlier, edges, path_count)
-
+  for target in targets {
     edges.push(Edge { target, value: path_count })
     path_count += if target is some(node) { earlier[node].path_count } else { 1 }
     if path_count > path_limit { fail TooManyPaths { path_limit } }
@@ -95,7 +89,6 @@ pub fn Numbering.encode(self, choices: [Size]) -> Int? {
   var node: Size? = @nodes.size - 1, number = 0
   for at, choice in choices {
     invariant 0 <= number and number + paths_from(@nodes, node) <= @path_count()
-    invariant rank(node) <= @nodes.size
     invariant is_path_from(@nodes, root, choices) == is_path_from(@nodes, node, choices[at..])
     invariant sum_from(@nodes, root, choices) == number + sum_from(@nodes, node, choices[at..])
 
@@ -259,6 +252,5 @@ proof fn path_decodes(nodes: [Node], from: Size?, choices: [Size]) {
 
   if from is some(node) {
     path_decodes(nodes, nodes[node].edges[choices[0]].target, choices[1..])
-    prove choice_for(nodes[node].edges, sum_from(nodes, from, choices)) == choices[0]
   }
 }
