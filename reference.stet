@@ -42,6 +42,8 @@ fn Reference.find_back_edges(
   route.push(block)
   for next in @blocks_after(block) {
     if route.has(next) { @back_edges.add((block, next)) }
+
+    // allow(may-not-terminate): each call marks another block as seen.
     if not seen.has(next) { @find_back_edges(next, edit route, edit seen) }
   }
 
@@ -76,9 +78,10 @@ fn Reference.walk(self, beginning: Beginning, blocks: List<Address>, edit found:
   if @blocks_after(block).is_empty() { found.push(Path { beginning, blocks, ending: :halt }) }
   for next in @blocks_after(block) {
     if @back_edges.has((block, next)) {
-      found.push(Path { beginning, blocks, ending: :back_edge(next) })
+      found.push(Path { beginning, blocks: copy blocks, ending: :back_edge(next) })
     } else {
-      @walk(beginning, blocks + [next], edit found)
+      // allow(may-not-terminate): without its back edges, the graph has no cycle.
+      @walk(beginning, copy blocks + [next], edit found)
     }
   }
 }
@@ -106,7 +109,7 @@ pub fn Reference.trace(
     if not @block_starts.has(address) { continue }
 
     if @back_edges.has((blocks[blocks.size - 1], address)) {
-      counts.increment(Path { beginning, blocks, ending: :back_edge(address) })
+      counts.increment(Path { beginning, blocks: copy blocks, ending: :back_edge(address) })
       beginning = :after_back_edge
       blocks.clear()
     }
