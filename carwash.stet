@@ -14,6 +14,7 @@ pub type Address = bytecode.Address
 pub type Register = bytecode.Register
 pub type Comparison = bytecode.Comparison
 
+pub trait Value = program.Value
 pub type Builder = program.Builder
 pub type BuildError = program.BuildError
 pub type Program = program.Program

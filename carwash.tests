@@ -1,0 +1,26 @@
+import ./simulation { SimulatedBay }
+
+test "the README's example finds the route that no wash takes" {
+  var code = Builder.new()
+  code.label("check")
+  code.sense(:r0, :dirt)
+  code.jump_if(:r0, :below, 50, "rinse")
+  code.label("soap")
+  code.drive(:soap, 80)
+  code.jump_if(:r0, :at_most, 100, "rinse")
+  code.label("sensor_fault")
+  code.drive(:alarm, 100)
+  code.label("rinse")
+  code.drive(:water, 70)
+  code.halt()
+
+  var washes = Profiler.new(code.build())
+  for seed in 0..1000 {
+    var bay = SimulatedBay.new(seed)
+    _ = washes.run(edit bay, step_limit: 10_000)
+  }
+
+  expect washes.counts.sum() == 1000
+  expect washes.unexercised().map(number => washes.describe(number))
+    == ["start > check > soap > sensor_fault > rinse > halt"]
+}
