@@ -24,3 +24,18 @@ test "the README's example finds the route that no wash takes" {
   expect washes.unexercised().map(number => washes.describe(number))
     == ["start > check > soap > sensor_fault > rinse > halt"]
 }
+
+test "the listing shows the rewritten program" {
+  var code = Builder.new()
+  code.halt()
+  expect Profiler.new(code.build()).listing() == "0: path_count 0\n1: halt\n"
+}
+
+test "a failure's message names the limit or the label that caused it" {
+  expect "{TooManyPaths { path_limit: 9 }}" == "the program has more paths than the path_limit of 9"
+  expect "{OutOfSteps { step_limit: 9 }}"
+    == "the program hadn't halted after its step_limit of 9 steps"
+  expect "{BuildError.missing_label("dry")}"
+    == "a jump goes to the label dry, which isn't in the program"
+  expect "{BuildError.duplicate_label("dry")}" == "the label dry is in the program twice"
+}
