@@ -17,6 +17,12 @@ const full_power = 100
 // no different.
 const settling_time = 3600
 
+// A time that no visit reaches.
+const not_today = Int.max_value()
+
+type Level = u8 where it <= full_power
+type Centimeters = u16 where it <= tunnel_length * 10
+
 // One customer's visit, with its vehicle, its weather and its mishaps.
 pub type SimulatedBay {
   rng: random.Rng,
@@ -28,13 +34,14 @@ pub type SimulatedBay {
   air_temperature: Int,
   soap_left: Int,
 
-  // Each counts down the seconds until it happens.
-  ready_in: Int,
-  exit_clear_in: Int,
-  emergency_in: Int?,
+  // These are in seconds since the visit began.
+  now: Int = 0,
+  ready_at: Int,
+  exit_clear_at: Int,
+  emergency_at: Int,
 
-  centimeters_moved: Int = 0,
-  levels: [Int; Actuator.all.size] = [0; Actuator.all.size],
+  moved: Centimeters = 0,
+  levels: [Level; Actuator.all.size] = [0; Actuator.all.size],
 }
 
 // The same seed always gives the same visit.
@@ -49,9 +56,9 @@ pub fn SimulatedBay.new(seed: Int) -> SimulatedBay {
     has_open_bed: is_large and rng.chance(0.3),
     air_temperature: rng.between(-8, 35),
     soap_left: rng.between(0, 100),
-    ready_in: if rng.chance(0.01) { 600 } else { rng.below(15) },
-    exit_clear_in: if rng.chance(0.05) { rng.below(240) } else { 0 },
-    emergency_in: if rng.chance(0.005) { rng.below(150) } else { none },
+    ready_at: if rng.chance(0.01) { 600 } else { rng.below(15) },
+    exit_clear_at: if rng.chance(0.05) { rng.below(240) } else { 0 },
+    emergency_at: if rng.chance(0.005) { rng.below(150) } else { not_today },
     rng,
   }
 }
@@ -59,8 +66,9 @@ pub fn SimulatedBay.new(seed: Int) -> SimulatedBay {
 // The level that a piece of equipment is running at.
 pub fn SimulatedBay.level(self, actuator: Actuator) -> Int { @levels[Int(actuator)] }
 
+// These are inlined so that a call for one particular sensor needs no `match` as it runs.
 pub SimulatedBay is Bay {
-  fn sense(edit self, sensor: Sensor) -> Int {
+  inline fn sense(edit self, sensor: Sensor) -> Int {
     match sensor {
       :package => @package
       :height => @height
@@ -70,26 +78,24 @@ pub SimulatedBay is Bay {
       :air_temperature => @air_temperature
       :soap_left => @soap_left
       :water_pressure => 100 - @level(:water) / 4 - @rng.below(20)
-      :car_ready => Int(@ready_in == 0)
-      :position => @centimeters_moved / 10
+      :car_ready => Int(@now >= @ready_at)
+      :position => @moved / 10
       :brush_load => (@level(:top_brush) + @level(:side_brushes)) / 3 + @rng.below(34)
-      :exit_blocked => Int(@exit_clear_in > 0)
-      :emergency_stop => Int(@emergency_in == 0)
+      :exit_blocked => Int(@now < @exit_clear_at)
+      :emergency_stop => Int(@now >= @emergency_at)
     }
   }
 
-  fn drive(edit self, actuator: Actuator, level: Int) {
-    @levels[Int(actuator)] = level.clamp(0, full_power)
+  inline fn drive(edit self, actuator: Actuator, level: Int) {
+    @levels[Int(actuator)] = Level(level.clamp(0, full_power))
   }
 
-  fn wait(edit self, seconds: Int) {
+  inline fn wait(edit self, seconds: Int) {
     elapsed = seconds.clamp(0, settling_time)
-    if @ready_in == 0 {
-      @centimeters_moved = min(@centimeters_moved + @level(:conveyor) * elapsed, tunnel_length * 10)
+    if @now >= @ready_at {
+      @moved = Centimeters(min(@moved + @level(:conveyor) * elapsed, tunnel_length * 10))
     }
 
-    @ready_in = max(@ready_in - elapsed, 0)
-    @exit_clear_in = max(@exit_clear_in - elapsed, 0)
-    @emergency_in = @emergency_in.map(left => max(left - elapsed, 0))
+    @now += elapsed
   }
 }
