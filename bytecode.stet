@@ -27,6 +27,18 @@ pub type Register =
 pub type Operand = register(Register) | constant(Int)
 pub type Comparison = equals | differs_from | below | at_most | above | at_least
 
+// The comparison that holds exactly when this one doesn't.
+pub fn Comparison.opposite(self) -> Comparison {
+  match self {
+    :equals => :differs_from
+    :differs_from => :equals
+    :below => :at_least
+    :at_most => :above
+    :above => :at_most
+    :at_least => :below
+  }
+}
+
 // Arithmetic changes its first register, and wraps around as a processor's does.
 pub type Instruction =
   | set(Register, Operand)
@@ -44,6 +56,10 @@ pub type Instruction =
   | path_add(Int, Address)
   | path_count(Int)                  // Adds 1 to the counter at the path register plus this offset.
   | path_restart(Int, Int, Address)  // Counts likewise, and then sets the path register.
+
+pub fn Instruction.is_probe(self) -> Bool {
+  self is :path_add(_, _) | :path_count(_) | :path_restart(_, _, _)
+}
 
 // Where the instruction can jump to, if it jumps at all.
 pub fn Instruction.target(self) -> Address? {

@@ -3,8 +3,11 @@
 import random
 
 import ./bay { Actuator, Bay, Sensor }
-import ./bytecode { Comparison, Register }
-import ./program { Builder, Program }
+import ./bytecode { Comparison, Instruction, Register }
+import ./paths { Paths }
+import ./placement
+import ./program { Builder, Program, Value }
+import ./rewrite
 
 pub type Event = sensed(Sensor, Int) | drove(Actuator, Int) | waited(Int)
 
@@ -74,4 +77,63 @@ pub fn random_program(edit rng: random.Rng, size: Size) -> Program {
   }
 
   code.build()
+}
+
+// Like `random_program`, but with every kind of instruction, sensor and operand, and with the runs
+// of instructions that real controllers have.
+pub fn varied_program(edit rng: random.Rng, size: Size, constants: [Int]) -> Program {
+  var code = Builder.new()
+  for place in 0..size {
+    code.label("at{place}")
+    near = min(place + 1 + rng.below(3), size)
+    target = "at{if rng.below(4) == 0 { rng.below(size) } else { near }}"
+    if rng.below(4) == 0 {
+      other = any_register(edit rng)
+      add_any(edit code, edit rng, other, target)
+    } else {
+      constant = constants[rng.below(constants.size)]
+      add_any(edit code, edit rng, constant, target)
+    }
+  }
+
+  code.label("at{size}")
+  if rng.below(3) == 0 { code.halt() } else { code.jump("at{rng.below(size)}") }
+  code.build()
+}
+
+fn any_register(edit rng: random.Rng) -> Register { [Register.r0, :r1, :r15][rng.below(3)] }
+
+fn add_any(edit code: Builder, edit rng: random.Rng, value: any Value, target: Str) {
+  register = any_register(edit rng)
+  comparison = Comparison.all[rng.below(Comparison.all.size)]
+  sensor = Sensor.all[rng.below(Sensor.all.size)]
+  match rng.below(32) {
+    0 => code.halt()
+    1..=2 => code.jump(target)
+    3..=7 => code.jump_if(register, comparison, value, target)
+    8..=13 => {
+      code.sense(register, sensor)
+      code.jump_if(register, comparison, value, target)
+    }
+    14..=16 => code.sense(register, sensor)
+    17..=18 => code.set(register, value)
+    19..=20 => code.add(register, value)
+    21 => code.subtract(register, value)
+    22 => code.multiply(register, value)
+    23..=25 => code.wait(value)
+    else => {
+      for _ in 0..=rng.below(5) {
+        actuator = Actuator.all[rng.below(Actuator.all.size)]
+        if rng.below(2) == 0 { code.drive(actuator, value) } else { code.drive(actuator, register) }
+      }
+    }
+  }
+}
+
+// Rewrites the program around a spanning tree that's chosen at random.
+pub fn with_any_tree(edit rng: random.Rng, program: Program, paths: Paths) -> List<Instruction> {
+  var edges = placement.forward_edges(paths)
+  rng.shuffle(edit edges)
+  probes = placement.place_probes(paths, placement.spanning_tree(edges))
+  rewrite.rewrite(program.code, paths.blocks, probes)
 }

@@ -1,7 +1,7 @@
-// The interpreter.
+// The plain interpreter, which runs one instruction at a time.
 
 import ./bay { Bay }
-import ./bytecode { Comparison, Instruction, Operand, Register }
+import ./bytecode { Address, Comparison, Instruction, Operand, Register }
 
 pub const no_step_limit = Int.max_value()
 
@@ -17,15 +17,34 @@ OutOfSteps is Shown {
   }
 }
 
-type Registers = [Int; Register.all.size]
+pub type Registers = [Int; Register.all.size]
+
+// A run that's under way.
+pub data State {
+  next: Address = 0,
+  registers: Registers = [0; Register.all.size],
+  path: Int = 0,
+  cost: Cost = Cost { steps: 0, probes: 0 },
+}
 
 // Runs code from its first instruction until it halts. Only a jump can keep a program running, so
 // the limit is tested only there: the run stops at the first jump that's past it, taken or not.
 // Probes aren't steps, so a rewritten program stops at the same point as its original.
 pub fn run(code: [Instruction], edit bay: any Bay, edit counts: [Int], step_limit: Int) -> Cost
     fails OutOfSteps {
-  var registers: Registers = [0; Register.all.size]
-  var next = 0, path = 0, executed = 0, probes = 0
+  resume(code, State {}, edit bay, edit counts, step_limit)
+}
+
+// Carries on with a run, as `run` would from there.
+pub fn resume(
+  code: [Instruction],
+  state: State,
+  edit bay: any Bay,
+  edit counts: [Int],
+  step_limit: Int,
+) -> Cost fails OutOfSteps {
+  var registers = state.registers, next = Int(state.next), path = state.path
+  var probes = state.cost.probes, executed = state.cost.steps + state.cost.probes
   loop {
     instruction = code[next]
     next += 1
@@ -74,7 +93,7 @@ inline fn value_of(operand: Operand, registers: Registers) -> Int {
   }
 }
 
-inline fn holds(left: Int, comparison: Comparison, right: Int) -> Bool {
+pub inline fn holds(left: Int, comparison: Comparison, right: Int) -> Bool {
   match comparison {
     :equals => left == right
     :differs_from => left != right

@@ -3,13 +3,16 @@
 
 import ./bay { Bay }
 import ./bytecode { Instruction }
+import ./engine
 import ./machine { Cost, OutOfSteps }
 import ./numbering { PathLimit, TooManyPaths }
+import ./ops { Translation }
 import ./paths { Path, Paths }
 import ./placement
 import ./program { Program }
 import ./rewrite
 import ./traffic
+import ./translate { translate }
 
 // The counters for this many paths take 8 MiB.
 pub const default_path_limit = 1 << 20
@@ -18,6 +21,7 @@ pub type Profiler {
   program: Program,
   paths: Paths,
   rewritten: List<Instruction>,
+  translation: Translation,
 
   // How often each path has run, by its number.
   pub readonly counts: List<Int>,
@@ -28,13 +32,14 @@ pub fn Profiler.new(program: Program, path_limit: PathLimit = default_path_limit
   paths = Paths.of(program.code, path_limit)
   rewritten = instrument(program, paths, traffic.estimated(paths))
   counts = List.filled(paths.count(), 0)
-  Profiler { program, paths, rewritten, counts }
+  Profiler { program, paths, translation: translate(rewritten), rewritten, counts }
 }
 
 // Moves the probes to the edges that the washes so far have used least, which helps where the guess
 // that `new` made was wrong. The paths keep their numbers and their counts.
 pub fn Profiler.tune(edit self) {
   @rewritten = instrument(@program, @paths, traffic.measured(@paths, @counts))
+  @translation = translate(@rewritten)
 }
 
 fn instrument(
@@ -50,7 +55,7 @@ fn instrument(
 // paths that it finished stay counted.
 pub fn Profiler.run(edit self, edit bay: any Bay, step_limit: Int = machine.no_step_limit) -> Cost
     fails OutOfSteps {
-  machine.run(@rewritten, edit bay, edit @counts, step_limit)
+  engine.run(@translation, @rewritten, edit bay, edit @counts, step_limit)
 }
 
 // The paths are numbered from 0 up to, but not including, this.

@@ -1,0 +1,73 @@
+import random
+
+import ./bytecode { Comparison }
+import ./helpers { ScriptedBay, choose, varied_program, with_any_tree }
+import ./paths { Paths }
+import ./program { Builder, Program }
+import ./translate { translate }
+
+const least = Int.min_value()
+const most = Int.max_value()
+const words: List<Int> = [least, least + 1, -1, 0, 0, 1, 1, 2, 40_000, 1 << 40, most - 1, most]
+
+// Runs the program with both interpreters, under each of the limits.
+fn agrees(edit rng: random.Rng, program: Program, readings: [Int], step_limits: [Int]) -> Bool {
+  paths = Paths.of(program.code, 1 << 30) catch _ { panic("the program is too large") }
+  code = with_any_tree(edit rng, program, paths)
+  translation = translate(code)
+  var counts = List.filled(paths.count(), 0), plain_counts = List.filled(paths.count(), 0)
+  for step_limit in step_limits {
+    var bay = ScriptedBay { readings }, plain_bay = ScriptedBay { readings }
+    cost = some(run(translation, code, edit bay, edit counts, step_limit)) catch _ { none }
+    plain_cost = some(machine.run(code, edit plain_bay, edit plain_counts, step_limit)) catch _ {
+      none
+    }
+
+    if cost != plain_cost or bay.events != plain_bay.events or counts != plain_counts {
+      return false
+    }
+  }
+
+  true
+}
+
+test "it gives the plain interpreter's calls, cost and counts" (seed: u32) {
+  var rng = random.new(seed)
+  for size in [1, 2, 3, 5, 8, 13, 21] {
+    program = varied_program(edit rng, size, words)
+    readings = List.filled_by(100, _ => words[rng.below(words.size)])
+    step_limits = [least, rng.below(50), rng.below(200), 500]
+    expect agrees(edit rng, program, readings, step_limits)
+  }
+}
+
+test "a comparison with a constant is exact at the ends of a word's range" {
+  comparison = each(Comparison.all)
+  var rng = random.new(0)
+  for constant in words {
+    var code = Builder.new()
+    code.sense(:r0, :dirt)
+    code.jump_if(:r0, comparison, constant, "done")
+    code.wait(1)
+    code.label("done")
+    code.halt()
+    for reading in words { expect agrees(edit rng, code.build(), [reading], [most]) }
+  }
+}
+
+test "a run stops at the same jump under every limit, however long its traces are" {
+  length = each(1, 20, 300)
+  var code = Builder.new(), rng = random.new(0)
+  code.label("top")
+  for link in 0..length {
+    code.jump("link{link}")
+    code.label("link{link}")
+  }
+
+  code.wait(1)
+  choose(edit code, "top")
+  code.halt()
+
+  step_limits = List.filled_by(5 * length + 40, limit => limit) + [most]
+  expect agrees(edit rng, code.build(), [1, 1, 1, 1], step_limits)
+}

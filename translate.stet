@@ -1,0 +1,213 @@
+// Translates a rewritten program into ops. ops.stet explains traces, exits and leads.
+
+import ./bytecode { Address, Comparison, Instruction, Operand, Register }
+import ./machine { Cost }
+import ./ops { Entry, Exit, Op, Range, Slot, Sum, Test, Translation }
+
+// A longer trace is cut in two. The engine hands a run over when it's within two traces of its step
+// limit, so this keeps the slow end of such a run short.
+const most_steps_in_a_trace = 256
+
+// An op's exit as the rewritten program sees it: the address that it goes to, and its own lead.
+data Departure { op: u32, address: Address, lead: Cost }
+
+type Translator {
+  code: [Instruction],
+
+  // Whether more than one edge leads to each address.
+  is_join: List<Bool>,
+
+  // These are for the joins, and for the first address of each trace.
+  entries: Map<Address, Entry> = Map(),
+  ops: List<Op> = [],
+  departures: List<Departure> = [],
+  longest_trace: Int = 0,
+
+  // What the trace that's being written has run so far.
+  lead: Cost = Cost { steps: 0, probes: 0 },
+
+  // An op can only take in the next instruction if nothing jumps between them.
+  last_entry: Size = 0,
+}
+
+pub fn translate(code: [Instruction]) -> Translation {
+  var translator = Translator { code, is_join: find_joins(code) }
+  _ = translator.entry_at(0)
+
+  // Each new trace adds its own departures.
+  var linked = 0
+  while translator.departures.get(linked) is some(departure) {
+    translator.link(departure)
+    linked += 1
+  }
+
+  // A run may finish one trace, and then pass over jumps, which have no ops, at the start of
+  // another.
+  margin = 2 * translator.longest_trace
+  Translation { entries: translator.entries.values(), margin, ops: take translator.ops }
+}
+
+fn find_joins(code: [Instruction]) -> List<Bool> {
+  var ways_in = List.filled(code.size, 0)
+  ways_in[0] = 1
+  for address, instruction in code {
+    if instruction.falls_through() { ways_in[address + 1] += 1 }
+    if instruction.target() is some(target) { ways_in[target] += 1 }
+  }
+
+  ways_in.map(ways => ways > 1)
+}
+
+fn Translator.link(edit self, departure: Departure) {
+  entry = @entry_at(departure.address)
+  edit exit = @ops[departure.op].exit() else panic("only an op with an exit has a departure")
+  exit = Exit {
+    target: entry.op,
+    steps: i16(departure.lead.steps - entry.lead.steps),
+    probes: i16(departure.lead.probes - entry.lead.probes),
+  }
+}
+
+// Writes a new trace, unless one already has the address.
+fn Translator.entry_at(edit self, start: Address) -> Entry {
+  if @entries.get(start) is some(entry) { return entry }
+
+  @lead = Cost { steps: 0, probes: 0 }
+  entry = @enter(start)
+  var next = @add_instruction(start)
+  while next is some(address) {
+    if @entries.has(address) or @lead.steps >= most_steps_in_a_trace {
+      @add_exit(:jump(Exit {}), address)
+      break
+    }
+
+    if @is_join[address] { _ = @enter(address) }
+    next = @add_instruction(address)
+  }
+
+  @longest_trace = max(@longest_trace, @lead.steps)
+  entry
+}
+
+fn Translator.enter(edit self, address: Address) -> Entry {
+  entry = Entry { op: u32(@ops.size), address, lead: @lead }
+  @entries[address] = entry
+  @last_entry = @ops.size
+  entry
+}
+
+// Returns the address that the trace goes on to, or none if it ends here.
+fn Translator.add_instruction(edit self, address: Address) -> Address? {
+  instruction = @code[address]
+  if instruction.is_probe() { @lead.probes += 1 } else { @lead.steps += 1 }
+
+  match instruction {
+    :set(register, value) => @ops.push(:set(register, sum_of(value)))
+    :add(register, :constant(value)) => @ops.push(:set(register, plus(register, value)))
+    :add(register, :register(other)) => @ops.push(:add(register, other))
+    :subtract(register, :constant(value)) => @ops.push(:set(register, plus(register, 0 -% value)))
+    :subtract(register, value) => @ops.push(:subtract(register, sum_of(value)))
+    :multiply(register, value) => @ops.push(:multiply(register, sum_of(value)))
+    :sense(register, sensor) => {
+      @ops.push(Op.sense(sensor, Test { register, stay: ops.every_word, exit: Exit {} }))
+    }
+    :drive(actuator, level) => @ops.push(:drive(actuator, sum_of(level)))
+    :wait(seconds) => @ops.push(:wait(sum_of(seconds)))
+    :jump(target) => return target
+    :jump_if(register, comparison, value, target) => {
+      // The spanning tree keeps additions off the busy edges, so one marks the unlikely way.
+      if @code[address + 1] is :path_add(_, _) {
+        return @add_branch(register, comparison, value, stay: target, leave: address + 1)
+      }
+
+      return @add_branch(register, comparison.opposite(), value, stay: address + 1, leave: target)
+    }
+    :halt => {
+      @ops.push(:jump(Exit {
+        target: ops.halted,
+        steps: i16(@lead.steps),
+        probes: i16(@lead.probes),
+      }))
+
+      return none
+    }
+    :path_add(amount, target) => {
+      @ops.push(:path_add(amount))
+      return target
+    }
+    :path_count(offset) => @ops.push(:path_count(offset))
+    :path_restart(offset, start, target) => {
+      @add_exit(:path_restart(offset, start, Exit {}), target)
+      return none
+    }
+  }
+
+  address + 1
+}
+
+// The program goes to `stay` if the comparison holds. Returns where the trace goes on.
+fn Translator.add_branch(
+  edit self,
+  register: Register,
+  comparison: Comparison,
+  value: Operand,
+  stay: Address,
+  leave: Address,
+) -> Address {
+  match value {
+    :register(other) => @add_exit(:compare(register, comparison.opposite(), other, Exit {}), leave)
+    :constant(constant) => {
+      range = range_where(comparison, constant) else return leave
+      if range != ops.every_word { @add_test(register, range, leave) }
+    }
+  }
+
+  stay
+}
+
+// A sensor's op that has just read this register, and has no test yet, takes this one.
+fn Translator.add_test(edit self, register: Register, stay: Range, leave: Address) {
+  if @ops.size > @last_entry
+      and edit @ops[@ops.size - 1].own_test() is some(test)
+      and test.register == register
+      and test.stay == ops.every_word {
+    test.stay = stay
+    @depart(leave)
+  } else {
+    @add_exit(:test(Test { register, stay, exit: Exit {} }), leave)
+  }
+}
+
+// The op's exit is filled in later, by `link`.
+fn Translator.add_exit(edit self, op: Op, address: Address) {
+  @ops.push(op)
+  @depart(address)
+}
+
+fn Translator.depart(edit self, address: Address) {
+  @departures.push(Departure { op: u32(@ops.size - 1), address, lead: @lead })
+}
+
+// The words that compare with the constant in this way, or none if no word does.
+fn range_where(comparison: Comparison, constant: Int) -> Range? {
+  (low, high) = match comparison {
+    :equals => (constant, constant)
+    :differs_from => (constant +% 1, constant -% 1)
+    :below => (Int.min_value(), try constant.checked_sub(1))
+    :at_most => (Int.min_value(), constant)
+    :above => (try constant.checked_add(1), Int.max_value())
+    :at_least => (constant, Int.max_value())
+  }
+
+  span = u64.wrap(high -% low)
+  if span == u64.max_value() { ops.every_word } else { Range { low, span } }
+}
+
+fn sum_of(operand: Operand) -> Sum {
+  match operand {
+    :register(register) => plus(register, 0)
+    :constant(constant) => Sum { slot: ops.zero_slot, constant }
+  }
+}
+
+fn plus(register: Register, constant: Int) -> Sum { Sum { slot: Slot(Int(register)), constant } }
