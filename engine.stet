@@ -6,27 +6,61 @@ import hint
 import ./bay { Bay, Sensor }
 import ./bytecode { Instruction }
 import ./machine { Cost, OutOfSteps, State }
-import ./ops { Exit, Sum, Test, Translation }
+import ./ops { Exit, Op, Sum, Test, Translation }
+import ./tally { Tally }
 
 type Slots = [Int; ops.zero_slot + 1]
 
-// Runs `code` by its translation. Ops don't test the step limit. Each exit makes sure that the
-// limit is still out of reach, and once it isn't, the plain interpreter finishes the run.
+// Runs `code` by its translation. Ops don't test the step limit. They run in stints that stay
+// clear of it, and when there's no room for another, the plain interpreter finishes the run.
 pub fn run(
   translation: Translation,
   code: [Instruction],
   edit bay: any Bay,
-  edit counts: [Int],
+  edit counts: List<Int>,
   step_limit: Int,
 ) -> Cost fails OutOfSteps {
-  hint.no_inline()
-  if step_limit < translation.margin { return machine.run(code, edit bay, edit counts, step_limit) }
-
-  // The steps so far, less the lead, are `budget - fuel`. An exit can give fuel back, up to a lead.
-  budget = min(step_limit, 1 << 62) - translation.margin
-  var at = Progress { fuel: budget }, path = 0
   var slots: Slots = [0; ops.zero_slot + 1]
-  all = translation.ops[..]
+  var next: u32 = 0, path: u32 = 0, cost = Cost { steps: 0, probes: 0 }
+  while step_limit >= cost.steps + translation.margin {
+    allowance = min(step_limit - translation.margin - cost.steps, tally.longest_stint)
+    start = Progress { next, tally: Tally.new(path, allowance) }
+    end = run_stint(translation.ops, start, edit bay, edit counts, edit slots)
+    stint = end.tally.cost(allowance)
+    cost = Cost { steps: cost.steps + stint.steps, probes: cost.probes + stint.probes }
+    (next, path) = (u32(end.next % paused), end.tally.path())
+    if next == ops.halted { return cost }
+  }
+
+  entry = translation.entry_of(next)
+  state = State {
+    next: entry.address,
+    registers: arrays.filled_by(register => slots[register]),
+    path: path +% u32.wrap(entry.lead.path),
+    cost: Cost {
+      steps: cost.steps + entry.lead.cost.steps,
+      probes: cost.probes + entry.lead.cost.probes,
+    },
+  }
+
+  machine.resume(code, state, edit bay, edit counts, step_limit)
+}
+
+// Adding this to `next` ends a stint as a halt does, so its loop needs only one test.
+const paused = 1 << 32
+
+type Progress { next: Size, tally: Tally }
+
+// This has a function to itself so that the processor's registers go to what it needs.
+fn run_stint(
+  all: [Op],
+  start: Progress,
+  edit bay: any Bay,
+  edit counts: List<Int>,
+  edit slots: Slots,
+) -> Progress {
+  hint.no_inline()
+  var at = start
   while at.next < all.size {
     op = all[at.next]
     at.next += 1
@@ -55,35 +89,13 @@ pub fn run(
       :drive(actuator, level) => bay.drive(actuator, value_of(level, slots))
       :wait(seconds) => bay.wait(value_of(seconds, slots))
       :jump(exit) => at.leave(exit)
-      :path_add(amount) => path += amount
-      :path_count(offset) => counts[path + offset] += 1
-      :path_restart(offset, start, exit) => {
-        counts[path + offset] += 1
-        path = start
-        at.leave(exit)
-      }
+      :path_count(offset) => counts[at.tally.path() +% offset] += 1
+      :path_restart(offset, exit) => at.restart(offset, exit, edit counts)
     }
   }
 
-  steps = budget - at.fuel
-  target = u32(at.next % out_of_fuel)
-  if target == ops.halted { return Cost { steps, probes: at.probes } }
-
-  entry = translation.entry_of(target)
-  state = State {
-    next: entry.address,
-    registers: arrays.filled_by(register => slots[register]),
-    path,
-    cost: Cost { steps: steps + entry.lead.steps, probes: at.probes + entry.lead.probes },
-  }
-
-  machine.resume(code, state, edit bay, edit counts, step_limit)
+  at
 }
-
-// Adding this to `next` ends the loop as a halt does, so the loop needs only one test.
-const out_of_fuel = 1 << 32
-
-type Progress { next: Size = 0, fuel: Int, probes: Int = 0 }
 
 inline fn Progress.sense(
   edit self,
@@ -101,13 +113,18 @@ inline fn Progress.check(edit self, test: Test, word: Int) {
   if not test.stay.has(word) { @leave(test.exit) }
 }
 
+inline fn Progress.restart(edit self, offset: u32, exit: Exit, edit counts: List<Int>) {
+  counts[@tally.path() +% offset] += 1
+  @tally.clear_path()
+  @leave(exit)
+}
+
 inline fn Progress.leave(edit self, exit: Exit) {
-  @fuel -= exit.steps
-  @probes += exit.probes
+  @tally.add(exit.gain)
   @next = exit.target
-  if @fuel < 0 {
+  if @tally.is_over() {
     hint.cold_path()
-    @next += out_of_fuel
+    @next += paused
   }
 }
 

@@ -1,6 +1,6 @@
 import random
 
-import ./bytecode { Comparison }
+import ./bytecode { Comparison, Register }
 import ./helpers { ScriptedBay, choose, varied_program, with_any_tree }
 import ./paths { Paths }
 import ./program { Builder, Program }
@@ -70,4 +70,22 @@ test "a run stops at the same jump under every limit, however long its traces ar
 
   step_limits = List.filled_by(5 * length + 40, limit => limit) + [most]
   expect agrees(edit rng, code.build(), [1, 1, 1, 1], step_limits)
+}
+
+test "a run of several stints keeps its path, its cost and its limit" {
+  passes = tally.longest_stint / 2
+  var code = Builder.new(), rng = random.new(each(0..3))
+  code.label("top")
+  code.add(:r1, 1)
+  code.multiply(:r2, 5)
+  code.add(:r2, 1_000_000_007)
+  code.jump_if(:r2, :below, 0, "test")
+  code.add(:r3, 1)
+  code.label("test")
+  code.jump_if(:r1, :below, passes, "top")
+  code.wait(Register.r3)
+  code.halt()
+
+  step_limits = [tally.longest_stint + 20, 2 * tally.longest_stint, most]
+  expect agrees(edit rng, code.build(), [], step_limits)
 }

@@ -23,7 +23,9 @@ pub type Registers = [Int; Register.all.size]
 pub data State {
   next: Address = 0,
   registers: Registers = [0; Register.all.size],
-  path: Int = 0,
+
+  // This wraps around, as a tally's does. Only the sum at the end of a path has to fit.
+  path: u32 = 0,
   cost: Cost = Cost { steps: 0, probes: 0 },
 }
 
@@ -69,17 +71,17 @@ pub fn resume(
       :halt => return Cost { steps: executed - probes, probes }
       :path_add(amount, target) => {
         probes += 1
-        path += amount
+        path +%= u32.wrap(amount)
         next = target
       }
       :path_count(offset) => {
         probes += 1
-        counts[path + offset] += 1
+        counts[path +% u32.wrap(offset)] += 1
       }
       :path_restart(offset, start, target) => {
         probes += 1
-        counts[path + offset] += 1
-        path = start
+        counts[path +% u32.wrap(offset)] += 1
+        path = u32.wrap(start)
         next = target
       }
     }

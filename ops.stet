@@ -2,11 +2,12 @@
 // engine.stet runs them.
 //
 // The ops are laid out in traces. A trace follows the program's likely route, so that going on to
-// the next op costs nothing, and only an Exit has to count the instructions that have run.
+// the next op costs nothing, and only an Exit has to add up what has run.
 
 import ./bay { Actuator, Sensor }
 import ./bytecode { Address, Comparison, Register }
 import ./machine { Cost }
+import ./tally { Gain }
 
 // The machine's registers are followed by one more, which is always 0.
 pub const zero_slot = Register.all.size
@@ -15,9 +16,12 @@ pub type Slot = u8 where it <= zero_slot
 // A slot's word plus a constant. That covers both kinds of operand with no test.
 pub data Sum { slot: Slot, constant: Int }
 
-// A jump to another op. Each op has a lead, which is what its trace has run before it, and the
-// engine's totals leave that out. So an exit adds its own lead, less that of its target.
-pub data Exit { target: u32 = 0, steps: i16 = 0, probes: i16 = 0 }
+// What a trace has run before one of its ops, and the sum of its `path_add` probes. The engine's
+// totals leave this out.
+pub data Lead { cost: Cost = Cost { steps: 0, probes: 0 }, path: Int = 0 }
+
+// A jump to another op. It gains its own lead, less that of its target.
+pub data Exit { target: u32 = 0, gain: Gain = Gain.of(0, Cost { steps: 0, probes: 0 }) }
 
 // The target of an exit that ends the run.
 pub const halted = u32.max_value()
@@ -57,9 +61,10 @@ pub type Op =
   | drive(Actuator, Sum)
   | wait(Sum)
   | jump(Exit)
-  | path_add(Int)
-  | path_count(Int)
-  | path_restart(Int, Int, Exit)
+  // These count the path at the path register plus their offset. A restart then clears the
+  // register.
+  | path_count(u32)
+  | path_restart(u32, Exit)
 
 pub fn Op.sense(sensor: Sensor, test: Test) -> Op {
   match sensor {
@@ -93,13 +98,13 @@ pub fn Op.own_test(self) -> edit Test? {
 // The op's exit, if it has one.
 pub fn Op.exit(self) -> edit Exit? {
   match edit self {
-    :compare(_, _, _, exit) | :jump(exit) | :path_restart(_, _, exit) => exit
+    :compare(_, _, _, exit) | :jump(exit) | :path_restart(_, exit) => exit
     else => (try @own_test()).exit
   }
 }
 
 // An op that exits go to, with the address that it stands for.
-pub data Entry { op: u32, address: Address, lead: Cost }
+pub data Entry { op: u32, address: Address, lead: Lead }
 
 // The entries are in the order of their ops. From any of them, a run takes no more than `margin`
 // steps, lead included, to get to the op that its next exit goes to.

@@ -2,14 +2,16 @@
 
 import ./bytecode { Address, Comparison, Instruction, Operand, Register }
 import ./machine { Cost }
-import ./ops { Entry, Exit, Op, Range, Slot, Sum, Test, Translation }
+import ./ops { Entry, Exit, Lead, Op, Range, Slot, Sum, Test, Translation }
+import ./tally { Gain }
 
 // A longer trace is cut in two. The engine hands a run over when it's within two traces of its step
-// limit, so this keeps the slow end of such a run short.
+// limit, so this keeps the slow end of such a run short. It also keeps each gain within what a
+// tally allows.
 const most_steps_in_a_trace = 256
 
 // An op's exit as the rewritten program sees it: the address that it goes to, and its own lead.
-data Departure { op: u32, address: Address, lead: Cost }
+data Departure { op: u32, address: Address, lead: Lead }
 
 type Translator {
   code: [Instruction],
@@ -24,7 +26,7 @@ type Translator {
   longest_trace: Int = 0,
 
   // What the trace that's being written has run so far.
-  lead: Cost = Cost { steps: 0, probes: 0 },
+  lead: Lead = Lead {},
 
   // An op can only take in the next instruction if nothing jumps between them.
   last_entry: Size = 0,
@@ -61,22 +63,25 @@ fn find_joins(code: [Instruction]) -> List<Bool> {
 fn Translator.link(edit self, departure: Departure) {
   entry = @entry_at(departure.address)
   edit exit = @ops[departure.op].exit() else panic("only an op with an exit has a departure")
-  exit = Exit {
-    target: entry.op,
-    steps: i16(departure.lead.steps - entry.lead.steps),
-    probes: i16(departure.lead.probes - entry.lead.probes),
-  }
+  exit = Exit { target: entry.op, gain: gain_between(departure.lead, entry.lead) }
+}
+
+fn gain_between(own: Lead, target: Lead) -> Gain {
+  Gain.of(own.path - target.path, Cost {
+    steps: own.cost.steps - target.cost.steps,
+    probes: own.cost.probes - target.cost.probes,
+  })
 }
 
 // Writes a new trace, unless one already has the address.
 fn Translator.entry_at(edit self, start: Address) -> Entry {
   if @entries.get(start) is some(entry) { return entry }
 
-  @lead = Cost { steps: 0, probes: 0 }
+  @lead = Lead {}
   entry = @enter(start)
   var next = @add_instruction(start)
   while next is some(address) {
-    if @entries.has(address) or @lead.steps >= most_steps_in_a_trace {
+    if @entries.has(address) or @lead.cost.steps >= most_steps_in_a_trace {
       @add_exit(:jump(Exit {}), address)
       break
     }
@@ -85,7 +90,7 @@ fn Translator.entry_at(edit self, start: Address) -> Entry {
     next = @add_instruction(address)
   }
 
-  @longest_trace = max(@longest_trace, @lead.steps)
+  @longest_trace = max(@longest_trace, @lead.cost.steps)
   entry
 }
 
@@ -99,7 +104,7 @@ fn Translator.enter(edit self, address: Address) -> Entry {
 // Returns the address that the trace goes on to, or none if it ends here.
 fn Translator.add_instruction(edit self, address: Address) -> Address? {
   instruction = @code[address]
-  if instruction.is_probe() { @lead.probes += 1 } else { @lead.steps += 1 }
+  if instruction.is_probe() { @lead.cost.probes += 1 } else { @lead.cost.steps += 1 }
 
   match instruction {
     :set(register, value) => @ops.push(:set(register, sum_of(value)))
@@ -123,21 +128,18 @@ fn Translator.add_instruction(edit self, address: Address) -> Address? {
       return @add_branch(register, comparison.opposite(), value, stay: address + 1, leave: target)
     }
     :halt => {
-      @ops.push(:jump(Exit {
-        target: ops.halted,
-        steps: i16(@lead.steps),
-        probes: i16(@lead.probes),
-      }))
-
+      @ops.push(:jump(Exit { target: ops.halted, gain: gain_between(@lead, Lead {}) }))
       return none
     }
     :path_add(amount, target) => {
-      @ops.push(:path_add(amount))
+      @lead.path += amount
       return target
     }
-    :path_count(offset) => @ops.push(:path_count(offset))
+    :path_count(offset) => @ops.push(:path_count(u32.wrap(@lead.path + offset)))
     :path_restart(offset, start, target) => {
-      @add_exit(:path_restart(offset, start, Exit {}), target)
+      @ops.push(:path_restart(u32.wrap(@lead.path + offset), Exit {}))
+      @lead.path = start
+      @depart(target)
       return none
     }
   }
