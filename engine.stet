@@ -6,7 +6,7 @@ import hint
 import ./bay { Bay, Sensor }
 import ./bytecode { Instruction }
 import ./machine { Cost, OutOfSteps, State }
-import ./ops { Exit, Op, Sum, Test, Translation }
+import ./ops { Drive, Exit, Op, Sum, Test, Translation }
 import ./tally { Tally }
 
 type Slots = [Int; ops.zero_slot + 1]
@@ -87,10 +87,21 @@ fn run_stint(
       :subtract(register, sum) => slots[Int(register)] -%= value_of(sum, slots)
       :multiply(register, sum) => slots[Int(register)] *%= value_of(sum, slots)
       :drive(actuator, level) => bay.drive(actuator, value_of(level, slots))
+      :drive_2(drives) => drive_all(edit bay, drives, slots)
+      :drive_3(drives) => drive_all(edit bay, drives, slots)
+      :drive_4(drives) => {
+        // The compiler turns a loop of four into slower code.
+        drive_all(edit bay, [drives[0], drives[1], drives[2]], slots)
+        drive_all(edit bay, [drives[3]], slots)
+      }
       :wait(seconds) => bay.wait(value_of(seconds, slots))
       :jump(exit) => at.leave(exit)
       :path_count(offset) => counts[at.tally.path() +% offset] += 1
       :path_restart(offset, exit) => at.restart(offset, exit, edit counts)
+      :wait_and_restart(seconds, offset, exit) => {
+        bay.wait(value_of(seconds, slots))
+        at.restart(offset, exit, edit counts)
+      }
     }
   }
 
@@ -125,6 +136,12 @@ inline fn Progress.leave(edit self, exit: Exit) {
   if @tally.is_over() {
     hint.cold_path()
     @next += paused
+  }
+}
+
+inline fn drive_all<n>(edit bay: any Bay, drives: [Drive; n], slots: Slots) {
+  for drive in drives {
+    bay.drive(drive.actuator, slots[drive.slot] +% drive.constant)
   }
 }
 

@@ -36,6 +36,11 @@ pub inline fn Range.has(self, word: Int) -> Bool { u64.wrap(word -% @low) <= @sp
 // Takes the exit unless the register is in the range.
 pub data Test { register: Register, stay: Range, exit: Exit }
 
+// One of several drives that share an op. Its level is like a Sum, but smaller.
+pub data Drive { actuator: Actuator, slot: Slot, constant: i32 }
+
+// Going from op to op costs more than most instructions do, so the usual runs of them have ops of
+// their own.
 pub type Op =
   // Each of these reads its sensor into the test's register, and then makes the test. With an op
   // for each sensor, the bay's own `match` on the sensor is compiled away.
@@ -59,12 +64,16 @@ pub type Op =
   | subtract(Register, Sum)
   | multiply(Register, Sum)
   | drive(Actuator, Sum)
+  | drive_2([Drive; 2])
+  | drive_3([Drive; 3])
+  | drive_4([Drive; 4])
   | wait(Sum)
   | jump(Exit)
   // These count the path at the path register plus their offset. A restart then clears the
   // register.
   | path_count(u32)
   | path_restart(u32, Exit)
+  | wait_and_restart(Sum, u32, Exit)
 
 pub fn Op.sense(sensor: Sensor, test: Test) -> Op {
   match sensor {
@@ -99,6 +108,7 @@ pub fn Op.own_test(self) -> edit Test? {
 pub fn Op.exit(self) -> edit Exit? {
   match edit self {
     :compare(_, _, _, exit) | :jump(exit) | :path_restart(_, exit) => exit
+    :wait_and_restart(_, _, exit) => exit
     else => (try @own_test()).exit
   }
 }

@@ -1,14 +1,17 @@
 // Translates a rewritten program into ops. ops.stet explains traces, exits and leads.
 
+import ./bay { Actuator }
 import ./bytecode { Address, Comparison, Instruction, Operand, Register }
 import ./machine { Cost }
-import ./ops { Entry, Exit, Lead, Op, Range, Slot, Sum, Test, Translation }
+import ./ops { Drive, Entry, Exit, Lead, Op, Range, Slot, Sum, Test, Translation }
 import ./tally { Gain }
 
 // A longer trace is cut in two. The engine hands a run over when it's within two traces of its step
 // limit, so this keeps the slow end of such a run short. It also keeps each gain within what a
 // tally allows.
 const most_steps_in_a_trace = 256
+
+const longest_copied_ending = 6
 
 // An op's exit as the rewritten program sees it: the address that it goes to, and its own lead.
 data Departure { op: u32, address: Address, lead: Lead }
@@ -60,6 +63,21 @@ fn find_joins(code: [Instruction]) -> List<Bool> {
   ways_in.map(ways => ways > 1)
 }
 
+// Whether the code from here soon ends its path at a back edge, with no branch on the way. Each
+// trace that gets to such an ending has its own copy, which saves it an exit.
+fn is_short_ending(code: [Instruction], start: Address) -> Bool {
+  var address = start
+  for _ in 0..longest_copied_ending {
+    match code[address] {
+      :path_restart(_, _, _) => return true
+      :jump_if(_, _, _, _) | :halt => return false
+      else => address = code[address].target() else (address + 1)
+    }
+  }
+
+  false
+}
+
 fn Translator.link(edit self, departure: Departure) {
   entry = @entry_at(departure.address)
   edit exit = @ops[departure.op].exit() else panic("only an op with an exit has a departure")
@@ -81,12 +99,13 @@ fn Translator.entry_at(edit self, start: Address) -> Entry {
   entry = @enter(start)
   var next = @add_instruction(start)
   while next is some(address) {
-    if @entries.has(address) or @lead.cost.steps >= most_steps_in_a_trace {
+    is_shared = @is_join[address] and not is_short_ending(@code, address)
+    if (is_shared and @entries.has(address)) or @lead.cost.steps >= most_steps_in_a_trace {
       @add_exit(:jump(Exit {}), address)
       break
     }
 
-    if @is_join[address] { _ = @enter(address) }
+    if is_shared { _ = @enter(address) }
     next = @add_instruction(address)
   }
 
@@ -107,17 +126,17 @@ fn Translator.add_instruction(edit self, address: Address) -> Address? {
   if instruction.is_probe() { @lead.cost.probes += 1 } else { @lead.cost.steps += 1 }
 
   match instruction {
-    :set(register, value) => @ops.push(:set(register, sum_of(value)))
-    :add(register, :constant(value)) => @ops.push(:set(register, plus(register, value)))
-    :add(register, :register(other)) => @ops.push(:add(register, other))
-    :subtract(register, :constant(value)) => @ops.push(:set(register, plus(register, 0 -% value)))
-    :subtract(register, value) => @ops.push(:subtract(register, sum_of(value)))
-    :multiply(register, value) => @ops.push(:multiply(register, sum_of(value)))
+    :set(register, value) => @add_op(:set(register, sum_of(value)))
+    :add(register, :constant(value)) => @add_op(:set(register, plus(register, value)))
+    :add(register, :register(other)) => @add_op(:add(register, other))
+    :subtract(register, :constant(value)) => @add_op(:set(register, plus(register, 0 -% value)))
+    :subtract(register, value) => @add_op(:subtract(register, sum_of(value)))
+    :multiply(register, value) => @add_op(:multiply(register, sum_of(value)))
     :sense(register, sensor) => {
-      @ops.push(Op.sense(sensor, Test { register, stay: ops.every_word, exit: Exit {} }))
+      @add_op(Op.sense(sensor, Test { register, stay: ops.every_word, exit: Exit {} }))
     }
-    :drive(actuator, level) => @ops.push(:drive(actuator, sum_of(level)))
-    :wait(seconds) => @ops.push(:wait(sum_of(seconds)))
+    :drive(actuator, level) => @add_op(:drive(actuator, sum_of(level)))
+    :wait(seconds) => @add_op(:wait(sum_of(seconds)))
     :jump(target) => return target
     :jump_if(register, comparison, value, target) => {
       // The spanning tree keeps additions off the busy edges, so one marks the unlikely way.
@@ -128,16 +147,16 @@ fn Translator.add_instruction(edit self, address: Address) -> Address? {
       return @add_branch(register, comparison.opposite(), value, stay: address + 1, leave: target)
     }
     :halt => {
-      @ops.push(:jump(Exit { target: ops.halted, gain: gain_between(@lead, Lead {}) }))
+      @add_op(:jump(Exit { target: ops.halted, gain: gain_between(@lead, Lead {}) }))
       return none
     }
     :path_add(amount, target) => {
       @lead.path += amount
       return target
     }
-    :path_count(offset) => @ops.push(:path_count(u32.wrap(@lead.path + offset)))
+    :path_count(offset) => @add_op(:path_count(u32.wrap(@lead.path + offset)))
     :path_restart(offset, start, target) => {
-      @ops.push(:path_restart(u32.wrap(@lead.path + offset), Exit {}))
+      @add_op(:path_restart(u32.wrap(@lead.path + offset), Exit {}))
       @lead.path = start
       @depart(target)
       return none
@@ -160,29 +179,55 @@ fn Translator.add_branch(
     :register(other) => @add_exit(:compare(register, comparison.opposite(), other, Exit {}), leave)
     :constant(constant) => {
       range = range_where(comparison, constant) else return leave
-      if range != ops.every_word { @add_test(register, range, leave) }
+      if range != ops.every_word {
+        @add_exit(:test(Test { register, stay: range, exit: Exit {} }), leave)
+      }
     }
   }
 
   stay
 }
 
-// A sensor's op that has just read this register, and has no test yet, takes this one.
-fn Translator.add_test(edit self, register: Register, stay: Range, leave: Address) {
-  if @ops.size > @last_entry
-      and edit @ops[@ops.size - 1].own_test() is some(test)
-      and test.register == register
-      and test.stay == ops.every_word {
-    test.stay = stay
-    @depart(leave)
+fn Translator.add_op(edit self, op: Op) {
+  if @ops.size > @last_entry and merged(@ops[@ops.size - 1], op) is some(both) {
+    @ops[@ops.size - 1] = both
   } else {
-    @add_exit(:test(Test { register, stay, exit: Exit {} }), leave)
+    @ops.push(op)
   }
+}
+
+// The one op that does what these two do in turn, if there is one.
+fn merged(first: Op, second: Op) -> Op? {
+  match second {
+    :test(test) => {
+      var both = first
+      edit own = try both.own_test()
+      if own.register != test.register or own.stay != ops.every_word { return none }
+      own = test
+      both
+    }
+    :drive(actuator, level) => {
+      last = try small_drive(actuator, level)
+      match first {
+        :drive(other, other_level) => :drive_2([try small_drive(other, other_level), last])
+        :drive_2([a, b]) => :drive_3([a, b, last])
+        :drive_3([a, b, c]) => :drive_4([a, b, c, last])
+        else => none
+      }
+    }
+    :path_restart(offset, exit) if first is :wait(seconds) =>
+      :wait_and_restart(seconds, offset, exit)
+    else => none
+  }
+}
+
+fn small_drive(actuator: Actuator, level: Sum) -> Drive? {
+  Drive { actuator, slot: level.slot, constant: try i32.of(level.constant) }
 }
 
 // The op's exit is filled in later, by `link`.
 fn Translator.add_exit(edit self, op: Op, address: Address) {
-  @ops.push(op)
+  @add_op(op)
   @depart(address)
 }
 
