@@ -79,6 +79,11 @@ pub fn Numbering.path_count(self) -> Int { @nodes[@nodes.size - 1].path_count }
 // The value of one of a node's edges.
 pub fn Numbering.value(self, node: Size, choice: Size) -> Int { @nodes[node].edges[choice].value }
 
+// The edge that a path takes from a node, if its values from there on add up to `rest`.
+pub fn Numbering.choice_at(self, node: Size, rest: Int) -> Int {
+  @nodes[node].edges.partition_point(edge => edge.value <= rest) - 1
+}
+
 // Adds up the values along a path. Returns none if the choices aren't a whole path.
 pub fn Numbering.encode(self, choices: [Size]) -> Int? {
   claim never panics

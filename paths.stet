@@ -17,7 +17,7 @@ pub type Ending = halt | back_edge(Address)
 pub data Path { beginning: Beginning, blocks: List<Address>, ending: Ending }
 
 // An edge out of the entry node.
-data Entrance { beginning: Beginning, block: Size }
+pub data Entrance { beginning: Beginning, block: Size }
 
 pub type Paths { pub readonly blocks: List<Block>, entrances: List<Entrance>, numbering: Numbering }
 
@@ -60,6 +60,14 @@ pub fn Paths.exit_value(self, block: Size, choice: Size) -> Int { @numbering.val
 pub fn Paths.restart_value(self, header: Size) -> Int {
   choice = 1 + @entrances[1..].partition_point(entrance => entrance.block > header)
   @numbering.value(@blocks.size, choice)
+}
+
+// Where the path with this number begins, and what the values of its exits add up to.
+pub fn Paths.entrance_of(self, number: Int) -> (Entrance, Int) {
+  require 0 <= number < @count()
+
+  choice = @numbering.choice_at(@blocks.size, number)
+  (@entrances[choice], number - @numbering.value(@blocks.size, choice))
 }
 
 pub fn Paths.decode(self, number: Int) -> Path {

@@ -4,6 +4,7 @@
 import ./bay { Bay }
 import ./bytecode { Instruction }
 import ./engine
+import ./legend { Legend }
 import ./machine { Cost, OutOfSteps }
 import ./numbering { PathLimit, TooManyPaths }
 import ./ops { Translation }
@@ -20,6 +21,7 @@ pub const default_path_limit = 1 << 20
 pub type Profiler {
   program: Program,
   paths: Paths,
+  legend: Legend,
   rewritten: List<Instruction>,
   translation: Translation,
 
@@ -32,7 +34,14 @@ pub fn Profiler.new(program: Program, path_limit: PathLimit = default_path_limit
   paths = Paths.of(program.code, path_limit)
   rewritten = instrument(program, paths, traffic.estimated(paths))
   counts = List.filled(paths.count(), 0)
-  Profiler { program, paths, translation: translate(rewritten), rewritten, counts }
+  Profiler {
+    legend: Legend.of(program, paths),
+    program,
+    paths,
+    translation: translate(rewritten),
+    rewritten,
+    counts,
+  }
 }
 
 // Moves the probes to the edges that the washes so far have used least, which helps where the guess
@@ -85,18 +94,7 @@ pub fn Profiler.unexercised(self) -> List<Int> {
 pub fn Profiler.describe(self, number: Int) -> Text {
   require 0 <= number < @path_count()
 
-  path = @path(number)
-  beginning = match path.beginning {
-    :start => "start"
-    :after_back_edge => "again"
-  }
-
-  ending: Text = match path.ending {
-    :halt => "halt"
-    :back_edge(header) => "back to {@program.name_of(header)}"
-  }
-
-  "{beginning} > {path.blocks.map(block => @program.name_of(block)).join(" > ")} > {ending}"
+  @legend.describe(@program, @paths, number)
 }
 
 // The rewritten program, with one line for each instruction.

@@ -1,6 +1,6 @@
 import random
 
-import ./helpers { ScriptedBay, choose, random_bay, random_program, soap_and_rinse }
+import ./helpers { ScriptedBay, choose, random_bay, random_program, soap_and_rinse, varied_program }
 import ./program { Builder }
 import ./reference { Reference }
 
@@ -90,5 +90,49 @@ test "the counts match a block-by-block trace, even if runs are stopped or probe
     expect profiler.unexercised()
       == never_traced.filter_map(path => profiler.number_of(path)).sorted()
     expect profiler.unexercised().size == never_traced.size
+  }
+}
+
+fn Profiler.plain_description(self, number: Int) -> Text {
+  path = @path(number)
+  beginning = match path.beginning {
+    :start => "start"
+    :after_back_edge => "again"
+  }
+
+  ending: Text = match path.ending {
+    :halt => "halt"
+    :back_edge(header) => "back to {@program.name_of(header)}"
+  }
+
+  "{beginning} > {path.blocks.map(block => @program.name_of(block)).join(" > ")} > {ending}"
+}
+
+test "a description names the blocks that its number decodes to" (seed: u32) {
+  var rng = random.new(seed)
+  for size in [1, 2, 3, 5, 8, 13, 21] {
+    profiler = Profiler.new(varied_program(edit rng, size, [0]))
+    for number in 0..min(profiler.path_count(), 200) {
+      expect profiler.describe(number) == profiler.plain_description(number)
+    }
+  }
+}
+
+test "a label can be empty, long or in any script, and a block can have none" {
+  name = each("", "rinçage", "é".repeat(32), "é".repeat(33), "x".repeat(1000))
+  var code = Builder.new()
+  choose(edit code, "middle")
+  code.wait(1)
+  code.label(name)
+  choose(edit code, "done")
+  choose(edit code, name)
+  code.label("middle")
+  choose(edit code, name)
+  code.label("done")
+  code.halt()
+
+  profiler = Profiler.new(code.build())
+  for number in 0..profiler.path_count() {
+    expect profiler.describe(number) == profiler.plain_description(number)
   }
 }
