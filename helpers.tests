@@ -137,3 +137,7 @@ pub fn with_any_tree(edit rng: random.Rng, program: Program, paths: Paths) -> Li
   probes = placement.place_probes(paths, placement.spanning_tree(edges))
   rewrite.rewrite(program.code, paths.blocks, probes)
 }
+
+// The first seed whose dirt a lane gets wrong, and what it should be.
+pub const doubtful_seed = 158_049_669
+pub const doubtful_dirt = 4

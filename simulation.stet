@@ -12,11 +12,11 @@ pub const tunnel_length = 300
 
 // Equipment can't run backward or above full power, whatever a program asks of it. The conveyor
 // moves a decimeter a second for each 10.
-const full_power = 100
+internal const full_power = 100
 
 // Whatever was going to happen in the bay has happened after this many seconds, so a longer wait is
 // no different.
-const settling_time = 3600
+internal const settling_time = 3600
 
 // A time that no visit reaches.
 const not_today = Int.max_value()
@@ -25,6 +25,7 @@ type Level = u8 where it <= full_power
 type Centimeters = u16 where it <= tunnel_length * 10
 
 // One customer's visit, with its vehicle, its weather and its mishaps.
+// bays.stet has the same simulation in vectors, so change the two together.
 pub type SimulatedBay {
   rng: random.Rng,
   package: Int,

@@ -1,0 +1,115 @@
+// A simulated bay in each lane. It has to behave exactly as simulation.stet's SimulatedBay does,
+// so change the two together.
+
+import cpu/simd512
+
+import ./bay { Actuator, Sensor }
+import ./dice { Dice }
+import ./lanes { Lane, Mask, Row, assign, every_lane, lane_count, row_of }
+import ./simulation { full_power, settling_time, tunnel_length }
+
+// The clock stops at the settling time, so it never gets to this.
+const not_today = i16.max_value()
+
+const zeros: Row = [0; lane_count]
+
+pub type Bays {
+  dice: Dice = Dice.new(),
+  package: Row = zeros,
+  height: Row = zeros,
+  dirt: Row = zeros,
+  roof_rack: Row = zeros,
+  open_bed: Row = zeros,
+  air_temperature: Row = zeros,
+  soap_left: Row = zeros,
+  now: Row = zeros,
+  ready_at: Row = zeros,
+  exit_clear_at: Row = zeros,
+  emergency_at: Row = zeros,
+  moved: Row = zeros,
+  levels: [Row; Actuator.all.size] = [zeros; Actuator.all.size],
+}
+
+// They have no visits until `admit`.
+pub fn Bays.new() -> Bays { Bays {} }
+
+// Starts a new visit in each lane, with consecutive seeds.
+pub simd fn Bays.admit(edit self, first_seed: Int) {
+  simd512.enable()
+  @dice.seed(first_seed)
+  large = @dice.chance(every_lane, 0.3)
+  @package = @dice.below(every_lane, 3)
+  @height = @between(~large, 130, 175)
+  assign(edit @height, large, @between(large, 175, 232))
+  @dirt = @between(every_lane, 0, 100)
+  @roof_rack = ones_in(@dice.chance(every_lane, 0.1))
+  @open_bed = ones_in(@dice.chance(large, 0.3))
+  @air_temperature = @between(every_lane, -8, 35)
+  @soap_left = @between(every_lane, 0, 100)
+  @ready_at = @below_or(~@dice.chance(every_lane, 0.01), 15, 600)
+  @exit_clear_at = @below_or(@dice.chance(every_lane, 0.05), 240, 0)
+  @emergency_at = @below_or(@dice.chance(every_lane, 0.005), 150, not_today)
+  @now = zeros
+  @moved = zeros
+  for edit level in @levels { level = zeros }
+}
+
+inline fn Bays.between(edit self, mask: Mask, low: i16, high: i16) -> Row {
+  numbers = @dice.below(mask, u8(high - low + 1))
+  row_of(lane => low + numbers[lane])
+}
+
+inline fn Bays.below_or(edit self, mask: Mask, limit: u8, otherwise: i16) -> Row {
+  var row: Row = [otherwise; lane_count]
+  assign(edit row, mask, @dice.below(mask, limit))
+  row
+}
+
+inline fn ones_in(mask: Mask) -> Row {
+  row_of(lane => if lanes.has(mask, lane) { 1 } else { 0 })
+}
+
+// False if a random number may have been wrong, and so anything that came of it.
+pub fn Bays.is_sure(self) -> Bool { @dice.is_sure() }
+
+// Only the readings of the mask's lanes mean anything.
+pub inline fn Bays.sense(edit self, mask: Mask, sensor: Sensor) -> Row {
+  match sensor {
+    :package => @package
+    :height => @height
+    :dirt => @dirt
+    :roof_rack => @roof_rack
+    :open_bed => @open_bed
+    :air_temperature => @air_temperature
+    :soap_left => @soap_left
+    :water_pressure => {
+      noise = @dice.below(mask, 20)
+      row_of(lane => 100 - @level(:water, lane) / 4 - noise[lane])
+    }
+    :car_ready => row_of(lane => if @now[lane] >= @ready_at[lane] { 1 } else { 0 })
+    :position => row_of(lane => @moved[lane] / 10)
+    :brush_load => {
+      noise = @dice.below(mask, 34)
+      row_of(lane => (@level(:top_brush, lane) + @level(:side_brushes, lane)) / 3 + noise[lane])
+    }
+    :exit_blocked => row_of(lane => if @now[lane] < @exit_clear_at[lane] { 1 } else { 0 })
+    :emergency_stop => row_of(lane => if @now[lane] >= @emergency_at[lane] { 1 } else { 0 })
+  }
+}
+
+inline fn Bays.level(self, actuator: Actuator, lane: Lane) -> i16 { @levels[Int(actuator)][lane] }
+
+pub inline fn Bays.drive(edit self, mask: Mask, actuator: Actuator, levels: Row) {
+  assign(edit @levels[Int(actuator)], mask, row_of(lane => levels[lane].clamp(0, full_power)))
+}
+
+pub inline fn Bays.wait(edit self, mask: Mask, seconds: Row) {
+  elapsed = row_of(lane => seconds[lane].clamp(0, settling_time))
+  moving = mask & lanes.lanes_where(lane => @now[lane] >= @ready_at[lane])
+  moved = row_of(lane => {
+    i16(min(@moved[lane] + i32(@level(:conveyor, lane)) * elapsed[lane], tunnel_length * 10))
+  })
+
+  assign(edit @moved, moving, moved)
+  assign(edit @now, mask, row_of(lane => min(@now[lane] + elapsed[lane], settling_time)))
+}

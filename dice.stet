@@ -1,0 +1,92 @@
+// A random number generator for each lane, which gives the numbers that `random.new(seed)` does.
+// That is xoshiro256**, seeded by SplitMix64, and `random` promises to keep it.
+
+import ./lanes { Lane, Mask, Row, lane_count }
+
+// A vector holds this many words. The compiler does best with loops over one vector at a time.
+const width = 8
+const parts = lane_count / width
+
+type Words = [u64; lane_count]
+
+pub type Dice {
+  a: Words = [0; lane_count],
+  b: Words = [0; lane_count],
+  c: Words = [0; lane_count],
+  d: Words = [0; lane_count],
+
+  // Bit 32 of one of these is set once `below` may have given a wrong number.
+  doubts: [u64; width] = [0; width],
+}
+
+pub fn Dice.new() -> Dice { Dice {} }
+
+// The lanes get consecutive seeds.
+pub inline fn Dice.seed(edit self, first_seed: Int) {
+  @doubts = [0; width]
+  for part in 0..parts {
+    for k in 0..width {
+      lane = part * width + k
+      seed = u64.wrap(first_seed) +% u64(lane)
+      @a[lane] = split_mix(seed, 1)
+      @b[lane] = split_mix(seed, 2)
+      @c[lane] = split_mix(seed, 3)
+      @d[lane] = split_mix(seed, 4)
+    }
+  }
+}
+
+inline fn split_mix(seed: u64, turn: u64) -> u64 {
+  var word = seed +% turn *% 0x9e37_79b9_7f4a_7c15
+  word = (word ^ (word >> 30)) *% 0xbf58_476d_1ce4_e5b9
+  word = (word ^ (word >> 27)) *% 0x94d0_49bb_1331_11eb
+  word ^ (word >> 31)
+}
+
+// The lane's next 64 bits. It moves on from them only if it's in the mask.
+inline fn Dice.next(edit self, mask: Mask, lane: Lane) -> u64 {
+  is_drawn = lanes.has(mask, lane)
+  (a, b, c, d) = (@a[lane], @b[lane], @c[lane], @d[lane])
+  @a[lane] = if is_drawn { a ^ d ^ b } else { a }
+  @b[lane] = if is_drawn { b ^ c ^ a } else { b }
+  @c[lane] = if is_drawn { c ^ a ^ (b <<% 17) } else { c }
+  @d[lane] = if is_drawn { (d ^ b).rotate_left(45) } else { d }
+  (b *% 5).rotate_left(7) *% 9
+}
+
+// Returns those of the mask's lanes for which `Rng.chance` would be true.
+pub inline fn Dice.chance(edit self, mask: Mask, probability: F64) -> Mask {
+  threshold = u64((probability * F64(1 << 53)).ceil().to_int_clamped(0, 1 << 53))
+  var hits: Mask = 0
+  for part in 0..parts {
+    var part_hits: u8 = 0
+    for k in 0..width {
+      is_hit = (@next(mask, part * width + k) >> 11) < threshold
+      part_hits |= if is_hit { u8(1) << k } else { 0 }
+    }
+
+    hits |= u32(part_hits) << (part * width)
+  }
+
+  hits & mask
+}
+
+// `Rng.below` takes the top word of the limit times 64 random bits, and draws again if the bottom
+// word is tiny. This multiplies only the top 32 bits, which leaves out less than `limit`. That
+// makes no difference unless a multiple of 2^32 is within reach, as it is about once in 10^8 draws.
+pub inline fn Dice.below(edit self, mask: Mask, limit: u8) -> Row {
+  var numbers: Row = [0; lane_count]
+  for part in 0..parts {
+    for k in 0..width {
+      lane = part * width + k
+      product = (@next(mask, lane) >> 32) * u64(limit)
+      numbers[lane] = i16(product >> 32)
+      @doubts[k] |= (product -% 1) ^ (product + u64(limit))
+    }
+  }
+
+  numbers
+}
+
+// Whether every number since `seed` is certain to be right.
+pub fn Dice.is_sure(self) -> Bool { @doubts.all(doubt => doubt & (1 << 32) == 0) }
