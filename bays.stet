@@ -5,13 +5,11 @@ import cpu/simd512
 
 import ./bay { Actuator, Sensor }
 import ./dice { Dice }
-import ./lanes { Lane, Mask, Row, assign, every_lane, lane_count, row_of }
+import ./lanes { Lane, Mask, Row, assign, every_lane, lane_count, row_of, zeros }
 import ./simulation { full_power, settling_time, tunnel_length }
 
 // The clock stops at the settling time, so it never gets to this.
 const not_today = i16.max_value()
-
-const zeros: Row = [0; lane_count]
 
 pub type Bays {
   dice: Dice = Dice.new(),

@@ -26,8 +26,7 @@ pub fn run(
     allowance = min(step_limit - translation.margin - cost.steps, tally.longest_stint)
     start = Progress { next, tally: Tally.new(path, allowance) }
     end = run_stint(translation.ops, start, edit bay, edit counts, edit slots)
-    stint = end.tally.cost(allowance)
-    cost = Cost { steps: cost.steps + stint.steps, probes: cost.probes + stint.probes }
+    cost = cost.plus(end.tally.cost(allowance))
     (next, path) = (u32(end.next % paused), end.tally.path())
     if next == ops.halted { return cost }
   }
@@ -37,10 +36,7 @@ pub fn run(
     next: entry.address,
     registers: arrays.filled_by(register => slots[register]),
     path: path +% u32.wrap(entry.lead.path),
-    cost: Cost {
-      steps: cost.steps + entry.lead.cost.steps,
-      probes: cost.probes + entry.lead.cost.probes,
-    },
+    cost: cost.plus(entry.lead.cost),
   }
 
   machine.resume(code, state, edit bay, edit counts, step_limit)

@@ -8,6 +8,8 @@ pub const lane_count = 32
 pub type Lane = masks.Lane32
 pub type Row = [i16; lane_count]
 
+pub const zeros: Row = [0; lane_count]
+
 // A bit for each lane that takes part in a step. The others have to be left as they are.
 pub type Mask = u32
 
@@ -25,7 +27,7 @@ pub inline fn lanes_where(holds: fn(Lane) -> Bool) -> Mask {
 }
 
 pub inline fn row_of(value: fn(Lane) -> i16) -> Row {
-  var row: Row = [0; lane_count]
+  var row = zeros
   for lane in 0..lane_count { row[lane] = value(lane) }
   row
 }

@@ -8,6 +8,10 @@ pub const no_step_limit = Int.max_value()
 // How many instructions a run executed. Steps are the program's own, and probes are the profiler's.
 pub data Cost { steps: Int, probes: Int }
 
+pub inline fn Cost.plus(self, other: Cost) -> Cost {
+  Cost { steps: @steps + other.steps, probes: @probes + other.probes }
+}
+
 // The run was stopped before it halted, and the bay is as the program left it.
 pub data OutOfSteps { step_limit: Int }
 

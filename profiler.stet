@@ -2,18 +2,15 @@
 // counts.
 
 import ./bay { Bay }
-import ./bytecode { Instruction }
-import ./engine
+import ./bytecode
+import ./washes as simulated
+import ./instrumented { Instrumented }
 import ./legend { Legend }
 import ./machine { Cost, OutOfSteps }
 import ./numbering { PathLimit, TooManyPaths }
-import ./ops { Translation }
 import ./paths { Path, Paths }
-import ./placement
 import ./program { Program }
-import ./rewrite
 import ./traffic
-import ./translate { translate }
 
 // The counters for this many paths take 8 MiB.
 pub const default_path_limit = 1 << 20
@@ -22,8 +19,7 @@ pub type Profiler {
   program: Program,
   paths: Paths,
   legend: Legend,
-  rewritten: List<Instruction>,
-  translation: Translation,
+  instrumented: Instrumented,
 
   // How often each path has run, by its number.
   pub readonly counts: List<Int>,
@@ -32,39 +28,38 @@ pub type Profiler {
 pub fn Profiler.new(program: Program, path_limit: PathLimit = default_path_limit) -> Profiler
     fails TooManyPaths {
   paths = Paths.of(program.code, path_limit)
-  rewritten = instrument(program, paths, traffic.estimated(paths))
+  instrumented = Instrumented.of(program, paths, traffic.estimated(paths))
+  legend = Legend.of(program, paths)
   counts = List.filled(paths.count(), 0)
-  Profiler {
-    legend: Legend.of(program, paths),
-    program,
-    paths,
-    translation: translate(rewritten),
-    rewritten,
-    counts,
-  }
+  Profiler { program, paths, legend, instrumented, counts }
 }
 
 // Moves the probes to the edges that the washes so far have used least, which helps where the guess
 // that `new` made was wrong. The paths keep their numbers and their counts.
 pub fn Profiler.tune(edit self) {
-  @rewritten = instrument(@program, @paths, traffic.measured(@paths, @counts))
-  @translation = translate(@rewritten)
-}
-
-fn instrument(
-  program: Program,
-  paths: Paths,
-  busiest_first: [placement.Edge],
-) -> List<Instruction> {
-  probes = placement.place_probes(paths, placement.spanning_tree(busiest_first))
-  rewrite.rewrite(program.code, paths.blocks, probes)
+  @instrumented = Instrumented.of(@program, @paths, traffic.measured(@paths, @counts))
 }
 
 // Runs one wash just as `Program.run` would, and counts its paths. If it runs out of steps, the
 // paths that it finished stay counted.
 pub fn Profiler.run(edit self, edit bay: any Bay, step_limit: Int = machine.no_step_limit) -> Cost
     fails OutOfSteps {
-  engine.run(@translation, @rewritten, edit bay, edit @counts, step_limit)
+  @instrumented.run(edit bay, edit @counts, step_limit)
+}
+
+// Runs a wash in `SimulatedBay.new(seed)` for each of `washes` consecutive seeds, and returns their
+// total cost. The counts come out as they would from `run`, but many times sooner. If any wash runs
+// out of steps, the others still run, and then it fails.
+pub fn Profiler.simulate(
+  edit self,
+  first_seed: Int,
+  washes: Size,
+  step_limit: Int = machine.no_step_limit,
+) -> Cost fails OutOfSteps {
+  require washes == 0 or first_seed <= Int.max_value() - (washes - 1)
+
+  simulated.run(@instrumented, first_seed, washes, step_limit, edit @counts)
+    else fail OutOfSteps { step_limit }
 }
 
 // The paths are numbered from 0 up to, but not including, this.
@@ -98,4 +93,4 @@ pub fn Profiler.describe(self, number: Int) -> Text {
 }
 
 // The rewritten program, with one line for each instruction.
-pub fn Profiler.listing(self) -> Text { bytecode.listing(@rewritten) }
+pub fn Profiler.listing(self) -> Text { bytecode.listing(@instrumented.code) }

@@ -3,6 +3,7 @@ import random
 import ./helpers { ScriptedBay, choose, random_bay, random_program, soap_and_rinse, varied_program }
 import ./program { Builder }
 import ./reference { Reference }
+import ./simulation { SimulatedBay }
 
 test "a wash counts a path for each time around its loop, and counts add up over washes" {
   var profiler = Profiler.new(soap_and_rinse())
@@ -135,4 +136,45 @@ test "a label can be empty, long or in any script, and a block can have none" {
   for number in 0..profiler.path_count() {
     expect profiler.describe(number) == profiler.plain_description(number)
   }
+}
+
+// Returns whether `simulate` gives the cost, the failure and the counts that a loop of `run` does.
+fn simulates_alike(program: Program, first_seed: Int, washes: Size, step_limit: Int) -> Bool {
+  var together = Profiler.new(program) catch _ { panic("the program is too large") }
+  var apart = copy together, total: Cost? = Cost { steps: 0, probes: 0 }
+  for wash in 0..washes {
+    var bay = SimulatedBay.new(first_seed + wash)
+    cost = some(apart.run(edit bay, step_limit)) catch _ { none }
+    total = if total is some(a) and cost is some(b) { a.plus(b) } else { none }
+  }
+
+  cost = some(together.simulate(first_seed, washes, step_limit)) catch _ { none }
+  cost == total and together.counts == apart.counts
+}
+
+test "simulating many washes is the same as running each" (seed: i32) {
+  var rng = random.new(seed)
+  constants: List<Int> = [-1, 0, 1, 2, 17, 50, 90, if rng.below(4) == 0 { 1 << 40 } else { 30_000 }]
+  for size in [2, 8, 21] {
+    program = varied_program(edit rng, size, constants)
+    expect simulates_alike(program, seed, rng.below(70), rng.below(150))
+  }
+}
+
+test "if some simulated washes are stopped, the others still count" {
+  var code = Builder.new()
+  code.sense(:r0, :dirt)
+  code.label("spin")
+  code.jump_if(:r0, :equals, 0, "spin")
+  code.halt()
+
+  var profiler = Profiler.new(code.build())
+  expect profiler.simulate(0, 2000, 50) fails OutOfSteps { step_limit: 50 }
+  expect simulates_alike(code.build(), 0, 2000, 50)
+}
+
+test "any run of seeds can be simulated" {
+  washes = each(0, 1, 16, 513, 1100)
+  first_seed = each(Int.min_value(), -20, Int.max_value() - max(washes - 1, 0))
+  expect simulates_alike(choices_in_a_row(3), first_seed, washes, 100)
 }

@@ -1,4 +1,4 @@
-// Runs 100,000 washes three ways: as written, rewritten, and under the slow trace.
+// Runs 100,000 washes four ways: as written, rewritten, in batches, and under the slow trace.
 
 import ../bay { Actuator, Bay, Sensor }
 import ../demo/controller
@@ -51,6 +51,12 @@ fn main() {
 
     steps += plain.steps
     probes += probed.probes
+  }
+
+  var batched = Profiler.new(program)
+  cost = batched.simulate(0, washes, step_limit)
+  if cost.steps != steps or cost.probes != probes or batched.counts != profiler.counts {
+    panic("simulating the washes together changed them")
   }
 
   all_paths = reference.all_paths()
