@@ -169,12 +169,12 @@ test "if some simulated washes are stopped, the others still count" {
   code.halt()
 
   var profiler = Profiler.new(code.build())
-  expect profiler.simulate(0, 2000, 50) fails OutOfSteps { step_limit: 50 }
-  expect simulates_alike(code.build(), 0, 2000, 50)
+  expect profiler.simulate(0, 2500, 50) fails OutOfSteps { step_limit: 50 }
+  expect simulates_alike(code.build(), 0, 2500, 50)
 }
 
 test "any run of seeds can be simulated" {
-  washes = each(0, 1, 16, 513, 1100)
+  washes = each(0, 1, 16, 513, 1100, 2048, 3500)
   first_seed = each(Int.min_value(), -20, Int.max_value() - max(washes - 1, 0))
   expect simulates_alike(choices_in_a_row(3), first_seed, washes, 100)
 }

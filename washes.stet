@@ -1,4 +1,7 @@
-// Runs many simulated washes: in batches where it can, and otherwise one at a time.
+// Runs many simulated washes on all the cores: in batches where it can, and otherwise one at a
+// time.
+
+import parallel
 
 import ./batch { Batch, batch_size }
 import ./instrumented { Instrumented }
@@ -8,9 +11,63 @@ import ./simulation { SimulatedBay }
 // Fewer washes than this don't repay the start of a batch.
 const smallest_batch = 16
 
+// Each core needs counters of its own while it runs a part. So a part has to have enough washes to
+// repay making and reading those, and a program with very many paths stays on one core.
+const most_parts = 16
+const smallest_part = 2 * batch_size
+const most_paths_for_each_wash = 16
+const most_paths_to_copy = 1 << 22
+
+// What a part cost, and the count of each path that it ran.
+data Part { cost: Cost?, counts: List<(u32, Int)> }
+
 // Runs the washes of consecutive seeds, and counts their paths. Returns their total cost, or none
 // if any of them ran out of steps.
 pub fn run(
+  program: Instrumented,
+  first_seed: Int,
+  washes: Size,
+  step_limit: Int,
+  edit counts: List<Int>,
+) -> Cost? {
+  part_count = min(washes / max(smallest_part, counts.size / most_paths_for_each_wash), most_parts)
+  if part_count < 2 or counts.size > most_paths_to_copy {
+    return on_one_core(program, first_seed, washes, step_limit, edit counts)
+  }
+
+  path_count = counts.size
+  parts = parallel.filled_by(part_count, part => {
+    start = part_start(part, part_count, washes)
+    size = part_start(part + 1, part_count, washes) - start
+    var own_counts = List.filled(path_count, 0)
+    cost = on_one_core(program, first_seed + start, size, step_limit, edit own_counts)
+    Part { cost, counts: without_zeros(own_counts) }
+  })
+
+  var total: Cost? = Cost { steps: 0, probes: 0 }
+  for part in parts {
+    total = sum(total, part.cost)
+    for (number, count) in part.counts { counts[number] += count }
+  }
+
+  total
+}
+
+// Shares the batches out evenly, so that only the last part has one that isn't full.
+fn part_start(part: Int, part_count: Int, washes: Size) -> Size {
+  min(washes.ceil_div(batch_size) * part / part_count * batch_size, washes)
+}
+
+fn without_zeros(counts: [Int]) -> List<(u32, Int)> {
+  var found = List<(u32, Int)>()
+  for number, count in counts {
+    if count != 0 { found.push((u32(number), count)) }
+  }
+
+  found
+}
+
+fn on_one_core(
   program: Instrumented,
   first_seed: Int,
   washes: Size,
