@@ -11,14 +11,20 @@ import masks
 import cpu/simd512
 
 import ./bays { Bays }
-import ./bytecode { Comparison, Instruction, Operand, Register }
-import ./lanes { Mask, Row, assign, lane_count, lanes_where, row_of }
+import ./bytecode { Instruction, Operand, Register }
+import ./lanes { Lane, Mask, Row, assign, lane_count, lanes_where, row_of }
 import ./machine { Cost }
 import ./routes { Stage }
 
 const most_groups = 16
 pub const batch_size = most_groups * lane_count
 
+// A unit of effort takes about as long as a step of one wash on its own does. Each group that runs
+// an instruction takes one, and these come on top, however few washes are left.
+const effort_of_a_block = 12
+const effort_of_an_instruction = 4
+
+type GroupCount = Int where 0 <= it <= most_groups
 type BatchSize = Int where 1 <= it <= batch_size
 
 // The washes that share a vector.
@@ -41,6 +47,9 @@ data Pass { cost: Cost, longest: Int }
 // Only its memory is kept from one run to the next.
 pub type Batch {
   groups: List<Group> = [],
+
+  // The washes that are still going are all in this many groups, at the start of the list.
+  groups_in_use: GroupCount = 0,
   starts: List<Start> = [],
   next_starts: List<Start> = [],
   trails: List<Trail> = [],
@@ -94,9 +103,10 @@ fn Batch.attempt(
     cost = cost.plus(pass.cost)
     most_steps += pass.longest
 
-    // A unit of effort takes about as long as a step of one wash on its own does.
-    is_wasteful = effort > cost.steps
+    // Giving up throws away the work so far, so it's only for a batch that's well behind.
+    is_wasteful = effort > 2 * cost.steps
     if @has_overflowed or most_steps > step_limit or is_wasteful { return none }
+    @pack()
   }
 
   if @groups.all(group => group.bays.is_sure()) { cost } else { none }
@@ -117,9 +127,43 @@ fn Batch.admit(edit self, first_seed: Int, washes: BatchSize, first_block: u32) 
     crowd[index] = lanes.every_lane >> max((index + 1) * lane_count - washes, 0)
   }
 
+  @groups_in_use = group_count
   @starts.clear()
   @starts.push(Start { crowd, block: first_block, path: 0 })
   @has_overflowed = false
+}
+
+// Once half of the lanes are free, moves the washes in the last groups into them.
+simd fn Batch.pack(edit self) {
+  var going = nobody
+  for start in @starts { going = either(going, start.crowd) }
+  needed = size_of(going).ceil_div(lane_count)
+  if needed * 2 > @groups_in_use { return }
+
+  var to_group = 0
+  for edit start in @starts {
+    for from_group in needed..@groups_in_use {
+      var leaving = u64(replace(edit start.crowd[from_group], 0))
+      while leaving != 0 {
+        while going[to_group] == lanes.every_lane { to_group += 1 }
+        (to, from) = ((~going[to_group]).trailing_zeros(), masks.first_set_bit(leaving))
+        @groups.edit_two(to_group, from_group, (group, other) => group.copy_lane(to, other, from))
+        going[to_group] |= u32(1) << to
+        start.crowd[to_group] |= u32(1) << to
+        leaving = masks.clear_first_set_bit(leaving)
+      }
+    }
+  }
+
+  @groups_in_use = needed
+}
+
+inline fn Group.copy_lane(edit self, to: Lane, other: Group, from: Lane) {
+  for register in 0..Register.all.size {
+    @registers[register][to] = other.registers[register][from]
+  }
+
+  @bays.copy_lane(to, other.bays, from)
 }
 
 // Runs one path of each wash, and finds where the next ones start. Returns a measure of its effort.
@@ -139,10 +183,11 @@ simd fn Batch.run_pass(edit self, stages: [Stage]) -> Int {
     @arrived[block] = nobody
 
     stage = stages[block]
-    effort += stage.instructions.size * @groups.size
+    effort += effort_of_a_block
+      + stage.instructions.size * (effort_of_an_instruction + @groups_in_use)
     var jumped = nobody
     for instruction in stage.instructions {
-      execute(instruction, edit @groups, crowd, edit jumped, edit @has_overflowed)
+      execute(instruction, edit @groups[..@groups_in_use], crowd, edit jumped, edit @has_overflowed)
     }
 
     @jumped[block] = jumped
@@ -258,14 +303,14 @@ inline fn execute(
       )
     }
     :jump_if(register, comparison, value, _) => {
-      (if_below, if_equal, if_above) = outcomes(comparison)
-      for_each(edit groups, value, (index, edit group, right) => {
-        left = group.registers[Int(register)]
-        below = lanes_where(lane => left[lane] < right[lane])
-        above = lanes_where(lane => left[lane] > right[lane])
-        jumped[index] =
-          crowd[index] & ((below & if_below) | (above & if_above) | (~(below | above) & if_equal))
-      })
+      holding = match comparison {
+        :equals | :differs_from => compare(edit groups, register, value, (a, b) => a == b)
+        :below | :at_least => compare(edit groups, register, value, (a, b) => a < b)
+        :above | :at_most => compare(edit groups, register, value, (a, b) => a > b)
+      }
+
+      is_opposite = comparison is :differs_from | :at_least | :at_most
+      jumped = if is_opposite { without(crowd, holding) } else { both(crowd, holding) }
     }
     else => {}
   }
@@ -307,13 +352,19 @@ inline fn calculate(
   overflows != 0
 }
 
-// Whether the comparison holds when its left side is below, equal to and above its right.
-inline fn outcomes(comparison: Comparison) -> (Mask, Mask, Mask) {
-  (outcome(-1, comparison), outcome(0, comparison), outcome(1, comparison))
-}
+// Returns the lanes where the test holds, whether or not they're running it.
+inline fn compare(
+  edit groups: [Group],
+  register: Register,
+  value: Operand,
+  test: fn(i16, i16) -> Bool,
+) -> Crowd {
+  var holding = nobody
+  for_each(edit groups, value, (index, edit group, right) => {
+    holding[index] = lanes_where(lane => test(group.registers[Int(register)][lane], right[lane]))
+  })
 
-inline fn outcome(left: Int, comparison: Comparison) -> Mask {
-  if machine.holds(left, comparison, 0) { lanes.every_lane } else { 0 }
+  holding
 }
 
 inline fn combine(a: Crowd, b: Crowd, operation: fn(Mask, Mask) -> Mask) -> Crowd {

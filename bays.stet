@@ -67,6 +67,24 @@ inline fn ones_in(mask: Mask) -> Row {
   row_of(lane => if lanes.has(mask, lane) { 1 } else { 0 })
 }
 
+// Carries on in this lane with the visit that's in one of another's lanes.
+pub inline fn Bays.copy_lane(edit self, to: Lane, other: Bays, from: Lane) {
+  @dice.copy_lane(to, other.dice, from)
+  @package[to] = other.package[from]
+  @height[to] = other.height[from]
+  @dirt[to] = other.dirt[from]
+  @roof_rack[to] = other.roof_rack[from]
+  @open_bed[to] = other.open_bed[from]
+  @air_temperature[to] = other.air_temperature[from]
+  @soap_left[to] = other.soap_left[from]
+  @now[to] = other.now[from]
+  @ready_at[to] = other.ready_at[from]
+  @exit_clear_at[to] = other.exit_clear_at[from]
+  @emergency_at[to] = other.emergency_at[from]
+  @moved[to] = other.moved[from]
+  for actuator in 0..Actuator.all.size { @levels[actuator][to] = other.levels[actuator][from] }
+}
+
 // False if a random number may have been wrong, and so anything that came of it.
 pub fn Bays.is_sure(self) -> Bool { @dice.is_sure() }
 

@@ -88,5 +88,13 @@ pub inline fn Dice.below(edit self, mask: Mask, limit: u8) -> Row {
   numbers
 }
 
+// Gives a lane the generator of one of another's lanes.
+pub inline fn Dice.copy_lane(edit self, to: Lane, other: Dice, from: Lane) {
+  @a[to] = other.a[from]
+  @b[to] = other.b[from]
+  @c[to] = other.c[from]
+  @d[to] = other.d[from]
+}
+
 // Whether every number since `seed` is certain to be right.
 pub fn Dice.is_sure(self) -> Bool { @doubts.all(doubt => doubt & (1 << 32) == 0) }
