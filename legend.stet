@@ -1,88 +1,143 @@
-// Writes a path in the words of its program's labels, straight from its number.
+// Writes a path in the words of its program's labels.
 //
-// The blocks' names are joined ahead of time, in the order that paths go through them. So wherever
-// a path goes from a block to the next one in that order, their names are copied together.
+// Most of the writing is done ahead of time. Each path is cut at the first block from which only a
+// few go on, into a head and a tail. The paths that share a head have consecutive numbers, and the
+// heads that lead to one block share its tails. So a few hundred pieces can describe thousands of
+// paths, with two pieces to each.
 
-import ./flow { Exit }
-import ./paths { Paths }
+import ./bytecode { Address }
+import ./paths { Beginning, Ending, Paths }
 import ./program { Program }
 
-// Many blocks can share a label. A longer name than this is written each time that it's needed,
-// so that the names take memory in proportion to the program.
-const longest_stored_name = 64
+// A program whose pieces would take more room than this has none, and its paths are written a block
+// at a time.
+const bytes_for_any_program = 4096
+const bytes_for_each_path = 16
+const most_bytes = 8 << 20
+const longest_piece = 2048
 
-// A description that's longer than this has to grow as it's written.
-const most_reserved = 512
+// Some of the legend's text.
+data Piece { start: u32, end: u32 }
 
-// A block that has one exit has it as its first, and no number reaches its `second_value`.
-data Row { first: Exit, second: Exit, second_value: Int, name_start: Size, name_end: Size }
+// The paths from `first_number` on begin with this piece, and take the tails from `first_tail` on.
+data Head { first_number: u32, first_tail: u32, piece: Piece }
 
-// There's a row for each block. In `names`, each block's follows a " > ", and the last comes first.
-pub type Legend { rows: List<Row>, names: Text }
-
-pub fn Legend.of(program: Program, paths: Paths) -> Legend {
-  var rows = List<Row>(), names = ""
-  rows.reserve_exact(paths.blocks.size)
-  for index, block in reverse paths.blocks {
-    name_start = names.size
-    if program.label_size(block.start) <= longest_stored_name {
-      names.add(" > {program.name_of(block.start)}")
-    }
-
-    rows.push(Row {
-      first: block.exits[0],
-      second: block.exits[block.exits.size - 1],
-      second_value: if block.exits.size > 1 { paths.exit_value(index, 1) } else { paths.count() },
-      name_start,
-      name_end: names.size,
-    })
-  }
-
-  rows.reverse()
-  Legend { rows, names }
-}
+pub type Legend { text: Text = "", heads: List<Head> = [], tails: List<Piece> = [] }
 
 // It has to be given the program and the paths that it was made of.
 pub fn Legend.describe(self, program: Program, paths: Paths, number: Int) -> Text {
   require 0 <= number < paths.count()
 
-  (entrance, after_entrance) = paths.entrance_of(number)
+  if @heads.is_empty() { return block_by_block(program, paths.decode(number)) }
+
+  head = @heads[@heads.partition_point(head => head.first_number <= number) - 1]
+  tail = @tails[head.first_tail + (number - head.first_number)]
+  (front, back) = (@text[head.piece.start..head.piece.end], @text[tail.start..tail.end])
   var text = ""
-  text.reserve(min(@names.size + 16, most_reserved))
-  text.add(match entrance.beginning {
-    :start => "start"
-    :after_back_edge => "again"
-  })
+  text.reserve(front.size + back.size)
+  text.add(front)
+  text.add(back)
+  text
+}
 
-  // The names from `from` to the end of the block's own are still to be copied.
-  var block = entrance.block, rest = after_entrance, from = @rows[block].name_start
-  loop {
-    row = @rows[block]
-    if row.name_start == row.name_end {
-      text.add("{@names[from..row.name_end]} > {program.name_of(paths.blocks[block].start)}")
-      from = row.name_end
-    }
+fn block_by_block(program: Program, path: paths.Path) -> Text {
+  var text: Text = word_for(path.beginning)
+  for block in path.blocks { add_block(edit text, program, block) }
+  add_ending(edit text, program, path.ending)
+  text
+}
 
-    var exit = row.first
-    if rest >= row.second_value { (exit, rest) = (row.second, rest - row.second_value) }
-    match exit {
-      :forward(next) => {
-        if next != block - 1 {
-          text.add(@names[from..row.name_end])
-          from = @rows[next].name_start
-        }
+table word_for(beginning: Beginning) -> Str {
+  :start           => "start"
+  :after_back_edge => "again"
+}
 
-        block = next
-      }
-      :back(header) => {
-        text.add("{@names[from..row.name_end]} > back to ")
-        text.add(program.name_of(paths.blocks[header].start))
-        return text
-      }
-      :halt => {
-        text.add("{@names[from..row.name_end]} > halt")
-        return text
+fn add_block(edit text: Text, program: Program, start: Address) {
+  text.add(" > {program.name_of(start)}")
+}
+
+fn add_ending(edit text: Text, program: Program, ending: Ending) {
+  match ending {
+    :halt => text.add(" > halt")
+    :back_edge(header) => text.add(" > back to {program.name_of(header)}")
+  }
+}
+
+type Part = head | tail
+type OutOfRoom {}
+
+type Writer {
+  program: read Program,
+  paths: read Paths,
+  room: Int,
+
+  // A block with no more paths than this begins a tail.
+  few: Int,
+
+  legend: Legend = Legend {},
+  first_tail_of: Map<Size, u32> = Map(),
+  next_number: Int = 0,
+}
+
+pub fn Legend.of(program: Program, paths: Paths) -> Legend {
+  room = min(bytes_for_any_program + bytes_for_each_path * paths.count(), most_bytes)
+  var writer = Writer { program, paths, room, few: paths.count().isqrt() }
+
+  // A head that gets all the way to its path's end takes this empty tail.
+  writer.legend.tails.push(Piece { start: 0, end: 0 })
+  for entrance in paths.entrances {
+    var route: Text = word_for(entrance.beginning)
+    writer.walk(:head, entrance.block, edit route) catch _ { return Legend {} }
+  }
+
+  take writer.legend
+}
+
+// Stores the heads or the tails that go on from the route through this block, in order of number.
+fn Writer.walk(edit self, part: Part, block: Size, edit route: Text) fails OutOfRoom {
+  if route.size > longest_piece { fail OutOfRoom {} }
+  if part is :head and @paths.count_from(block) <= @few {
+    first_tail = @tails_from(block)
+    return @add_head(route, first_tail, @paths.count_from(block))
+  }
+
+  add_block(edit route, @program, @paths.blocks[block].start)
+  size = route.size
+  for exit in @paths.blocks[block].exits {
+    route.truncate(size)
+    if exit is :forward(next) { @walk(part, next, edit route) }
+
+    add_ending(edit route, @program, @paths.ending_of(exit) else continue)
+    match part {
+      :head => @add_head(route, first_tail: 0, path_count: 1)
+      :tail => {
+        piece = @store(route)
+        @legend.tails.push(piece)
       }
     }
   }
+}
+
+// Returns where the block's tails begin.
+fn Writer.tails_from(edit self, block: Size) -> u32 fails OutOfRoom {
+  if @first_tail_of.get(block) is some(first) { return first }
+
+  first = u32(@legend.tails.size)
+  @first_tail_of[block] = first
+  var route = ""
+  @walk(:tail, block, edit route)
+  first
+}
+
+fn Writer.add_head(edit self, route: Str, first_tail: u32, path_count: Int) fails OutOfRoom {
+  piece = @store(route)
+  @legend.heads.push(Head { first_number: u32(@next_number), first_tail, piece })
+  @next_number += path_count
+}
+
+fn Writer.store(edit self, route: Str) -> Piece fails OutOfRoom {
+  start = @legend.text.size
+  if start + route.size > @room { fail OutOfRoom {} }
+  @legend.text.add(route)
+  Piece { start: u32(start), end: u32(start + route.size) }
 }

@@ -76,13 +76,10 @@ fn number_edges(earlier: [Node], targets: [Size?], path_limit: PathLimit) -> Nod
 
 pub fn Numbering.path_count(self) -> Int { @nodes[@nodes.size - 1].path_count }
 
+pub fn Numbering.path_count_from(self, node: Size) -> Int { @nodes[node].path_count }
+
 // The value of one of a node's edges.
 pub fn Numbering.value(self, node: Size, choice: Size) -> Int { @nodes[node].edges[choice].value }
-
-// The edge that a path takes from a node, if its values from there on add up to `rest`.
-pub fn Numbering.choice_at(self, node: Size, rest: Int) -> Int {
-  @nodes[node].edges.partition_point(edge => edge.value <= rest) - 1
-}
 
 // Adds up the values along a path. Returns none if the choices aren't a whole path.
 pub fn Numbering.encode(self, choices: [Size]) -> Int? {

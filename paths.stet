@@ -19,7 +19,11 @@ pub data Path { beginning: Beginning, blocks: List<Address>, ending: Ending }
 // An edge out of the entry node.
 pub data Entrance { beginning: Beginning, block: Size }
 
-pub type Paths { pub readonly blocks: List<Block>, entrances: List<Entrance>, numbering: Numbering }
+pub type Paths {
+  pub readonly blocks: List<Block>,
+  pub readonly entrances: List<Entrance>,
+  numbering: Numbering,
+}
 
 pub fn Paths.of(code: [Instruction], path_limit: PathLimit) -> Paths fails TooManyPaths {
   blocks = flow.find_blocks(code)
@@ -62,13 +66,8 @@ pub fn Paths.restart_value(self, header: Size) -> Int {
   @numbering.value(@blocks.size, choice)
 }
 
-// Where the path with this number begins, and what the values of its exits add up to.
-pub fn Paths.entrance_of(self, number: Int) -> (Entrance, Int) {
-  require 0 <= number < @count()
-
-  choice = @numbering.choice_at(@blocks.size, number)
-  (@entrances[choice], number - @numbering.value(@blocks.size, choice))
-}
+// How many paths go on from a block.
+pub fn Paths.count_from(self, block: Size) -> Int { @numbering.path_count_from(block) }
 
 pub fn Paths.decode(self, number: Int) -> Path {
   require 0 <= number < @count()
@@ -108,7 +107,8 @@ pub fn Paths.encode(self, path: Path) -> Int? {
   @numbering.encode(choices)
 }
 
-fn Paths.ending_of(self, exit: flow.Exit) -> Ending? {
+// Returns none if the path goes on.
+pub fn Paths.ending_of(self, exit: flow.Exit) -> Ending? {
   match exit {
     :forward(_) => none
     :back(header) => :back_edge(@blocks[header].start)

@@ -120,7 +120,7 @@ test "a description names the blocks that its number decodes to" (seed: u32) {
 }
 
 test "a label can be empty, long or in any script, and a block can have none" {
-  name = each("", "rinçage", "é".repeat(32), "é".repeat(33), "x".repeat(1000))
+  name = each("", "rinçage", "x".repeat(300), "x".repeat(5000))
   var code = Builder.new()
   choose(edit code, "middle")
   code.wait(1)

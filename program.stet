@@ -24,17 +24,9 @@ pub fn Program.listing(self) -> Text { bytecode.listing(@code) }
 // Names an address by the nearest label at or before it, as in "rinse" or "rinse+3". With no such
 // label, it's just the number.
 pub fn Program.name_of(self, address: Address) -> Text {
-  label = @label_for(address) else return "{address}"
+  labels_before = @labels.partition_point(label => label.address <= address)
+  label = @labels[..labels_before].last() else return "{address}"
   if label.address == address { label.name } else { "{label.name}+{address - label.address}" }
-}
-
-// How many bytes of the address's name come from a label.
-internal fn Program.label_size(self, address: Address) -> Size {
-  @label_for(address)?.name.size else 0
-}
-
-fn Program.label_for(self, address: Address) -> read Label? {
-  @labels[..@labels.partition_point(label => label.address <= address)].last()
 }
 
 // A register or a whole number. An instruction can read either.
