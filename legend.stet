@@ -53,13 +53,17 @@ table word_for(beginning: Beginning) -> Str {
 }
 
 fn add_block(edit text: Text, program: Program, start: Address) {
-  text.add(" > {program.name_of(start)}")
+  text.add(" > ")
+  program.write_name(start, edit text)
 }
 
 fn add_ending(edit text: Text, program: Program, ending: Ending) {
   match ending {
     :halt => text.add(" > halt")
-    :back_edge(header) => text.add(" > back to {program.name_of(header)}")
+    :back_edge(header) => {
+      text.add(" > back to ")
+      program.write_name(header, edit text)
+    }
   }
 }
 

@@ -174,7 +174,7 @@ test "if some simulated washes are stopped, the others still count" {
 }
 
 test "any run of seeds can be simulated" {
-  washes = each(0, 1, 16, 513, 1100, 2048, 3500)
+  washes = each(0, 1, 16, 24, 513, 1100, 2048, 3500)
   first_seed = each(Int.min_value(), -20, Int.max_value() - max(washes - 1, 0))
   expect simulates_alike(choices_in_a_row(3), first_seed, washes, 100)
 }

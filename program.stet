@@ -24,9 +24,17 @@ pub fn Program.listing(self) -> Text { bytecode.listing(@code) }
 // Names an address by the nearest label at or before it, as in "rinse" or "rinse+3". With no such
 // label, it's just the number.
 pub fn Program.name_of(self, address: Address) -> Text {
+  var name = ""
+  @write_name(address, edit name)
+  name
+}
+
+// Adds the address's name to the text.
+internal fn Program.write_name(self, address: Address, edit text: Text) {
   labels_before = @labels.partition_point(label => label.address <= address)
-  label = @labels[..labels_before].last() else return "{address}"
-  if label.address == address { label.name } else { "{label.name}+{address - label.address}" }
+  label = @labels[..labels_before].last() else return text.add_int(address)
+  text.add(label.name)
+  if label.address != address { text.add("+{address - label.address}") }
 }
 
 // A register or a whole number. An instruction can read either.

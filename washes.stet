@@ -9,7 +9,7 @@ import ./machine { Cost }
 import ./simulation { SimulatedBay }
 
 // Fewer washes than this don't repay the start of a batch.
-const smallest_batch = 16
+const smallest_batch = 24
 
 // Each core needs counters of its own while it runs a part. So a part has to have enough washes to
 // repay making and reading those, and a program with very many paths stays on one core.
