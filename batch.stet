@@ -8,7 +8,6 @@
 // matter, and its washes then have to be run one at a time.
 
 import masks
-import cpu/simd512
 
 import ./bays { Bays }
 import ./bytecode { Instruction, Operand, Register }
@@ -168,7 +167,6 @@ inline fn Group.copy_lane(edit self, to: Lane, other: Group, from: Lane) {
 
 // Runs one path of each wash, and finds where the next ones start. Returns a measure of its effort.
 simd fn Batch.run_pass(edit self, stages: [Stage]) -> Int {
-  simd512.enable()
   @next_starts.clear()
   var first = 0
   for start in @starts {
@@ -215,7 +213,6 @@ inline fn Batch.send(edit self, to: routes.Destination, crowd: Crowd) {
 
 // Adds `weight` to a path's count for each wash that took it in the last pass.
 simd fn Batch.count_pass(edit self, stages: [Stage], edit counts: [Int], weight: Int) -> Pass {
-  simd512.enable()
   var pass = Pass { cost: Cost { steps: 0, probes: 0 }, longest: 0 }
   for start in @starts {
     var crowd = start.crowd

@@ -1,8 +1,6 @@
 // A simulated bay in each lane. It has to behave exactly as simulation.stet's SimulatedBay does,
 // so change the two together.
 
-import cpu/simd512
-
 import ./bay { Actuator, Sensor }
 import ./dice { Dice }
 import ./lanes { Lane, Mask, Row, assign, every_lane, lane_count, row_of, zeros }
@@ -33,7 +31,6 @@ pub fn Bays.new() -> Bays { Bays {} }
 
 // Starts a new visit in each lane, with consecutive seeds.
 pub simd fn Bays.admit(edit self, first_seed: Int) {
-  simd512.enable()
   @dice.seed(first_seed)
   large = @dice.chance(every_lane, 0.3)
   @package = @dice.below(every_lane, 3)

@@ -1,8 +1,5 @@
 // The fast interpreter. It gives the same answers as machine.stet does, from a program's ops.
 
-import arrays
-import hint
-
 import ./bay { Bay, Sensor }
 import ./bytecode { Instruction }
 import ./machine { Cost, OutOfSteps, State }
@@ -32,13 +29,13 @@ pub fn run(
   }
 
   entry = translation.entry_of(next)
-  state = State {
+  var state = State {
     next: entry.address,
-    registers: arrays.filled_by(register => slots[register]),
     path: path +% u32.wrap(entry.lead.path),
     cost: cost.plus(entry.lead.cost),
   }
 
+  state.registers.copy_from(slots[..ops.zero_slot])
   machine.resume(code, state, edit bay, edit counts, step_limit)
 }
 
@@ -55,7 +52,6 @@ fn run_stint(
   edit counts: List<Int>,
   edit slots: Slots,
 ) -> Progress {
-  hint.no_inline()
   var at = start
   while at.next < all.size {
     op = all[at.next]
@@ -129,10 +125,7 @@ inline fn Progress.restart(edit self, offset: u32, exit: Exit, edit counts: List
 inline fn Progress.leave(edit self, exit: Exit) {
   @tally.add(exit.gain)
   @next = exit.target
-  if @tally.is_over() {
-    hint.cold_path()
-    @next += paused
-  }
+  if @tally.is_over() { @next += paused }
 }
 
 inline fn drive_all<n>(edit bay: any Bay, drives: [Drive; n], slots: Slots) {

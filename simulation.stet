@@ -2,7 +2,6 @@
 
 pub module
 
-import hint
 import random
 
 import ./bay { Actuator, Bay, Sensor }
@@ -89,23 +88,20 @@ pub SimulatedBay is Bay {
   }
 
   inline fn drive(edit self, actuator: Actuator, level: Int) {
-    @levels[Int(actuator)] = Level(at_most(level, full_power))
+    // A level is nearly always in range, and a branch costs less than `clamp` does.
+    if 0 <= level <= full_power {
+      @levels[Int(actuator)] = Level(level)
+    } else {
+      @levels[Int(actuator)] = if level < 0 { 0 } else { full_power }
+    }
   }
 
   inline fn wait(edit self, seconds: Int) {
-    elapsed = at_most(seconds, settling_time)
+    elapsed = seconds.clamp(0, settling_time)
     if @now >= @ready_at {
       @moved = Centimeters(min(@moved + @level(:conveyor) * elapsed, tunnel_length * 10))
     }
 
     @now += elapsed
   }
-}
-
-// Brings a number into the range from 0 to `most`. It's nearly always there already, and one branch
-// costs less than the two selections that `clamp` makes.
-inline fn at_most(number: Int, most: Size) -> Int {
-  if 0 <= number <= most { return number }
-  hint.cold_path()
-  number.clamp(0, most)
 }
