@@ -9,13 +9,12 @@
 
 import masks
 
-import ./bays { Bays }
-import ./bytecode { Instruction, Operand, Register }
-import ./lanes { Lane, Mask, Row, assign, lane_count, lanes_where, row_of }
+import ./crowd { Crowd, both, either, is_empty, most_groups, nobody, size_of, without }
+import ./group { Group, execute }
+import ./lanes { lane_count }
 import ./machine { Cost }
 import ./routes { Stage }
 
-const most_groups = 16
 pub const batch_size = most_groups * lane_count
 
 // A unit of effort takes about as long as a step of one wash on its own does. Each group that runs
@@ -26,19 +25,12 @@ const effort_of_an_instruction = 4
 type GroupCount = Int where 0 <= it <= most_groups
 type BatchSize = Int where 1 <= it <= batch_size
 
-// The washes that share a vector.
-type Group { registers: [Row; Register.all.size], bays: Bays }
-
-// Some of a batch's washes, as a mask for each group.
-type Crowd = [Mask; most_groups]
-
-const nobody: Crowd = [0; most_groups]
-
 // The washes that begin a pass at this block, and their path register.
 data Start { crowd: Crowd, block: u32, path: Int }
 
-// Washes that have gone the same way so far in this pass, and are now leaving a block.
-data Trail { crowd: Crowd, block: u32, choice: u8, path: Int, cost: Cost }
+// Washes that have gone the same way so far in this pass, and are set aside at a block whose jump
+// they took.
+data Trail { crowd: Crowd, block: u32, path: Int, cost: Cost }
 
 // What a pass ran in all, and the most steps that any one wash took in it.
 data Pass { cost: Cost, longest: Int }
@@ -108,21 +100,18 @@ fn Batch.attempt(
     @pack()
   }
 
-  if @groups.all(group => group.bays.is_sure()) { cost } else { none }
+  if @groups.all(group => group.is_sure()) { cost } else { none }
 }
 
 fn Batch.admit(edit self, first_seed: Int, washes: BatchSize, first_block: u32) {
   group_count = washes.ceil_div(lane_count)
   @groups.truncate(group_count)
   @groups.reserve_exact(group_count - @groups.size)
-  while @groups.size < group_count {
-    @groups.push(Group { registers: [lanes.zeros; Register.all.size], bays: Bays.new() })
-  }
+  while @groups.size < group_count { @groups.push(Group.new()) }
 
   var crowd = nobody
   for index, edit group in @groups {
-    for edit register in group.registers { register = lanes.zeros }
-    group.bays.admit(first_seed + index * lane_count)
+    group.admit(first_seed + index * lane_count)
     crowd[index] = lanes.every_lane >> max((index + 1) * lane_count - washes, 0)
   }
 
@@ -155,14 +144,6 @@ simd fn Batch.pack(edit self) {
   }
 
   @groups_in_use = needed
-}
-
-inline fn Group.copy_lane(edit self, to: Lane, other: Group, from: Lane) {
-  for register in 0..Register.all.size {
-    @registers[register][to] = other.registers[register][from]
-  }
-
-  @bays.copy_lane(to, other.bays, from)
 }
 
 // Runs one path of each wash, and finds where the next ones start. Returns a measure of its effort.
@@ -227,7 +208,7 @@ simd fn Batch.count_pass(edit self, stages: [Stage], edit counts: [Int], weight:
         if is_empty(stayed) {
           choice = 1
         } else if not is_empty(jumped) {
-          @trails.push(Trail { crowd: jumped, block, choice: 1, path, cost })
+          @trails.push(Trail { crowd: jumped, block, path, cost })
           crowd = stayed
         }
       }
@@ -251,132 +232,4 @@ simd fn Batch.count_pass(edit self, stages: [Stage], edit counts: [Int], weight:
   }
 
   pass
-}
-
-// Runs an instruction for the crowd. A conditional jump says in `jumped` which washes take it.
-inline fn execute(
-  instruction: Instruction,
-  edit groups: [Group],
-  crowd: Crowd,
-  edit jumped: Crowd,
-  edit has_overflowed: Bool,
-) {
-  match instruction {
-    :set(register, value) => {
-      for_each(
-        edit groups,
-        value,
-        (index, edit group, values) => assign(
-          edit group.registers[Int(register)],
-          crowd[index],
-          values,
-        ),
-      )
-    }
-    :add(register, value) =>
-      has_overflowed |= calculate(edit groups, crowd, register, value, (a, b) => a + b)
-    :subtract(register, value) =>
-      has_overflowed |= calculate(edit groups, crowd, register, value, (a, b) => a - b)
-    :multiply(register, value) =>
-      has_overflowed |= calculate(edit groups, crowd, register, value, (a, b) => a * b)
-    :sense(register, sensor) => {
-      for index, edit group in groups {
-        readings = group.bays.sense(crowd[index], sensor)
-        assign(edit group.registers[Int(register)], crowd[index], readings)
-      }
-    }
-    :drive(actuator, level) => {
-      for_each(
-        edit groups,
-        level,
-        (index, edit group, levels) => group.bays.drive(crowd[index], actuator, levels),
-      )
-    }
-    :wait(seconds) => {
-      for_each(
-        edit groups,
-        seconds,
-        (index, edit group, times) => group.bays.wait(crowd[index], times),
-      )
-    }
-    :jump_if(register, comparison, value, _) => {
-      holding = match comparison {
-        :equals | :differs_from => compare(edit groups, register, value, (a, b) => a == b)
-        :below | :at_least => compare(edit groups, register, value, (a, b) => a < b)
-        :above | :at_most => compare(edit groups, register, value, (a, b) => a > b)
-      }
-
-      is_opposite = comparison is :differs_from | :at_least | :at_most
-      jumped = if is_opposite { without(crowd, holding) } else { both(crowd, holding) }
-    }
-    else => {}
-  }
-}
-
-// Calls `action` for each group, with the operand's value in each of its lanes.
-inline fn for_each(edit groups: [Group], operand: Operand, action: fn(Int, edit Group, Row)) {
-  match operand {
-    :constant(constant) => {
-      values: Row = [i16(constant); lane_count]
-      for index, edit group in groups { action(index, edit group, values) }
-    }
-    :register(register) => {
-      for index, edit group in groups {
-        values = row_of(lane => group.registers[Int(register)][lane])
-        action(index, edit group, values)
-      }
-    }
-  }
-}
-
-// Returns whether any of the crowd's results was too large for its lane.
-inline fn calculate(
-  edit groups: [Group],
-  crowd: Crowd,
-  register: Register,
-  value: Operand,
-  operation: fn(i32, i32) -> i32,
-) -> Bool {
-  var overflows: Mask = 0
-  for_each(edit groups, value, (index, edit group, right) => {
-    edit left = group.registers[Int(register)]
-    results = row_of(lane => i16.wrap(operation(left[lane], right[lane])))
-    overflows |= crowd[index]
-      & lanes_where(lane => operation(left[lane], right[lane]) != results[lane])
-    assign(edit left, crowd[index], results)
-  })
-
-  overflows != 0
-}
-
-// Returns the lanes where the test holds, whether or not they're running it.
-inline fn compare(
-  edit groups: [Group],
-  register: Register,
-  value: Operand,
-  test: fn(i16, i16) -> Bool,
-) -> Crowd {
-  var holding = nobody
-  for_each(edit groups, value, (index, edit group, right) => {
-    holding[index] = lanes_where(lane => test(group.registers[Int(register)][lane], right[lane]))
-  })
-
-  holding
-}
-
-inline fn combine(a: Crowd, b: Crowd, operation: fn(Mask, Mask) -> Mask) -> Crowd {
-  var crowd = nobody
-  for index in 0..most_groups { crowd[index] = operation(a[index], b[index]) }
-  crowd
-}
-
-inline fn both(a: Crowd, b: Crowd) -> Crowd { combine(a, b, (x, y) => x & y) }
-inline fn either(a: Crowd, b: Crowd) -> Crowd { combine(a, b, (x, y) => x | y) }
-inline fn without(a: Crowd, b: Crowd) -> Crowd { combine(a, b, (x, y) => x & ~y) }
-inline fn is_empty(crowd: Crowd) -> Bool { masks.bitmask_x16(index => crowd[index] != 0) == 0 }
-
-inline fn size_of(crowd: Crowd) -> Int {
-  var size: u32 = 0
-  for index in 0..most_groups { size += u32(crowd[index].count_ones()) }
-  size
 }

@@ -1,5 +1,6 @@
 import random
 
+import ./bytecode { Register }
 import ./helpers { doubtful_dirt, doubtful_seed, varied_program }
 import ./instrumented { Instrumented }
 import ./paths { Paths }
