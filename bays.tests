@@ -59,3 +59,18 @@ test "a number that comes out wrong leaves the bays unsure" {
   expect plain.sense(:dirt) == doubtful_dirt
   expect bays.sense(every_lane, :dirt)[0] != doubtful_dirt and not bays.is_sure()
 }
+
+test "copying a lane leaves nothing of the visit that was there" {
+  var bays = Bays.new(), other = Bays.new()
+  bays.admit(-100)
+  other.admit(each(0..20) * lane_count)
+  for actuator in Actuator.all { other.drive(every_lane, actuator, [9; lane_count]) }
+  for _ in 0..2 { other.wait(every_lane, [20; lane_count]) }
+  for lane in 0..lane_count { bays.copy_lane(lane, other, lane) }
+
+  for _ in 0..4 {
+    expect bays.sense(every_lane, :brush_load) == other.sense(every_lane, :brush_load)
+  }
+
+  expect Bays { ..bays, dice: other.dice } == other
+}

@@ -19,8 +19,8 @@ pub fn run(
 ) -> Cost fails OutOfSteps {
   var slots: Slots = [0; ops.zero_slot + 1]
   var next: u32 = 0, path: u32 = 0, cost = Cost { steps: 0, probes: 0 }
-  while step_limit >= cost.steps + translation.margin {
-    allowance = min(step_limit - translation.margin - cost.steps, tally.longest_stint)
+  while step_limit >= cost.steps + translation.longest_trace {
+    allowance = min(step_limit - translation.longest_trace - cost.steps, tally.longest_stint)
     start = Progress { next, tally: Tally.new(path, allowance) }
     end = run_stint(translation.ops, start, edit bay, edit counts, edit slots)
     cost = cost.plus(end.tally.cost(allowance))

@@ -116,11 +116,11 @@ pub fn Op.exit(self) -> edit Exit? {
 // An op that exits go to, with the address that it stands for.
 pub data Entry { op: u32, address: Address, lead: Lead }
 
-// The entries are in the order of their ops. From any of them, a run takes no more than `margin`
-// steps, lead included, to get to the op that its next exit goes to.
-pub data Translation { ops: List<Op>, entries: List<Entry>, margin: Int }
+// The entries are in the order of their ops. No lead has more steps than `longest_trace`.
+pub data Translation { ops: List<Op>, entries: List<Entry>, longest_trace: Int }
 
-// Where several entries share an op, only jumps lie between them, so any will do.
+// Several entries can share an op, if only jumps lie between them. This returns the first, so that
+// a run that carries on from it misses none of those jumps, where it might have to stop.
 pub fn Translation.entry_of(self, op: u32) -> Entry {
   @entries[@entries.partition_point(entry => entry.op < op)]
 }

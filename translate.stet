@@ -6,7 +6,7 @@ import ./machine { Cost }
 import ./ops { Drive, Entry, Exit, Lead, Op, Range, Slot, Sum, Test, Translation }
 import ./tally { Gain }
 
-// A longer trace is cut in two. The engine hands a run over when it's within two traces of its step
+// A longer trace is cut in two. The engine hands a run over when it's within a trace of its step
 // limit, so this keeps the slow end of such a run short. It also keeps each gain within what a
 // tally allows.
 const most_steps_in_a_trace = 256
@@ -46,10 +46,8 @@ pub fn translate(code: [Instruction]) -> Translation {
     linked += 1
   }
 
-  // A run may finish one trace, and then pass over jumps, which have no ops, at the start of
-  // another.
-  margin = 2 * translator.longest_trace
-  Translation { entries: translator.entries.values(), margin, ops: take translator.ops }
+  Translator { entries, ops, longest_trace, .. } = take translator
+  Translation { ops, entries: entries.values(), longest_trace }
 }
 
 fn find_joins(code: [Instruction]) -> List<Bool> {
