@@ -1,7 +1,6 @@
 // Profiles a controller over simulated washes, and prints what ran most and what never ran.
 
-import carwash { Profiler }
-import carwash/simulation { SimulatedBay }
+import carwash { Cost, Profiler }
 
 import ./controller
 
@@ -21,13 +20,7 @@ fn main() -> u8 {
   }
 
   var profiler = Profiler.new(controller.build())
-  var steps = 0, probes = 0
-  for seed in 0..washes {
-    var bay = SimulatedBay.new(seed)
-    cost = profiler.run(edit bay, step_limit: 10_000)
-    steps += cost.steps
-    probes += cost.probes
-  }
+  Cost { steps, probes } = profiler.simulate(0, washes, step_limit: 10_000)
 
   share = 100.0 * F64(probes) / F64(steps)
   Console.print("{washes.with_noun("wash", "washes")} ran {steps.with_commas()} instructions.")

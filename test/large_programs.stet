@@ -57,8 +57,25 @@ fn profile_one_wash(name: Str, program: Program, path_count: Int) {
   Console.print("{name}: {Clock.monotonic() - start}")
 }
 
+// The profiler decides by a program's size whether to use batches, and how many cores.
+fn simulate_both_ways(name: Str, program: Program, washes: Size) {
+  var together = Profiler.new(program), apart = Profiler.new(program), steps = 0
+  for seed in 0..washes {
+    var bay = SimulatedBay.new(seed)
+    steps += apart.run(edit bay).steps
+  }
+
+  if together.simulate(0, washes).steps != steps or together.counts != apart.counts {
+    panic("{name}: simulating the washes together changed them")
+  }
+}
+
 fn main() {
   profile_one_wash("20 choices", choices_in_a_row(20), 1 << 20)
   profile_one_wash("a million blocks", long_chain(1_000_000), 1)
   profile_one_wash("1,023 nested loops", nested_loops(1023), 1 << 20)
+
+  simulate_both_ways("20 choices", choices_in_a_row(20), 200_000)
+  simulate_both_ways("5,000 blocks", long_chain(5000), 3000)
+  simulate_both_ways("1,023 nested loops", nested_loops(1023), 3000)
 }
