@@ -10,6 +10,7 @@
 3. A path's count is the number of times that it ran, as a block-by-block trace would find it. So a path is listed as unexercised exactly when it never ran.
 4. A program with too many paths is refused, however many it has, and no other program is.
 5. Profiling is cheap. Additions go only on edges outside a spanning tree, and 100,000 washes on a controller with thousands of paths run only a modest share more instructions.
+6. Speed never changes an answer. `simulate` gives the counts and the cost that `run` gives for the same seeds, on any processor and any number of cores. The simulation is written twice, in simulation.stet and bays.stet, so a change to one is a change to both.
 
 ## Other rules
 - A path is its blocks, with how it begins and ends. So a loop's first pass and its later ones are different paths, and a conditional jump to the very next instruction doesn't make two.

@@ -1,5 +1,3 @@
-import ./simulation { SimulatedBay }
-
 test "the README's example finds the route that no wash takes" {
   var code = Builder.new()
   code.label("check")
@@ -15,10 +13,7 @@ test "the README's example finds the route that no wash takes" {
   code.halt()
 
   var washes = Profiler.new(code.build())
-  for seed in 0..1000 {
-    var bay = SimulatedBay.new(seed)
-    _ = washes.run(edit bay, step_limit: 10_000)
-  }
+  _ = washes.simulate(first_seed: 0, washes: 1000, step_limit: 10_000)
 
   expect washes.counts.sum() == 1000
   expect washes.unexercised().map(number => washes.describe(number))
