@@ -101,6 +101,7 @@ pub fn Legend.of(program: Program, paths: Paths) -> Legend {
 fn Writer.walk(edit self, part: Part, block: Size, edit route: Text) fails OutOfRoom {
   if route.size > longest_piece { fail OutOfRoom {} }
   if part is :head and @paths.count_from(block) <= @few {
+    // allow(may-not-terminate): a tail has no tails, and each block makes the route longer.
     first_tail = @tails_from(block)
     return @add_head(route, first_tail, @paths.count_from(block))
   }

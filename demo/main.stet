@@ -12,7 +12,7 @@ fn main() -> u8 {
   shows_all = args.any(arg => arg == "--all")
   washes = match args.filter(arg => arg != "--all") {
     [] => 100_000
-    [arg] if arg.to_int() is some(count) and count > 0 => count
+    [arg] if Size.of(arg.to_int() else 0) is some(count) and count > 0 => count
     else => {
       Log.line("usage: demo [WASHES] [--all]")
       return 2

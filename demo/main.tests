@@ -20,5 +20,5 @@ test "with --all, it lists every path" {
 }
 
 test "it refuses anything but one number of washes" {
-  expect run_demo(each(["0"], ["many"], ["1", "2"])) == (2, [])
+  expect run_demo(each(["0"], ["many"], ["92337203685477580"], ["1", "2"])) == (2, [])
 }
