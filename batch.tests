@@ -1,7 +1,7 @@
 import random
 
 import ./bytecode { Register }
-import ./helpers { doubtful_dirt, doubtful_seed, varied_program }
+import ./helpers { doubtful_dirt, doubtful_seed, uses_every_register, varied_program }
 import ./instrumented { Instrumented }
 import ./paths { Paths }
 import ./placement
@@ -73,6 +73,10 @@ test "washes of different lengths finish in a batch of any size" {
   washes = each(31, 32, 33, 200, batch_size - 1, batch_size)
   expect outcome_of(conveyor(), each(Int.min_value(), Int.max_value() - (washes - 1)), washes, 1000)
     == :agreed
+}
+
+test "every register starts at 0, and goes with its wash when that moves to another lane" {
+  expect outcome_of(uses_every_register(), 0, batch_size, 1000) == :agreed
 }
 
 test "it gives up rather than let a wash go past its step limit" {

@@ -1,14 +1,13 @@
 import random
 
 import ./bytecode { Comparison, Register }
-import ./helpers { ScriptedBay, choose, varied_program, with_any_tree }
+import ./helpers { ScriptedBay, choose, uses_every_register, varied_program, with_any_tree, words }
 import ./paths { Paths }
 import ./program { Builder, Program }
 import ./translate { translate }
 
 const least = Int.min_value()
 const most = Int.max_value()
-const words: List<Int> = [least, least + 1, -1, 0, 0, 1, 1, 2, 40_000, 1 << 40, most - 1, most]
 
 // Runs the program with both interpreters, under each of the limits.
 fn agrees(edit rng: random.Rng, program: Program, readings: [Int], step_limits: [Int]) -> Bool {
@@ -70,6 +69,12 @@ test "a run stops at the same jump under every limit, however long its traces ar
 
   step_limits = List.filled_by(5 * length + 40, limit => limit) + [most]
   expect agrees(edit rng, code.build(), [1, 1, 1, 1], step_limits)
+}
+
+test "a run keeps every register, wherever it's handed over to the plain interpreter" {
+  var rng = random.new(0)
+  step_limits = List.filled_by(250, limit => limit) + [most]
+  expect agrees(edit rng, uses_every_register(), List.filled(17, 95), step_limits)
 }
 
 test "a run of several stints keeps its path, its cost and its limit" {

@@ -27,9 +27,33 @@ pub ScriptedBay is Bay {
   fn wait(edit self, seconds: Int) { @events.push(:waited(seconds)) }
 }
 
-// Readings that send a random program's comparisons both ways.
+const least = Int.min_value()
+const most = Int.max_value()
+
+// Small words, and those at which a wider or a narrower type would give another answer.
+pub const words: List<Int> = [
+  least,
+  least + 1,
+  -1,
+  0,
+  0,
+  1,
+  1,
+  2,
+  40_000,
+  1 << 31,
+  1 << 40,
+  most - 1,
+  most,
+]
+
+// Readings that send a random program's comparisons both ways. A few are far from 0.
 pub fn random_bay(edit rng: random.Rng) -> ScriptedBay {
-  ScriptedBay { readings: List.filled_by(100, _ => rng.below(4) - 1) }
+  readings = List.filled_by(100, _ => {
+    if rng.below(8) == 0 { words[rng.below(words.size)] } else { rng.below(4) - 1 }
+  })
+
+  ScriptedBay { readings }
 }
 
 // Adds a sensor's reading and a jump that's taken if it isn't 0, so a ScriptedBay can steer it.
@@ -80,19 +104,22 @@ pub fn random_program(edit rng: random.Rng, size: Size) -> Program {
 }
 
 // Like `random_program`, but with every kind of instruction, sensor and operand, and with the runs
-// of instructions that real controllers have.
+// of instructions that real controllers have. Each picks three registers out of the 16, so that
+// what one instruction writes, another is likely to read.
 pub fn varied_program(edit rng: random.Rng, size: Size, constants: [Int]) -> Program {
   var code = Builder.new()
+  registers = List.filled_by(3, _ => Register.all[rng.below(Register.all.size)])
   for place in 0..size {
     code.label("at{place}")
     near = min(place + 1 + rng.below(3), size)
     target = "at{if rng.below(4) == 0 { rng.below(size) } else { near }}"
+    register = registers[rng.below(registers.size)]
     if rng.below(4) == 0 {
-      other = any_register(edit rng)
-      add_any(edit code, edit rng, other, target)
+      other = registers[rng.below(registers.size)]
+      add_any(edit code, edit rng, register, other, target)
     } else {
       constant = constants[rng.below(constants.size)]
-      add_any(edit code, edit rng, constant, target)
+      add_any(edit code, edit rng, register, constant, target)
     }
   }
 
@@ -101,10 +128,13 @@ pub fn varied_program(edit rng: random.Rng, size: Size, constants: [Int]) -> Pro
   code.build()
 }
 
-fn any_register(edit rng: random.Rng) -> Register { [Register.r0, :r1, :r15][rng.below(3)] }
-
-fn add_any(edit code: Builder, edit rng: random.Rng, value: any Value, target: Str) {
-  register = any_register(edit rng)
+fn add_any(
+  edit code: Builder,
+  edit rng: random.Rng,
+  register: Register,
+  value: any Value,
+  target: Str,
+) {
   comparison = Comparison.all[rng.below(Comparison.all.size)]
   sensor = Sensor.all[rng.below(Sensor.all.size)]
   match rng.below(32) {
@@ -128,6 +158,47 @@ fn add_any(edit code: Builder, edit rng: random.Rng, value: any Value, target: S
       }
     }
   }
+}
+
+// For each size, a program that's mostly jumps, and one with every kind of instruction.
+pub fn programs_of_both_kinds(edit rng: random.Rng, sizes: [Size]) -> List<Program> {
+  var programs = List<Program>()
+  for size in sizes {
+    programs.push(random_program(edit rng, size))
+    programs.push(varied_program(edit rng, size, words))
+  }
+
+  programs
+}
+
+// Gives each register a value of its own, and keeps them all while it goes around a loop as many
+// times as the vehicle's dirt says. Then it shows each to the bay, and takes another path if one
+// was wrong. The last register counts the passes, and no register may start above 0.
+pub fn uses_every_register() -> Program {
+  var code = Builder.new()
+  for register in Register.all { code.jump_if(register, :differs_from, 0, "wrong") }
+  for register in Register.all {
+    code.sense(register, :dirt)
+    code.add(register, 15 - Int(register))
+  }
+
+  code.label("again")
+  code.wait(1)
+  code.subtract(:r15, 10)
+  code.jump_if(:r15, :above, 0, "again")
+
+  code.sense(:r15, :dirt)
+  for _, register in reverse Register.all[..15] {
+    code.drive(:soap, register)
+    code.add(:r15, 1)
+    code.jump_if(register, :differs_from, Register.r15, "wrong")
+  }
+
+  code.halt()
+  code.label("wrong")
+  code.drive(:alarm, 100)
+  code.halt()
+  code.build()
 }
 
 // Rewrites the program around a spanning tree that's chosen at random.

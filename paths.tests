@@ -1,6 +1,6 @@
 import random
 
-import ./helpers { choose, random_program, soap_and_rinse }
+import ./helpers { choose, programs_of_both_kinds, random_program, soap_and_rinse }
 import ./program { Builder }
 import ./reference { Reference }
 
@@ -47,8 +47,7 @@ test "a route that the program doesn't have has no number" {
 
 test "every path has its own number, which decodes back to it" (seed: u32) {
   var rng = random.new(seed)
-  for size in [1, 2, 3, 5, 8, 13, 21, 34] {
-    program = random_program(edit rng, size)
+  for program in programs_of_both_kinds(edit rng, [1, 2, 3, 5, 8, 13, 21, 34]) {
     expected = Reference.of(program).all_paths()
     paths = Paths.of(program.code, any_size)
 

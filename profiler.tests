@@ -1,6 +1,8 @@
 import random
 
-import ./helpers { ScriptedBay, choose, random_bay, random_program, soap_and_rinse, varied_program }
+import ./helpers {
+  ScriptedBay, choose, programs_of_both_kinds, random_bay, soap_and_rinse, varied_program,
+}
 import ./program { Builder }
 import ./reference { Reference }
 import ./simulation { SimulatedBay }
@@ -71,8 +73,7 @@ test "the counts match a block-by-block trace, even if runs are stopped or probe
   seed: u32,
 ) {
   var rng = random.new(seed)
-  for size in [1, 2, 3, 5, 8, 13, 21, 34] {
-    program = random_program(edit rng, size)
+  for program in programs_of_both_kinds(edit rng, [1, 2, 3, 5, 8, 13, 21, 34]) {
     reference = Reference.of(program)
     var profiler = Profiler.new(program), traced = Map<Path, Int>()
 

@@ -1,6 +1,6 @@
 import random
 
-import ./helpers { choose, random_bay, random_program, soap_and_rinse }
+import ./helpers { choose, programs_of_both_kinds, random_bay, soap_and_rinse }
 import ./machine
 import ./paths { Paths }
 import ./placement
@@ -55,8 +55,7 @@ test "a jump to the next instruction meets the same probe whether or not it's ta
 
 test "with any tree, the rewritten program drives the bay as the original does" (seed: u32) {
   var rng = random.new(seed)
-  for size in [1, 2, 3, 5, 8, 13, 21, 34] {
-    program = random_program(edit rng, size)
+  for program in programs_of_both_kinds(edit rng, [1, 2, 3, 5, 8, 13, 21, 34]) {
     paths = Paths.of(program.code, any_size)
     var edges = placement.forward_edges(paths)
     rng.shuffle(edit edges)
