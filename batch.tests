@@ -112,7 +112,7 @@ test "it gives up on a result that a lane can't hold, but only in a wash that wo
   expect outcome_of(code.build(), 0, 64, 100) == expected
 }
 
-test "it gives up if a random number may be wrong" {
+test "it gives up if a random number may be wrong, in any of its groups" {
   var code = Builder.new()
   code.sense(:r0, :dirt)
   code.jump_if(:r0, :equals, doubtful_dirt, "done")
@@ -120,6 +120,11 @@ test "it gives up if a random number may be wrong" {
   code.label("done")
   code.halt()
   expect outcome_of(code.build(), doubtful_seed - 40, 64, 100) == :gave_up
+
+  // This puts the doubt in another lane of each group.
+  place = each(0..most_groups) * (lane_count + 1)
+  expect outcome_of(code.build(), doubtful_seed - place, batch_size, 100) == :gave_up
+  expect outcome_of(code.build(), doubtful_seed - batch_size, batch_size, 100) == :agreed
 }
 
 test "it gives up when a few long washes keep all the lanes waiting" {

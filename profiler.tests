@@ -1,5 +1,6 @@
 import random
 
+import ./bytecode { Register }
 import ./helpers {
   ScriptedBay, choose, programs_of_both_kinds, random_bay, soap_and_rinse, varied_program,
 }
@@ -140,8 +141,11 @@ test "a label can be empty, long or in any script, and a block can have none" {
 }
 
 // Returns whether `simulate` gives the cost, the failure and the counts that a loop of `run` does.
+// Every path starts with a count, so one that's lost or replaced will show.
 fn simulates_alike(program: Program, first_seed: Int, washes: Size, step_limit: Int) -> Bool {
   var together = Profiler.new(program) catch _ { panic("the program is too large") }
+  for number, edit count in together.counts { count = number + 1 }
+
   var apart = copy together, total: Cost? = Cost { steps: 0, probes: 0 }
   for wash in 0..washes {
     var bay = SimulatedBay.new(first_seed + wash)
@@ -174,8 +178,34 @@ test "if some simulated washes are stopped, the others still count" {
   expect simulates_alike(code.build(), 0, 2500, 50)
 }
 
+// Only a clean vehicle that finds the soap tank empty keeps this going.
+fn rarely_endless() -> Program {
+  var code = Builder.new()
+  code.sense(:r0, :dirt)
+  code.sense(:r1, :soap_left)
+  code.add(:r0, Register.r1)
+  code.label("spin")
+  code.jump_if(:r0, :equals, 0, "spin")
+  code.halt()
+  code.build()
+}
+
+// No other wash within 4,096 seeds of this one is endless.
+const endless_seed = 21_943
+
+test "one wash that's stopped fails the call, in whichever batch and on whichever core it runs" {
+  washes = each(1536, 4096)
+  place = each(0, 1, 2, 3, 4, 5, 6, 7) * (washes - 1) / 7
+  var profiler = Profiler.new(rarely_endless())
+  expect profiler.simulate(endless_seed - washes, washes, 50) succeeds
+  expect profiler.simulate(endless_seed + 1, washes, 50) succeeds
+
+  expect profiler.simulate(endless_seed - place, washes, 50) fails OutOfSteps { step_limit: 50 }
+  expect simulates_alike(rarely_endless(), endless_seed - place, washes, 50)
+}
+
 test "any run of seeds can be simulated" {
-  washes = each(0, 1, 16, 24, 513, 1100, 2048, 3500)
+  washes = each(0, 1, 16, 24, 513, 1100, 2048, 3500, 17_500)
   first_seed = each(Int.min_value(), -20, Int.max_value() - max(washes - 1, 0))
   expect simulates_alike(choices_in_a_row(3), first_seed, washes, 100)
 }
