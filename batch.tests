@@ -1,11 +1,12 @@
 import random
 
 import ./bytecode { Register }
-import ./helpers { doubtful_dirt, doubtful_seed, uses_every_register, varied_program }
+import ./helpers { doubtful_dirt, doubtful_seed, uses_every_register }
 import ./instrumented { Instrumented }
 import ./paths { Paths }
 import ./placement
 import ./program { Builder, Program }
+import ./random_programs { halting_program, varied_program }
 import ./simulation { SimulatedBay }
 
 type Outcome = agreed | gave_up | differed
@@ -45,6 +46,22 @@ test "a batch gives the plain interpreter's cost and counts, or gives up" (seed:
     program = varied_program(edit rng, size, readings)
     expect outcome_of(program, seed, 1 + rng.below(70), rng.below(150)) != :differed
   }
+}
+
+test "full batches of programs that halt give the plain interpreter's answers" (seed: i32) {
+  var rng = random.new(seed)
+  program = halting_program(edit rng, each(3, 13), readings)
+  expect outcome_of(program, seed, batch_size - rng.below(40), machine.no_step_limit) != :differed
+}
+
+// A batch that always gave up would pass the tests above.
+test "most batches of programs that halt are finished" {
+  var rng = random.new(0)
+  outcomes = List.filled_by(30, seed => {
+    outcome_of(halting_program(edit rng, 13, readings), seed, batch_size, machine.no_step_limit)
+  })
+
+  expect not outcomes.has(:differed) and outcomes.count(outcome => outcome is :agreed) >= 20
 }
 
 // Takes the vehicle through, at a speed that depends on its dirt.

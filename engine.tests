@@ -1,9 +1,10 @@
 import random
 
 import ./bytecode { Comparison, Register }
-import ./helpers { ScriptedBay, choose, uses_every_register, varied_program, with_any_tree, words }
+import ./helpers { ScriptedBay, choose, uses_every_register, with_any_tree, words }
 import ./paths { Paths }
 import ./program { Builder, Program }
+import ./random_programs { varied_program }
 import ./translate { translate }
 
 const least = Int.min_value()

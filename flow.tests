@@ -1,7 +1,8 @@
 import random
 
-import ./helpers { choose, random_program, soap_and_rinse }
+import ./helpers { choose, soap_and_rinse }
 import ./program { Builder, Program }
+import ./random_programs { random_program }
 
 // A line for each block, in order of address. It names each exit's target by its address.
 fn outline(program: Program) -> List<Text> {

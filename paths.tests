@@ -1,7 +1,8 @@
 import random
 
-import ./helpers { choose, programs_of_both_kinds, random_program, soap_and_rinse }
+import ./helpers { choose, programs_of_both_kinds, soap_and_rinse }
 import ./program { Builder }
+import ./random_programs { random_program }
 import ./reference { Reference }
 
 const any_size = 1 << 30

@@ -1,8 +1,9 @@
 import random
 
 import ./flow { Exit }
-import ./helpers { random_program, soap_and_rinse }
+import ./helpers { soap_and_rinse }
 import ./paths { Path }
+import ./random_programs { random_program }
 
 const any_size = 1 << 30
 

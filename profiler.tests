@@ -1,10 +1,9 @@
 import random
 
 import ./bytecode { Register }
-import ./helpers {
-  ScriptedBay, choose, programs_of_both_kinds, random_bay, soap_and_rinse, varied_program,
-}
+import ./helpers { ScriptedBay, choose, programs_of_both_kinds, random_bay, soap_and_rinse }
 import ./program { Builder }
+import ./random_programs { varied_program }
 import ./reference { Reference }
 import ./simulation { SimulatedBay }
 
