@@ -20,27 +20,38 @@ TooManyPaths is Shown {
 data Edge { target: Size?, value: Int }
 data Node { edges: List<Edge>, path_count: Int }
 
-pub type Numbering { nodes: List<Node> }
+// Proofs can still see the graph that it was made of.
+pub type Numbering { nodes: List<Node>, pub readonly graph: ProofOnly<List<List<Size?>>> }
   claim @nodes.size > 0 and is_numbered(@nodes)
+  claim @nodes.size == @graph.size and every at, node in @nodes { is_node_of(@graph, at, node) }
 
 // `targets` has the targets of each node's edges. It fails if too many paths begin at any one node,
 // which is long before a count could overflow.
 pub fn Numbering.of(targets: [List<Size?>], path_limit: PathLimit) -> Numbering fails TooManyPaths {
   require is_acyclic(targets)
 
+  claim fails == any node in 0..targets.size { count_paths(targets, node) > path_limit }
   claim if succeeds {
-    result.has_edges(targets) and result.path_count() <= path_limit
+    result.graph == targets and result.path_count() <= path_limit
   }
 
   var nodes = List<Node>()
   for at, node_targets in targets {
     invariant nodes.size == at and is_numbered(nodes)
+    invariant every earlier, node in nodes {
+      is_node_of(targets, earlier, node) and node.path_count <= path_limit
+    }
+
+    prove every choice in 0..node_targets.size + 1 {
+      node_targets[..choice].sum(target => paths_from(nodes, target))
+        == paths_before(targets, at, choice)
+    }
 
     node = number_edges(nodes, node_targets, path_limit)
     nodes.push(node)
   }
 
-  Numbering { nodes }
+  Numbering { nodes, graph: proof_only(targets) }
 }
 
 // Whether there are nodes, each has an edge, and every edge leads to an earlier node or to none.
@@ -58,14 +69,22 @@ fn number_edges(earlier: [Node], targets: [Size?], path_limit: PathLimit) -> Nod
     if target is some(node) { node < earlier.size }
   }
 
+  spec total = targets.sum(target => paths_from(earlier, target))
+
+  claim fails == (total > path_limit)
+  claim if succeeds { leads_to(result, targets) and result.path_count == total }
   claim if succeeds {
-    leads_to(result, targets) and result.path_count <= path_limit
+    every choice, edge in result.edges {
+      edge.value == targets[..choice].sum(target => paths_from(earlier, target))
+    }
   }
 
   claim if succeeds { shares_out(earlier, result.edges, result.path_count) }
 
   var edges = List<Edge>(), path_count = 0
-  for target in targets {
+  for at, target in targets {
+    invariant path_count == targets[..at].sum(target => paths_from(earlier, target))
+
     edges.push(Edge { target, value: path_count })
     path_count += if target is some(node) { earlier[node].path_count } else { 1 }
     if path_count > path_limit { fail TooManyPaths { path_limit } }
@@ -74,12 +93,24 @@ fn number_edges(earlier: [Node], targets: [Size?], path_limit: PathLimit) -> Nod
   Node { edges, path_count }
 }
 
-pub fn Numbering.path_count(self) -> Int { @nodes[@nodes.size - 1].path_count }
+pub fn Numbering.path_count(self) -> Int {
+  claim result == count_paths(@graph, @graph.size - 1)
 
-pub fn Numbering.path_count_from(self, node: Size) -> Int { @nodes[node].path_count }
+  @nodes[@nodes.size - 1].path_count
+}
+
+pub fn Numbering.path_count_from(self, node: Size) -> Int {
+  claim result == count_paths(@graph, node)
+
+  @nodes[node].path_count
+}
 
 // The value of one of a node's edges.
-pub fn Numbering.value(self, node: Size, choice: Size) -> Int { @nodes[node].edges[choice].value }
+pub fn Numbering.value(self, node: Size, choice: Size) -> Int {
+  claim result == paths_before(@graph, node, choice)
+
+  @nodes[node].edges[choice].value
+}
 
 // Adds up the values along a path. Returns none if the choices aren't a whole path.
 pub fn Numbering.encode(self, choices: [Size]) -> Int? {
@@ -150,9 +181,28 @@ pub proof fn every_path_has_its_own_number(numbering: Numbering, choices: [Size]
 
 // The claims above are written in terms of these definitions.
 
-// Whether this is the graph that was given.
-pub spec fn Numbering.has_edges(self, targets: [List<Size?>]) -> Bool {
-  @nodes.size == targets.size and every i in 0..targets.size { leads_to(@nodes[i], targets[i]) }
+// How many paths go on from a node. This and `paths_before` depend only on the graph.
+pub spec fn count_paths(graph: [List<Size?>], node: Int) -> Int {
+  if 0 <= node < graph.size { paths_before(graph, node, graph[node].size) } else { 0 }
+}
+
+// How many paths leave a node by its edges before this one.
+pub spec fn paths_before(graph: [List<Size?>], node: Int, choice: Int) -> Int {
+  claim result >= 0
+  decreases (max(node, 0), max(choice, 0))
+
+  if not (0 <= node < graph.size and 0 < choice <= graph[node].size) { return 0 }
+  earlier = paths_before(graph, node, choice - 1)
+  next = graph[node][choice - 1] else return earlier + 1
+  if next < node { earlier + paths_before(graph, next, graph[next].size) } else { earlier }
+}
+
+// Whether the node has the edges that the graph has there, and the right numbers for them.
+spec fn is_node_of(graph: [List<Size?>], at: Int, node: Node) -> Bool {
+  0 <= at < graph.size
+    and leads_to(node, graph[at])
+    and node.path_count == count_paths(graph, at)
+    and every choice, edge in node.edges { edge.value == paths_before(graph, at, choice) }
 }
 
 spec fn leads_to(node: Node, targets: [Size?]) -> Bool {
