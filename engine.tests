@@ -95,3 +95,10 @@ test "a run of several stints keeps its path, its cost and its limit" {
   step_limits = [tally.longest_stint + 20, 2 * tally.longest_stint, most]
   expect agrees(edit rng, code.build(), [], step_limits)
 }
+
+test "a stint has room for a probe beside every step" {
+  var code = Builder.new(), rng = random.new(0)
+  code.label("spin")
+  code.jump("spin")
+  expect agrees(edit rng, code.build(), [], [5 * tally.longest_stint])
+}

@@ -109,3 +109,7 @@ pub inline fn holds(left: Int, comparison: Comparison, right: Int) -> Bool {
     :at_least => left >= right
   }
 }
+
+pub proof fn opposites_disagree(left: Int, comparison: Comparison, right: Int) {
+  claim holds(left, comparison.opposite(), right) != holds(left, comparison, right)
+}

@@ -235,6 +235,10 @@ fn Translator.depart(edit self, address: Address) {
 
 // The words that compare with the constant in this way, or none if no word does.
 fn range_where(comparison: Comparison, constant: Int) -> Range? {
+  claim every word: Int {
+    (result is some(range) and range.has(word)) == machine.holds(word, comparison, constant)
+  }
+
   (low, high) = match comparison {
     :equals => (constant, constant)
     :differs_from => (constant +% 1, constant -% 1)
