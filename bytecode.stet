@@ -61,6 +61,11 @@ pub fn Instruction.is_probe(self) -> Bool {
   self is :path_add(_, _) | :path_count(_) | :path_restart(_, _, _)
 }
 
+// Whether this is one of a program's own instructions, and always goes on to the next.
+pub fn Instruction.is_straight(self) -> Bool {
+  not @is_probe() and self is not :jump(_) | :jump_if(_, _, _, _) | :halt
+}
+
 // Where the instruction can jump to, if it jumps at all.
 pub fn Instruction.target(self) -> Address? {
   match self {

@@ -3,12 +3,21 @@
 import graph { Graph }
 
 import ./bytecode { Address, Instruction }
+import ./flow_check
 
 // A way out of a block. An edge holds its target's index among the blocks.
 pub type Exit = forward(Size) | back(Size) | halt
 
 pub fn Exit.forward_target(self) -> Size? {
   if self is :forward(target) { target } else { none }
+}
+
+// The address that the exit goes to, or none for a halt.
+pub fn Exit.destination(self, blocks: [Block]) -> Address? {
+  match self {
+    :forward(target) | :back(target) => blocks.get(target)?.start
+    :halt => none
+  }
 }
 
 // Control enters a block only at `start`, and leaves it only after `last`. The exit that falls
@@ -19,6 +28,15 @@ pub data Block { start: Address, last: Address, exits: List<Exit> }
 // an earlier block of the list, and the program starts in the last one. Every other edge is a back
 // edge, which leaves no cycle uncut even if a loop has several ways in.
 pub fn find_blocks(code: [Instruction]) -> List<Block> {
+  claim flow_check.is_flow_of(code, result)
+
+  // `graph` claims too little about its search to prove this, so the answer is checked.
+  blocks = search_blocks(code)
+  if not flow_check.passes(code, blocks) { panic("the blocks don't match the program") }
+  blocks
+}
+
+fn search_blocks(code: [Instruction]) -> List<Block> {
   spans = split(code)
   var span_at = Map<Address, Size>()
   for index, span in spans { span_at[span.start] = index }
