@@ -5,7 +5,8 @@ import ./bytecode { Instruction }
 import ./flow { Block }
 
 pub spec fn is_flow_of(code: [Instruction], blocks: [Block]) -> Bool {
-  blocks.size > 0
+  code.size <= Size.max_items()
+    and 0 < blocks.size <= Size.max_items()
     and blocks[blocks.size - 1].start == 0
     and (every index in 0..blocks.size { is_block_of(code, blocks, index) })
     and are_apart(blocks)

@@ -306,3 +306,21 @@ proof fn path_decodes(nodes: [Node], from: Size?, choices: [Size]) {
     path_decodes(nodes, nodes[node].edges[choices[0]].target, choices[1..])
   }
 }
+
+// The paths that take an edge are among those of its node.
+pub proof fn edge_fits(graph: [List<Size?>], node: Size, choice: Size) {
+  require node < graph.size, choice < graph[node].size
+  require rank(graph[node][choice]) <= node
+
+  claim paths_before(graph, node, choice) + share_of(graph, graph[node][choice])
+    <= count_paths(graph, node)
+
+  prove every later in choice + 1..graph[node].size + 1 {
+    paths_before(graph, node, choice + 1) <= paths_before(graph, node, later)
+  }
+}
+
+// How many paths take an edge to this target.
+pub spec fn share_of(graph: [List<Size?>], target: Size?) -> Int {
+  if target is some(next) { count_paths(graph, next) } else { 1 }
+}

@@ -3,9 +3,12 @@
 // The numbering has a node for each block, under the block's own index, and then an entry node. The
 // entry has one edge for the start of a run, and one for each header.
 
+part proofs/paths
+
 import ./bytecode { Address, Instruction }
 import ./flow { Block }
-import ./numbering { Numbering, PathLimit, TooManyPaths }
+import ./flow_check
+import ./numbering { Numbering, PathLimit, TooManyPaths, count_paths, paths_before }
 
 // Whether a path starts a run, or follows a back edge.
 pub type Beginning = start | after_back_edge
@@ -20,33 +23,44 @@ pub data Path { beginning: Beginning, blocks: List<Address>, ending: Ending }
 pub data Entrance { beginning: Beginning, block: Size }
 
 pub type Paths {
+  pub readonly code: ProofOnly<List<Instruction>>,
   pub readonly blocks: List<Block>,
   pub readonly entrances: List<Entrance>,
   numbering: Numbering,
 }
+  claim flow_check.is_flow_of(@code, @blocks)
+  claim are_entrances_of(@blocks, @entrances)
+  claim is_graph_of(@blocks, @entrances, @numbering.graph)
 
 pub fn Paths.of(code: [Instruction], path_limit: PathLimit) -> Paths fails TooManyPaths {
+  // A program is refused if it has too many paths, and only then.
+  claim fails == (total_paths(graph_of_code(code)) > path_limit)
+  claim if succeeds {
+    result.code == code and result.count() == total_paths(graph_of_code(code))
+  }
+
   blocks = flow.find_blocks(code)
   entrances = find_entrances(blocks)
+  graph = graph_of(blocks, entrances)
+  prove every node in 0..graph.size { count_paths(graph, node) <= total_paths(graph) } by {
+    no_block_has_more_paths(code, blocks, entrances, graph, node)
+  }
 
-  var targets = blocks.map(block => block.exits.map(exit => exit.forward_target()))
-  targets.push(entrances.map(entrance => some(entrance.block)))
-  numbering = Numbering.of(targets, path_limit)
-  Paths { blocks, entrances, numbering }
+  numbering = Numbering.of(graph, path_limit)
+  Paths { code: proof_only(code), blocks, entrances, numbering }
 }
 
 // A header has one entrance however many back edges it has, or its paths would be numbered twice.
 // The start of a run comes first, and then the headers from the last block of the list down.
 fn find_entrances(blocks: [Block]) -> List<Entrance> {
-  var is_header = List.filled(blocks.size, false)
-  for block in blocks {
-    for exit in block.exits {
-      if exit is :back(header) { is_header[header] = true }
-    }
-  }
+  proved require blocks.size > 0
+  claim are_entrances_of(blocks, result)
 
+  is_header = find_headers(blocks)
   var entrances: List<Entrance> = [Entrance { beginning: :start, block: blocks.size - 1 }]
   for block in reverse 0..blocks.size {
+    invariant are_entrances_from(blocks, entrances, block)
+
     if is_header[block] {
       entrances.push(Entrance { beginning: :after_back_edge, block })
     }
@@ -55,19 +69,74 @@ fn find_entrances(blocks: [Block]) -> List<Entrance> {
   entrances
 }
 
-pub fn Paths.count(self) -> Int { @numbering.path_count() }
+fn find_headers(blocks: [Block]) -> List<Bool> {
+  claim result.size == blocks.size
+  claim every block in 0..blocks.size { result[block] == has_back_edge_to(blocks, block) }
+
+  var is_header = List.filled(blocks.size, false)
+  for done, block in blocks {
+    invariant is_header.size == blocks.size
+    invariant every header in 0..blocks.size {
+      is_header[header] == has_back_edge_to(blocks[..done], header)
+    }
+
+    for choice, exit in block.exits {
+      invariant is_header.size == blocks.size
+      invariant every header in 0..blocks.size {
+        is_header[header]
+          == (has_back_edge_to(blocks[..done], header) or block.exits[..choice].has(:back(header)))
+      }
+
+      if exit is :back(header) { is_header[header] = true }
+    }
+  }
+
+  is_header
+}
+
+fn graph_of(blocks: [Block], entrances: [Entrance]) -> List<List<Size?>> {
+  claim is_graph_of(blocks, entrances, result)
+
+  var graph = blocks.map(block => block.exits.map(exit => exit.forward_target()))
+  graph.push(entrances.map(entrance => some(entrance.block)))
+  graph
+}
+
+// The graph that `Paths.of` numbers, for its claims to name.
+pub fn graph_of_code(code: [Instruction]) -> List<List<Size?>> {
+  blocks = flow.find_blocks(code)
+  graph_of(blocks, find_entrances(blocks))
+}
+
+pub fn Paths.count(self) -> Int {
+  claim result == @paths_from(@blocks.size)
+
+  @numbering.path_count()
+}
 
 // What a path's number gains by leaving a block through one of its exits.
-pub fn Paths.exit_value(self, block: Size, choice: Size) -> Int { @numbering.value(block, choice) }
+pub fn Paths.exit_value(self, block: Size, choice: Size) -> Int {
+  claim result == @paths_before(block, choice)
+
+  @numbering.value(block, choice)
+}
 
 // What a path's number begins as after a back edge to this header. At the start of a run, it's 0.
 pub fn Paths.restart_value(self, header: Size) -> Int {
+  claim every choice in 1..@entrances.size {
+    if @entrances[choice].block == header { result == @paths_before(@blocks.size, choice) }
+  }
+
   choice = 1 + @entrances[1..].partition_point(entrance => entrance.block > header)
   @numbering.value(@blocks.size, choice)
 }
 
 // How many paths go on from a block.
-pub fn Paths.count_from(self, block: Size) -> Int { @numbering.path_count_from(block) }
+pub fn Paths.count_from(self, block: Size) -> Int {
+  claim result == @paths_from(block)
+
+  @numbering.path_count_from(block)
+}
 
 pub fn Paths.decode(self, number: Int) -> Path {
   require 0 <= number < @count()
@@ -114,4 +183,50 @@ pub fn Paths.ending_of(self, exit: flow.Exit) -> Ending? {
     :back(header) => :back_edge(@blocks[header].start)
     :halt => :halt
   }
+}
+
+// The claims above are written in terms of these definitions.
+
+pub spec fn total_paths(graph: [List<Size?>]) -> Int { count_paths(graph, graph.size - 1) }
+
+pub spec fn Paths.paths_from(self, node: Int) -> Int { count_paths(@numbering.graph, node) }
+
+pub spec fn Paths.paths_before(self, node: Int, choice: Int) -> Int {
+  paths_before(@numbering.graph, node, choice)
+}
+
+spec fn has_back_edge_to(blocks: [Block], header: Size) -> Bool {
+  any block in blocks { block.exits.has(:back(header)) }
+}
+
+spec fn are_entrances_of(blocks: [Block], entrances: [Entrance]) -> Bool {
+  are_entrances_from(blocks, entrances, 0)
+}
+
+// The start of a run, and then one entrance for each header from `lowest` up, the highest first.
+spec fn are_entrances_from(blocks: [Block], entrances: [Entrance], lowest: Size) -> Bool {
+  entrances.size > 0
+    and entrances[0].beginning is :start
+    and entrances[0].block == blocks.size - 1
+    and (every j in 1..entrances.size {
+      entrances[j].beginning is :after_back_edge
+        and lowest <= entrances[j].block < blocks.size
+        and has_back_edge_to(blocks, entrances[j].block)
+        and every i in 1..j { entrances[i].block > entrances[j].block }
+    })
+    and every header in lowest..blocks.size {
+      if has_back_edge_to(blocks, header) {
+        any j in 1..entrances.size { entrances[j].block == header }
+      }
+    }
+}
+
+spec fn is_graph_of(blocks: [Block], entrances: [Entrance], graph: [List<Size?>]) -> Bool {
+  graph.size == blocks.size + 1
+    and (every index, block in blocks {
+      graph[index].size == block.exits.size
+        and every choice, exit in block.exits { graph[index][choice] == exit.forward_target() }
+    })
+    and graph[blocks.size].size == entrances.size
+    and every choice, entrance in entrances { graph[blocks.size][choice] == entrance.block }
 }

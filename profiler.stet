@@ -8,7 +8,7 @@ import ./instrumented { Instrumented }
 import ./legend { Legend }
 import ./machine { Cost, OutOfSteps }
 import ./numbering { PathLimit, TooManyPaths }
-import ./paths { Path, Paths }
+import ./paths { Path, Paths, graph_of_code, total_paths }
 import ./program { Program }
 import ./traffic
 
@@ -27,6 +27,13 @@ pub type Profiler {
 
 pub fn Profiler.new(program: Program, path_limit: PathLimit = default_path_limit) -> Profiler
     fails TooManyPaths {
+  // A program is refused if it has too many paths, and only then.
+  claim fails == (total_paths(graph_of_code(program.code)) > path_limit)
+  claim if succeeds {
+    result.path_count() == total_paths(graph_of_code(program.code))
+      and result.counts.all(count => count == 0)
+  }
+
   paths = Paths.of(program.code, path_limit)
   instrumented = Instrumented.of(program, paths, traffic.estimated(paths))
   legend = Legend.of(program, paths)
