@@ -205,6 +205,16 @@ spec fn is_node_of(graph: [List<Size?>], at: Int, node: Node) -> Bool {
     and every choice, edge in node.edges { edge.value == paths_before(graph, at, choice) }
 }
 
+// The edge by which the path with this number, among those from the node, leaves it.
+pub spec fn Numbering.choice_at(self, node: Int, number: Int) -> Int {
+  if 0 <= node < @nodes.size { choice_for(@nodes[node].edges, number) } else { -1 }
+}
+
+// The choices of the path that has this number among those from the node.
+pub spec fn Numbering.choices_from(self, from: Size?, number: Int) -> [Size] {
+  decoded_from(@nodes, from, number)
+}
+
 spec fn leads_to(node: Node, targets: [Size?]) -> Bool {
   node.edges.size == targets.size
     and every i in 0..targets.size { node.edges[i].target == targets[i] }
@@ -323,4 +333,30 @@ pub proof fn edge_fits(graph: [List<Size?>], node: Size, choice: Size) {
 // How many paths take an edge to this target.
 pub spec fn share_of(graph: [List<Size?>], target: Size?) -> Int {
   if target is some(next) { count_paths(graph, next) } else { 1 }
+}
+
+// Each number from a node falls in the share of the edge that it's decoded to.
+pub proof fn number_is_in_a_share(numbering: Numbering, node: Size, number: Int) {
+  require node < numbering.graph.size, 0 <= number < count_paths(numbering.graph, node)
+
+  spec graph = numbering.graph
+  spec choice = numbering.choice_at(node, number)
+  spec rest = number - paths_before(graph, node, choice)
+
+  claim 0 <= choice < graph[node].size
+    and 0 <= rest < share_of(graph, graph[node][choice])
+    and numbering.choices_from(node, number)
+      == [Size(choice)] + numbering.choices_from(graph[node][choice], rest)
+}
+
+// Each number in an edge's share is decoded to that edge.
+pub proof fn share_decodes(numbering: Numbering, node: Size, choice: Size) {
+  require node < numbering.graph.size, choice < numbering.graph[node].size
+
+  spec first = paths_before(numbering.graph, node, choice)
+  spec end = first + share_of(numbering.graph, numbering.graph[node][choice])
+
+  claim 0 <= first < end <= count_paths(numbering.graph, node)
+  claim end == paths_before(numbering.graph, node, choice + 1)
+  claim every number in first..end { numbering.choice_at(node, number) == choice }
 }

@@ -140,12 +140,33 @@ pub fn Paths.count_from(self, block: Size) -> Int {
 
 pub fn Paths.decode(self, number: Int) -> Path {
   require 0 <= number < @count()
+  claim @is_number_of(number, result.beginning, result.blocks, result.ending)
 
   choices = @numbering.decode(number)
   entrance = @entrances[choices[0]]
+  proof numbering.number_is_in_a_share(@numbering, @blocks.size, number)
+  spec var rest = number - @paths_before(@blocks.size, choices[0])
+
   var path = Path { beginning: entrance.beginning, blocks: [], ending: :halt }
   var block = entrance.block
-  for choice in choices[1..] {
+  for at, choice in choices[1..] {
+    invariant path.beginning == entrance.beginning
+    invariant if at + 1 < choices.size {
+      block < @blocks.size
+        and 0 <= rest < @paths_from(block)
+        and choices[at + 1..] == @numbering.choices_from(block, rest)
+        and path.ending is :halt
+        and @route(number).blocks == path.blocks + @route_from(block, rest).blocks
+        and @route(number).ending == @route_from(block, rest).ending
+    } else {
+      @route(number).blocks == path.blocks and @route(number).ending == path.ending
+    }
+
+    proof numbering.number_is_in_a_share(@numbering, block, rest)
+    prove flow_check.is_block_of(@code, @blocks, block)
+    prove choice == @numbering.choice_at(block, rest)
+    spec rest -= @paths_before(block, choice)
+
     path.blocks.push(@blocks[block].start)
     match @blocks[block].exits[choice] {
       :forward(target) => block = target
@@ -193,6 +214,51 @@ pub spec fn Paths.paths_from(self, node: Int) -> Int { count_paths(@numbering.gr
 
 pub spec fn Paths.paths_before(self, node: Int, choice: Int) -> Int {
   paths_before(@numbering.graph, node, choice)
+}
+
+// The blocks of a path, or of what's left of one, and how it ends.
+pub spec data Route { blocks: [Address], ending: Ending }
+
+pub spec fn Paths.is_number_of(
+  self,
+  number: Int,
+  beginning: Beginning,
+  blocks: [Address],
+  ending: Ending,
+) -> Bool {
+  0 <= number < @paths_from(@blocks.size)
+    and @entrance_of(number).beginning == beginning
+    and @route(number).blocks == blocks
+    and @route(number).ending == ending
+}
+
+pub spec fn Paths.entrance_of(self, number: Int) -> Entrance {
+  @entrances.get(@numbering.choice_at(@blocks.size, number)) else @entrances[0]
+}
+
+pub spec fn Paths.route(self, number: Int) -> Route {
+  choice = @numbering.choice_at(@blocks.size, number)
+  @route_from(@entrance_of(number).block, number - @paths_before(@blocks.size, choice))
+}
+
+// The route that has this number among those from the block.
+pub spec fn Paths.route_from(self, block: Size, number: Int) -> Route {
+  decreases block
+
+  if block >= @blocks.size { return Route { blocks: [], ending: :halt } }
+  choice = @numbering.choice_at(block, number)
+  exit = @blocks[block].exits.get(choice) else :halt
+  if exit is :forward(next) and next < block {
+    rest = @route_from(next, number - @paths_before(block, choice))
+    return Route { blocks: [@blocks[block].start] + rest.blocks, ending: rest.ending }
+  }
+
+  Route { blocks: [@blocks[block].start], ending: @ending_by(exit) }
+}
+
+// How a path ends if this is its last exit.
+pub spec fn Paths.ending_by(self, exit: flow.Exit) -> Ending {
+  if exit.destination(@blocks) is some(header) { :back_edge(header) } else { :halt }
 }
 
 spec fn has_back_edge_to(blocks: [Block], header: Size) -> Bool {

@@ -25,3 +25,108 @@ proof fn no_block_has_more_paths(
     no_block_has_more_paths(code, blocks, entrances, graph, source)
   }
 }
+
+// Whether the paths that begin in this way, and come through the walked blocks to this one, are
+// those that are numbered from `first` on.
+pub spec fn Paths.is_prefix(
+  self,
+  beginning: Beginning,
+  walked: [Address],
+  block: Size,
+  first: Int,
+) -> Bool {
+  opaque
+  block < @blocks.size
+    and 0 <= first
+    and first + @paths_from(block) <= @paths_from(@blocks.size)
+    and every number in first..first + @paths_from(block) {
+      @entrance_of(number).beginning == beginning
+        and @route(number).blocks == walked + @route_from(block, number - first).blocks
+        and @route(number).ending == @route_from(block, number - first).ending
+    }
+}
+
+// The numbers in an entrance's share are those of the paths that come in by it.
+pub proof fn entrance_has_its_share(paths: Paths, choice: Size) {
+  require choice < paths.entrances.size
+
+  spec entrance = paths.entrances[choice]
+  spec first = paths.paths_before(paths.blocks.size, choice)
+  spec end = first + paths.paths_from(entrance.block)
+
+  claim entrance.block < paths.blocks.size
+  claim 0 <= first < end <= paths.paths_from(paths.blocks.size)
+  claim end == paths.paths_before(paths.blocks.size, choice + 1)
+  claim every number in first..end {
+    paths.entrance_of(number) == entrance
+      and paths.route(number) == paths.route_from(entrance.block, number - first)
+  }
+
+  numbering.share_decodes(paths.numbering, paths.blocks.size, choice)
+}
+
+// The numbers in an exit's share are those of the routes that leave by it.
+pub proof fn exit_has_its_share(paths: Paths, block: Size, choice: Size) {
+  require block < paths.blocks.size, choice < paths.blocks[block].exits.size
+
+  spec exit = paths.blocks[block].exits[choice]
+  spec start = paths.blocks[block].start
+  spec first = paths.paths_before(block, choice)
+  spec end = paths.paths_before(block, choice + 1)
+
+  claim 0 <= first < end <= paths.paths_from(block)
+  claim if exit is :forward(next) {
+    next < block and end == first + paths.paths_from(next) and every number in first..end {
+      paths.route_from(block, number).blocks
+          == [start] + paths.route_from(next, number - first).blocks
+        and paths.route_from(block, number).ending == paths.route_from(next, number - first).ending
+    }
+  } else {
+    end == first + 1
+      and paths.route_from(block, first).blocks == [start]
+      and paths.route_from(block, first).ending == paths.ending_by(exit)
+  }
+
+  prove flow_check.is_block_of(paths.code, paths.blocks, block)
+  numbering.share_decodes(paths.numbering, block, choice)
+}
+
+pub proof fn entering(paths: Paths, choice: Size) {
+  require choice < paths.entrances.size
+
+  spec entrance = paths.entrances[choice]
+
+  claim paths.is_prefix(
+    entrance.beginning,
+    [],
+    entrance.block,
+    paths.paths_before(paths.blocks.size, choice),
+  )
+
+  entrance_has_its_share(paths, choice)
+}
+
+// Adding an exit's value gives a longer prefix, or the number of the whole path.
+pub proof fn leaving(
+  paths: Paths,
+  beginning: Beginning,
+  walked: [Address],
+  block: Size,
+  first: Int,
+  choice: Size,
+) {
+  require paths.is_prefix(beginning, walked, block, first)
+  require block < paths.blocks.size, choice < paths.blocks[block].exits.size
+
+  spec exit = paths.blocks[block].exits[choice]
+  spec longer = walked + [paths.blocks[block].start]
+  spec sum = first + paths.paths_before(block, choice)
+
+  claim if exit is :forward(next) {
+    paths.is_prefix(beginning, longer, next, sum)
+  } else {
+    paths.is_number_of(sum, beginning, longer, paths.ending_by(exit))
+  }
+
+  exit_has_its_share(paths, block, choice)
+}
