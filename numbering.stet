@@ -360,3 +360,15 @@ pub proof fn share_decodes(numbering: Numbering, node: Size, choice: Size) {
   claim end == paths_before(numbering.graph, node, choice + 1)
   claim every number in first..end { numbering.choice_at(node, number) == choice }
 }
+
+// As `every_number_has_a_path`, for a caller that has the choices but didn't get them from
+// `decode`.
+pub proof fn choices_have_their_number(numbering: Numbering, number: Int, choices: [Size]) {
+  require 0 <= number < numbering.path_count(), choices.size <= Size.max_items()
+  require choices == numbering.choices_from(Size(numbering.graph.size - 1), number)
+
+  claim numbering.has_path(choices)
+    and sum_from(numbering.nodes, numbering.nodes.size - 1, choices) == number
+
+  decoded_is_path(numbering.nodes, numbering.nodes.size - 1, number)
+}

@@ -180,20 +180,44 @@ pub fn Paths.decode(self, number: Int) -> Path {
 
 // Returns none if the program has no such path.
 pub fn Paths.encode(self, path: Path) -> Int? {
+  claim (result is not none) == @has_path(path.beginning, path.blocks, path.ending)
+  claim if result is some(number) {
+    @is_number_of(number, path.beginning, path.blocks, path.ending)
+  }
+
+  proof starts_differ(self)
   first = try path.blocks.first()
   entrance = try @entrances.find_where(entrance => {
     entrance.beginning == path.beginning and @blocks[entrance.block].start == first
   })
 
   var choices: List<Size> = [entrance], block = @entrances[entrance].block
-  for address in path.blocks[1..] {
+  spec var sum = @paths_before(@blocks.size, entrance)
+  proof entering(self, entrance)
+  proof first_choice(self, entrance)
+  for at, address in path.blocks[1..] {
+    invariant block < @blocks.size and @blocks[block].start == path.blocks[at]
+    invariant @is_prefix(path.beginning, path.blocks[..at], block, sum)
+    invariant @is_chosen(choices, block, sum)
+    invariant @has_path(path.beginning, path.blocks, path.ending)
+      == @goes_through(block, path.blocks[at..], path.ending)
+
+    prove flow_check.is_block_of(@code, @blocks, block)
     exits = @blocks[block].exits
     choice = try exits.find_where(exit => exit is :forward(to) and @blocks[to].start == address)
+    proof leaving(self, path.beginning, path.blocks[..at], block, sum, choice)
+    proof next_choice(self, choices, block, sum, choice)
+    spec sum += @paths_before(block, choice)
     choices.push(choice)
     block = try exits[choice].forward_target()
   }
 
-  choices.push(try @blocks[block].exits.find_where(exit => @ending_of(exit) == path.ending))
+  prove flow_check.is_block_of(@code, @blocks, block)
+  last = try @blocks[block].exits.find_where(exit => @ending_of(exit) == path.ending)
+  proof leaving(self, path.beginning, path.blocks[..path.blocks.size - 1], block, sum, last)
+  proof next_choice(self, choices, block, sum, last)
+  choices.push(last)
+  proof numbering.choices_have_their_number(@numbering, sum + @paths_before(block, last), choices)
   @numbering.encode(choices)
 }
 
@@ -206,7 +230,50 @@ pub fn Paths.ending_of(self, exit: flow.Exit) -> Ending? {
   }
 }
 
+// Every number below the count decodes to a path that has that number. So there are no gaps.
+pub proof fn every_number_has_a_path(paths: Paths, number: Int) {
+  require 0 <= number < paths.count()
+
+  claim paths.encode(paths.decode(number)) == number
+
+  route_is_a_path(paths, number)
+  if paths.encode(paths.decode(number)) is some(other) { routes_differ(paths, number, other) }
+}
+
+// Every path has a number below the count, which decodes back to it. So no two share a number.
+pub proof fn every_path_has_its_own_number(paths: Paths, path: Path) {
+  require paths.has_path(path.beginning, path.blocks, path.ending)
+
+  claim paths.encode(path) is some(number)
+    and 0 <= number < paths.count()
+    and paths.decode(number) == path
+}
+
 // The claims above are written in terms of these definitions.
+
+// Whether the program has this path. That doesn't depend on the numbering.
+pub spec fn Paths.has_path(self, beginning: Beginning, blocks: [Address], ending: Ending) -> Bool {
+  any entrance in @entrances {
+    entrance.beginning == beginning and @goes_through(entrance.block, blocks, ending)
+  }
+}
+
+// Whether forward edges lead from the block through these addresses, and the last can end so.
+spec fn Paths.goes_through(self, block: Size, addresses: [Address], ending: Ending) -> Bool {
+  decreases addresses.size
+
+  if block >= @blocks.size or addresses.size == 0 or addresses[0] != @blocks[block].start {
+    return false
+  }
+
+  any exit in @blocks[block].exits {
+    if exit is :forward(next) {
+      @goes_through(next, addresses[1..], ending)
+    } else {
+      addresses.size == 1 and @ending_by(exit) == ending
+    }
+  }
+}
 
 pub spec fn total_paths(graph: [List<Size?>]) -> Int { count_paths(graph, graph.size - 1) }
 

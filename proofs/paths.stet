@@ -130,3 +130,119 @@ pub proof fn leaving(
 
   exit_has_its_share(paths, block, choice)
 }
+
+// As `is_prefix`, for the choices that have been made on the way to the block.
+spec fn Paths.is_chosen(self, choices: [Size], block: Size, first: Int) -> Bool {
+  opaque
+  every number in first..first + @paths_from(block) {
+    @numbering.choices_from(@blocks.size, number)
+      == choices + @numbering.choices_from(block, number - first)
+  }
+}
+
+proof fn first_choice(paths: Paths, choice: Size) {
+  require choice < paths.entrances.size
+
+  spec entry = paths.blocks.size
+  spec first = paths.paths_before(entry, choice)
+
+  claim paths.is_chosen([choice], paths.entrances[choice].block, first)
+
+  numbering.share_decodes(paths.numbering, entry, choice)
+}
+
+proof fn next_choice(paths: Paths, choices: [Size], block: Size, first: Int, choice: Size) {
+  require block < paths.blocks.size, choice < paths.blocks[block].exits.size
+  require paths.is_chosen(choices, block, first)
+
+  spec sum = first + paths.paths_before(block, choice)
+
+  claim if paths.blocks[block].exits[choice] is :forward(next) {
+    paths.is_chosen(choices + [choice], next, sum)
+  } else {
+    paths.numbering.choices_from(paths.blocks.size, sum) == choices + [choice]
+  }
+
+  numbering.share_decodes(paths.numbering, block, choice)
+}
+
+// An address names just one block.
+pub proof fn starts_differ(paths: Paths) {
+  claim every j in 0..paths.blocks.size {
+    every i in 0..paths.blocks.size { i == j or paths.blocks[i].start != paths.blocks[j].start }
+  }
+}
+
+proof fn route_is_a_path(paths: Paths, number: Int) {
+  require 0 <= number < paths.paths_from(paths.blocks.size)
+
+  claim paths.has_path(
+    paths.entrance_of(number).beginning,
+    paths.route(number).blocks,
+    paths.route(number).ending,
+  )
+
+  spec choice = paths.numbering.choice_at(paths.blocks.size, number)
+  numbering.number_is_in_a_share(paths.numbering, paths.blocks.size, number)
+  route_goes_through(
+    paths,
+    paths.entrance_of(number).block,
+    number - paths.paths_before(paths.blocks.size, choice),
+  )
+}
+
+proof fn route_goes_through(paths: Paths, block: Size, number: Int) {
+  require block < paths.blocks.size, 0 <= number < paths.paths_from(block)
+
+  spec route = paths.route_from(block, number)
+
+  claim paths.goes_through(block, route.blocks, route.ending)
+
+  decreases block
+
+  spec choice = paths.numbering.choice_at(block, number)
+  numbering.number_is_in_a_share(paths.numbering, block, number)
+  prove flow_check.is_block_of(paths.code, paths.blocks, block)
+  if paths.blocks[block].exits[choice] is :forward(next) {
+    route_goes_through(paths, next, number - paths.paths_before(block, choice))
+  }
+}
+
+proof fn routes_differ(paths: Paths, a: Int, b: Int) {
+  spec entry = paths.blocks.size
+
+  require 0 <= a < paths.paths_from(paths.blocks.size), 0 <= b < paths.paths_from(paths.blocks.size)
+  require paths.entrance_of(a).beginning == paths.entrance_of(b).beginning
+  require paths.route(a) == paths.route(b)
+
+  claim a == b
+
+  numbering.number_is_in_a_share(paths.numbering, entry, a)
+  numbering.number_is_in_a_share(paths.numbering, entry, b)
+  starts_differ(paths)
+  spec choice = paths.numbering.choice_at(entry, a)
+  prove paths.entrance_of(a).block == paths.entrance_of(b).block
+  prove choice == paths.numbering.choice_at(entry, b)
+  spec first = paths.paths_before(entry, choice)
+  routes_from_differ(paths, paths.entrance_of(a).block, a - first, b - first)
+}
+
+proof fn routes_from_differ(paths: Paths, block: Size, a: Int, b: Int) {
+  require block < paths.blocks.size
+  require 0 <= a < paths.paths_from(block), 0 <= b < paths.paths_from(block)
+  require paths.route_from(block, a) == paths.route_from(block, b)
+
+  claim a == b
+  decreases block
+
+  numbering.number_is_in_a_share(paths.numbering, block, a)
+  numbering.number_is_in_a_share(paths.numbering, block, b)
+  prove flow_check.is_block_of(paths.code, paths.blocks, block)
+  spec choice = paths.numbering.choice_at(block, a)
+  spec other = paths.numbering.choice_at(block, b)
+  spec exits = paths.blocks[block].exits
+  prove exits[choice].destination(paths.blocks) == exits[other].destination(paths.blocks)
+  prove choice == other
+  spec first = paths.paths_before(block, choice)
+  if exits[choice] is :forward(next) { routes_from_differ(paths, next, a - first, b - first) }
+}
