@@ -124,7 +124,7 @@ pub fn uses_every_register() -> Program {
 pub fn with_any_tree(edit rng: random.Rng, program: Program, paths: Paths) -> List<Instruction> {
   var edges = placement.forward_edges(paths)
   rng.shuffle(edit edges)
-  probes = placement.place_probes(paths, placement.spanning_tree(edges))
+  probes = placement.place_probes(paths, placement.spanning_tree(edges)).probes
   rewrite.rewrite(program.code, paths.blocks, probes)
 }
 

@@ -21,7 +21,7 @@ pub type Instrumented {
 }
 
 pub fn Instrumented.of(program: Program, paths: Paths, busiest_first: [Edge]) -> Instrumented {
-  probes = placement.place_probes(paths, placement.spanning_tree(busiest_first))
+  probes = placement.place_probes(paths, placement.spanning_tree(busiest_first)).probes
   code = rewrite(program.code, paths.blocks, probes)
   translation = translate(code)
   Instrumented { code, translation, stages: routes.stages_of(program.code, paths.blocks, probes) }

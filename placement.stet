@@ -39,19 +39,29 @@ pub fn spanning_tree(busiest_first: [Edge]) -> List<Edge> {
   tree
 }
 
-// Returns the probe, if any, for each exit of each block. Its target is an address in the original
-// program.
-pub fn place_probes(paths: Paths, tree: [Edge]) -> List<List<Instruction?>> {
+// The probe, if any, for each exit of each block. Its target is an address in the original program.
+pub data Placement { probes: List<List<Instruction?>>, debts: ProofOnly<List<Int>> }
+
+pub fn place_probes(paths: Paths, tree: [Edge]) -> Placement {
+  claim is_placement(paths, result.debts, result.probes)
+
   debts = find_debts(paths, tree)
-  List.filled_by(paths.blocks.size, source => {
+  probes = List.filled_by(paths.blocks.size, source => {
     List.filled_by(
       paths.blocks[source].exits.size,
       choice => probe_on(paths, debts, source, choice),
     )
   })
+
+  Placement { probes, debts: proof_only(debts) }
 }
 
 fn probe_on(paths: Paths, debts: [Int], source: Size, choice: Size) -> Instruction? {
+  proved require debts.size == paths.blocks.size
+  claim source < paths.blocks.size
+    and choice < paths.blocks[source].exits.size
+    and is_probe_for(paths, debts, source, choice, result)
+
   owed = debts[source] + paths.exit_value(source, choice)
   match paths.blocks[source].exits[choice] {
     :forward(target) if owed == debts[target] => none
@@ -65,6 +75,9 @@ fn probe_on(paths: Paths, debts: [Int], source: Size, choice: Size) -> Instructi
 
 // Walks the tree from the first block, which has no debt, following edges in either direction.
 fn find_debts(paths: Paths, tree: [Edge]) -> List<Int> {
+  claim result.size == paths.blocks.size and result[paths.blocks.size - 1] == 0
+
+  first = paths.blocks.size - 1
   var neighbors = List.filled(paths.blocks.size, List<(Size, Int)>())
   for edge in tree {
     value = paths.exit_value(edge.source, edge.choice)
@@ -73,14 +86,59 @@ fn find_debts(paths: Paths, tree: [Edge]) -> List<Int> {
   }
 
   var debts = List.filled(paths.blocks.size, 0)
-  var pending: List<(Size, Size?)> = [(paths.blocks.size - 1, none)]
+  var pending: List<(Size, Size?)> = [(first, none)]
   while pending.pop() is some((block, parent)) {
     for (neighbor, change) in neighbors[block] {
-      if parent == neighbor { continue }
+      if parent == neighbor or neighbor == first { continue }
       debts[neighbor] = debts[block] + change
       pending.push((neighbor, block))
     }
   }
 
   debts
+}
+
+// Whether these probes keep the path register short of the true sum by the running block's debt,
+// and count the true sum where a path ends. A run starts with no debt, since the register is 0.
+pub spec fn is_placement(paths: Paths, debts: [Int], probes: [List<Instruction?>]) -> Bool {
+  debts.size == paths.blocks.size
+    and debts[debts.size - 1] == 0
+    and probes.size == paths.blocks.size
+    and every source, block in paths.blocks {
+      probes[source].size == block.exits.size and every choice, probe in probes[source] {
+        is_probe_for(paths, debts, source, choice, probe)
+      }
+    }
+}
+
+pub spec fn is_probe_for(
+  paths: Paths,
+  debts: [Int],
+  source: Size,
+  choice: Size,
+  probe: Instruction?,
+) -> Bool {
+  block = paths.blocks.get(source) else return false
+  exit = block.exits.get(choice) else return false
+  if probe is some(placed) and placed.target() != exit.destination(paths.blocks) { return false }
+
+  owed = (debts.get(source) else 0) + paths.paths_before(source, choice)
+  match exit {
+    :forward(target) => {
+      due = owed - (debts.get(target) else 0)
+      if probe is some(placed) {
+        placed is :path_add(amount, _) and amount == due
+      } else {
+        due == 0
+      }
+    }
+    :back(header) => probe is some(:path_restart(offset, start, _))
+      and offset == owed
+      and every entrance in 1..paths.entrances.size {
+        if paths.entrances[entrance].block == header {
+          start + (debts.get(header) else 0) == paths.paths_before(paths.blocks.size, entrance)
+        }
+      }
+    :halt => probe is some(:path_count(offset)) and offset == owed
+  }
 }

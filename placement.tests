@@ -17,7 +17,7 @@ test "the tree takes the busiest edges that don't close a cycle" {
 
 test "two choices in a row need two additions" {
   paths = Paths.of(soap_and_rinse().code, any_size)
-  probes = place_probes(paths, spanning_tree(forward_edges(paths)))
+  probes = place_probes(paths, spanning_tree(forward_edges(paths))).probes
   expect probes.sum(exits => exits.count(probe => probe is some(:path_add(_, _)))) == 2
 }
 
@@ -66,7 +66,7 @@ test "with any tree, its edges have no probes and each path counts its own numbe
     var edges = forward_edges(paths)
     rng.shuffle(edit edges)
     tree = spanning_tree(edges)
-    probes = place_probes(paths, tree)
+    probes = place_probes(paths, tree).probes
 
     expect tree.size == paths.blocks.size - 1
     expect tree.all(edge => probes[edge.source][edge.choice] is none)

@@ -9,7 +9,11 @@ import ./program { Builder, Program }
 const any_size = 1 << 30
 
 fn with_probes(paths: Paths, program: Program, edges: [placement.Edge]) -> List<Instruction> {
-  rewrite(program.code, paths.blocks, placement.place_probes(paths, placement.spanning_tree(edges)))
+  rewrite(
+    program.code,
+    paths.blocks,
+    placement.place_probes(paths, placement.spanning_tree(edges)).probes,
+  )
 }
 
 fn rewritten_listing(program: Program) -> Text {
