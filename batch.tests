@@ -28,7 +28,12 @@ fn outcome_of(program: Program, first_seed: Int, washes: BatchSize, step_limit: 
 
   for wash in 0..washes {
     var bay = SimulatedBay.new(first_seed + wash)
-    one = machine.run(instrumented.code, edit bay, edit plain_counts, step_limit) catch _ {
+    one = machine.run(
+      instrumented.rewritten.code,
+      edit bay,
+      edit plain_counts,
+      step_limit,
+    ) catch _ {
       return :differed
     }
 

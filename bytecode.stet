@@ -89,6 +89,17 @@ pub fn Instruction.retarget(edit self, new_target: fn(Address) -> Address) {
   }
 }
 
+// The same instruction with another target, if it has one.
+pub spec fn Instruction.with_target(self, target: Address) -> Instruction {
+  match self {
+    :jump(_) => :jump(target)
+    :jump_if(register, comparison, value, _) => :jump_if(register, comparison, value, target)
+    :path_add(amount, _) => :path_add(amount, target)
+    :path_restart(offset, start, _) => :path_restart(offset, start, target)
+    else => self
+  }
+}
+
 Operand is Shown {
   fn text(self) -> Text {
     match self {

@@ -125,7 +125,7 @@ pub fn with_any_tree(edit rng: random.Rng, program: Program, paths: Paths) -> Li
   var edges = placement.forward_edges(paths)
   rng.shuffle(edit edges)
   probes = placement.place_probes(paths, placement.spanning_tree(edges)).probes
-  rewrite.rewrite(program.code, paths.blocks, probes)
+  rewrite.rewrite(program.code, paths.blocks, probes).code
 }
 
 // The first seed whose dirt a lane gets wrong, and what it should be.

@@ -24,6 +24,8 @@ pub type Profiler {
   // How often each path has run, by its number.
   pub readonly counts: List<Int>,
 }
+  // Its parts are all made from the one program, even after `tune`.
+  claim @paths.code == @program.code and @instrumented.is_for(@paths)
 
 pub fn Profiler.new(program: Program, path_limit: PathLimit = default_path_limit) -> Profiler
     fails TooManyPaths {
@@ -44,6 +46,8 @@ pub fn Profiler.new(program: Program, path_limit: PathLimit = default_path_limit
 // Moves the probes to the edges that the washes so far have used least, which helps where the guess
 // that `new` made was wrong. The paths keep their numbers and their counts.
 pub fn Profiler.tune(edit self) {
+  claim identical(self, Profiler { ..old self, instrumented: @instrumented })
+
   @instrumented = Instrumented.of(@program, @paths, traffic.measured(@paths, @counts))
 }
 
@@ -100,4 +104,4 @@ pub fn Profiler.describe(self, number: Int) -> Text {
 }
 
 // The rewritten program, with one line for each instruction.
-pub fn Profiler.listing(self) -> Text { bytecode.listing(@instrumented.code) }
+pub fn Profiler.listing(self) -> Text { bytecode.listing(@instrumented.rewritten.code) }

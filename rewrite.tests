@@ -13,7 +13,7 @@ fn with_probes(paths: Paths, program: Program, edges: [placement.Edge]) -> List<
     program.code,
     paths.blocks,
     placement.place_probes(paths, placement.spanning_tree(edges)).probes,
-  )
+  ).code
 }
 
 fn rewritten_listing(program: Program) -> Text {
