@@ -29,10 +29,12 @@ pub fn run(
   }
 
   entry = translation.entry_of(next)
+  Cost { steps, probes } = cost.plus(entry.lead.cost)
   var state = State {
     next: entry.address,
     path: path +% u32.wrap(entry.lead.path),
-    cost: cost.plus(entry.lead.cost),
+    executed: steps + probes,
+    probes,
   }
 
   state.registers.copy_from(slots[..ops.zero_slot])

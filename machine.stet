@@ -25,12 +25,15 @@ pub type Registers = [Int; Register.all.size]
 
 // A run that's under way.
 pub data State {
-  next: Address = 0,
+  next: Size = 0,
   registers: Registers = [0; Register.all.size],
 
   // This wraps around, as a tally's does. Only the sum at the end of a path has to fit.
   path: u32 = 0,
-  cost: Cost = Cost { steps: 0, probes: 0 },
+
+  // How many instructions have run, and how many of those were probes.
+  executed: Int = 0,
+  probes: Int = 0,
 }
 
 // Runs code from its first instruction until it halts. Only a jump can keep a program running, so
@@ -44,53 +47,75 @@ pub fn run(code: [Instruction], edit bay: any Bay, edit counts: [Int], step_limi
 // Carries on with a run, as `run` would from there.
 pub fn resume(
   code: [Instruction],
-  state: State,
+  start: State,
   edit bay: any Bay,
   edit counts: [Int],
   step_limit: Int,
 ) -> Cost fails OutOfSteps {
-  var registers = state.registers, next = Int(state.next), path = state.path
-  var probes = state.cost.probes, executed = state.cost.steps + state.cost.probes
+  var state = copy start
   loop {
-    instruction = code[next]
-    next += 1
-    executed += 1
-
-    match instruction {
-      :set(register, value) => registers[Int(register)] = value_of(value, registers)
-      :add(register, value) => registers[Int(register)] +%= value_of(value, registers)
-      :subtract(register, value) => registers[Int(register)] -%= value_of(value, registers)
-      :multiply(register, value) => registers[Int(register)] *%= value_of(value, registers)
-      :sense(register, sensor) => registers[Int(register)] = bay.sense(sensor)
-      :drive(actuator, level) => bay.drive(actuator, value_of(level, registers))
-      :wait(seconds) => bay.wait(value_of(seconds, registers))
-      :jump(target) => {
-        if executed - probes > step_limit { fail OutOfSteps { step_limit } }
-        next = target
-      }
-      :jump_if(register, comparison, value, target) => {
-        if executed - probes > step_limit { fail OutOfSteps { step_limit } }
-        if holds(registers[Int(register)], comparison, value_of(value, registers)) { next = target }
-      }
-      :halt => return Cost { steps: executed - probes, probes }
-      :path_add(amount, target) => {
-        probes += 1
-        path +%= u32.wrap(amount)
-        next = target
-      }
-      :path_count(offset) => {
-        probes += 1
-        counts[path +% u32.wrap(offset)] += 1
-      }
-      :path_restart(offset, start, target) => {
-        probes += 1
-        counts[path +% u32.wrap(offset)] += 1
-        path = u32.wrap(start)
-        next = target
-      }
+    match state.step(code, edit bay, edit counts, step_limit) {
+      :running => {}
+      :halted => return Cost { steps: state.steps(), probes: state.probes }
+      :stopped => fail OutOfSteps { step_limit }
     }
   }
 }
+
+pub type Status = running | halted | stopped
+
+// Runs one instruction. proved.stet calls this too, so keep all that a run does in here.
+pub inline fn State.step(
+  edit self,
+  code: [Instruction],
+  edit bay: any Bay,
+  edit counts: [Int],
+  step_limit: Int,
+) -> Status {
+  instruction = code[@next]
+  @next += 1
+  @executed += 1
+
+  match instruction {
+    :set(register, value) => @registers[Int(register)] = value_of(value, @registers)
+    :add(register, value) => @registers[Int(register)] +%= value_of(value, @registers)
+    :subtract(register, value) => @registers[Int(register)] -%= value_of(value, @registers)
+    :multiply(register, value) => @registers[Int(register)] *%= value_of(value, @registers)
+    :sense(register, sensor) => @registers[Int(register)] = bay.sense(sensor)
+    :drive(actuator, level) => bay.drive(actuator, value_of(level, @registers))
+    :wait(seconds) => bay.wait(value_of(seconds, @registers))
+    :jump(target) => {
+      if @steps() > step_limit { return :stopped }
+      @next = target
+    }
+    :jump_if(register, comparison, value, target) => {
+      if @steps() > step_limit { return :stopped }
+      if holds(@registers[Int(register)], comparison, value_of(value, @registers)) {
+        @next = target
+      }
+    }
+    :halt => return :halted
+    :path_add(amount, target) => {
+      @probes += 1
+      @path +%= u32.wrap(amount)
+      @next = target
+    }
+    :path_count(offset) => {
+      @probes += 1
+      counts[@path +% u32.wrap(offset)] += 1
+    }
+    :path_restart(offset, start, target) => {
+      @probes += 1
+      counts[@path +% u32.wrap(offset)] += 1
+      @path = u32.wrap(start)
+      @next = target
+    }
+  }
+
+  :running
+}
+
+pub inline fn State.steps(self) -> Int { @executed - @probes }
 
 inline fn value_of(operand: Operand, registers: Registers) -> Int {
   match operand {
