@@ -31,6 +31,7 @@ pub type Paths {
   claim flow_check.is_flow_of(@code, @blocks)
   claim are_entrances_of(@blocks, @entrances)
   claim is_graph_of(@blocks, @entrances, @numbering.graph)
+  claim total_paths(@numbering.graph) <= 1 << 30
 
 pub fn Paths.of(code: [Instruction], path_limit: PathLimit) -> Paths fails TooManyPaths {
   // A program is refused if it has too many paths, and only then.

@@ -26,6 +26,7 @@ pub type Profiler {
 }
   // Its parts are all made from the one program, even after `tune`.
   claim @paths.code == @program.code and @instrumented.is_for(@paths)
+  claim @counts.size == @paths.count()
 
 pub fn Profiler.new(program: Program, path_limit: PathLimit = default_path_limit) -> Profiler
     fails TooManyPaths {

@@ -246,3 +246,23 @@ proof fn routes_from_differ(paths: Paths, block: Size, a: Int, b: Int) {
   spec first = paths.paths_before(block, choice)
   if exits[choice] is :forward(next) { routes_from_differ(paths, next, a - first, b - first) }
 }
+
+// No other number has the path that this one has.
+pub proof fn number_is_unique(paths: Paths, number: Int) {
+  require 0 <= number < paths.paths_from(paths.blocks.size)
+
+  spec beginning = paths.entrance_of(number).beginning
+  spec route = paths.route(number)
+
+  claim paths.has_path(beginning, route.blocks, route.ending)
+  claim every other: Int {
+    if paths.is_number_of(other, beginning, route.blocks, route.ending) { other == number }
+  }
+
+  route_is_a_path(paths, number)
+  prove every other: Int {
+    if paths.is_number_of(other, beginning, route.blocks, route.ending) { other == number }
+  } by {
+    routes_differ(paths, number, other)
+  }
+}
