@@ -5,8 +5,11 @@
 // heads that lead to one block share its tails. So a few hundred pieces can describe thousands of
 // paths, with two pieces to each.
 
+part proofs/legend
+
 import ./bytecode { Address }
-import ./paths { Beginning, Ending, Paths }
+import ./flow
+import ./paths { Beginning, Ending, Paths, entrance_has_its_share, exit_has_its_share }
 import ./program { Program }
 
 // A program whose pieces would take more room than this has none, and its paths are written a block
@@ -24,9 +27,38 @@ data Head { first_number: u32, first_tail: u32, piece: Piece }
 
 pub type Legend { text: Text = "", heads: List<Head> = [], tails: List<Piece> = [] }
 
-// It has to be given the program and the paths that it was made of.
+// A path's beginning, the name of each of its blocks, and its ending.
+pub spec fn description(
+  program: Program,
+  beginning: Beginning,
+  blocks: [Address],
+  ending: Ending,
+) -> [u8] {
+  opening(beginning) + route_words(program, blocks, ending)
+}
+
+spec fn opening(beginning: Beginning) -> [u8] {
+  if beginning is :start { "start".bytes } else { "again".bytes }
+}
+
+spec fn route_words(program: Program, blocks: [Address], ending: Ending) -> [u8] {
+  blocks.flat_map(block => block_words(program, block)) + ending_words(program, ending)
+}
+
+spec fn block_words(program: Program, block: Address) -> [u8] { " > ".bytes + program.name(block) }
+
+spec fn ending_words(program: Program, ending: Ending) -> [u8] {
+  if ending is :back_edge(header) {
+    " > back to ".bytes + program.name(header)
+  } else {
+    " > halt".bytes
+  }
+}
+
 pub fn Legend.describe(self, program: Program, paths: Paths, number: Int) -> Text {
   require 0 <= number < paths.count()
+  proved require @is_for(program, paths)
+  claim result == path_words(program, paths, number)
 
   if @heads.is_empty() { return block_by_block(program, paths.decode(number)) }
 
@@ -41,8 +73,17 @@ pub fn Legend.describe(self, program: Program, paths: Paths, number: Int) -> Tex
 }
 
 fn block_by_block(program: Program, path: paths.Path) -> Text {
+  claim result == description(program, path.beginning, path.blocks, path.ending)
+
   var text: Text = word_for(path.beginning)
-  for block in path.blocks { add_block(edit text, program, block) }
+  for done, block in path.blocks {
+    invariant text
+      == opening(path.beginning)
+        + path.blocks[..done].flat_map(start => block_words(program, start))
+
+    add_block(edit text, program, block)
+  }
+
   add_ending(edit text, program, path.ending)
   text
 }
@@ -53,11 +94,15 @@ table word_for(beginning: Beginning) -> Str {
 }
 
 fn add_block(edit text: Text, program: Program, start: Address) {
+  claim text == old text + block_words(program, start)
+
   text.add(" > ")
   program.write_name(start, edit text)
 }
 
 fn add_ending(edit text: Text, program: Program, ending: Ending) {
+  claim text == old text + ending_words(program, ending)
+
   match ending {
     :halt => text.add(" > halt")
     :back_edge(header) => {
@@ -84,12 +129,23 @@ type Writer {
 }
 
 pub fn Legend.of(program: Program, paths: Paths) -> Legend {
+  claim result.is_for(program, paths)
+
   room = min(bytes_for_any_program + bytes_for_each_path * paths.count(), most_bytes)
   var writer = Writer { program, paths, room, few: paths.count().isqrt() }
 
   // A head that gets all the way to its path's end takes this empty tail.
   writer.legend.tails.push(Piece { start: 0, end: 0 })
-  for entrance in paths.entrances {
+  for choice, entrance in paths.entrances {
+    invariant writer.is_sound()
+      and identical(writer.program, program)
+      and identical(writer.paths, paths)
+    invariant writer.next_number == paths.paths_before(paths.blocks.size, choice)
+    invariant every number in 0..writer.next_number {
+      writer.words(:head, number) == path_words(program, paths, number)
+    }
+
+    proof entrance_has_its_share(paths, choice)
     var route: Text = word_for(entrance.beginning)
     writer.walk(:head, entrance.block, edit route) catch _ { return Legend {} }
   }
@@ -99,6 +155,12 @@ pub fn Legend.of(program: Program, paths: Paths) -> Legend {
 
 // Stores the heads or the tails that go on from the route through this block, in order of number.
 fn Writer.walk(edit self, part: Part, block: Size, edit route: Text) fails OutOfRoom {
+  proved require @is_sound() and block < @paths.blocks.size
+  claim if succeeds {
+    @has_added(old self, part, (old route).bytes, block, @paths.paths_from(block))
+      and (old route).bytes.is_prefix_of(route.bytes)
+  }
+
   if route.size > longest_piece { fail OutOfRoom {} }
   if part is :head and @paths.count_from(block) <= @few {
     // allow(may-not-terminate): a tail has no tails, and each block makes the route longer.
@@ -108,36 +170,75 @@ fn Writer.walk(edit self, part: Part, block: Size, edit route: Text) fails OutOf
 
   add_block(edit route, @program, @paths.blocks[block].start)
   size = route.size
-  for exit in @paths.blocks[block].exits {
-    route.truncate(size)
-    if exit is :forward(next) { @walk(part, next, edit route) }
+  spec base = route.bytes
+  for choice, exit in @paths.blocks[block].exits {
+    invariant @has_added(
+      old self,
+      part,
+      (old route).bytes,
+      block,
+      @paths.paths_before(block, choice),
+    )
+    invariant base.is_prefix_of(route.bytes)
 
-    add_ending(edit route, @program, @paths.ending_of(exit) else continue)
-    match part {
-      :head => @add_head(route, first_tail: 0, path_count: 1)
-      :tail => {
-        piece = @store(route)
-        @legend.tails.push(piece)
+    spec before = self
+    route.truncate(size)
+    if exit is :forward(next) {
+      proof exit_has_its_share(@paths, block, choice)
+      @walk(part, next, edit route)
+    } else if @paths.ending_of(exit) is some(ending) {
+      add_ending(edit route, @program, ending)
+      match part {
+        :head => @add_head(route, first_tail: 0, path_count: 1)
+        :tail => @add_tail(route)
       }
     }
+
+    proof adding_an_exit(old self, before, self, part, (old route).bytes, block, choice)
   }
 }
 
 // Returns where the block's tails begin.
 fn Writer.tails_from(edit self, block: Size) -> u32 fails OutOfRoom {
+  proved require @is_sound() and block < @paths.blocks.size
+  claim if succeeds { @keeps(old self, :tail) and @has_tails(block, result) }
+
   if @first_tail_of.get(block) is some(first) { return first }
 
   first = u32(@legend.tails.size)
-  @first_tail_of[block] = first
   var route = ""
   @walk(:tail, block, edit route)
+  @first_tail_of[block] = first
   first
 }
 
 fn Writer.add_head(edit self, route: Str, first_tail: u32, path_count: Int) fails OutOfRoom {
+  proved require @is_sound() and path_count > 0 and first_tail + path_count <= @legend.tails.size
+  spec first = old @next_number
+
+  claim if succeeds {
+    @keeps(old self, :head)
+      and @next_number == first + path_count
+      and every number in first..@next_number {
+        @words(:head, number) == route.bytes + (old self).words(:tail, first_tail + number - first)
+      }
+  }
+
   piece = @store(route)
   @legend.heads.push(Head { first_number: u32(@next_number), first_tail, piece })
   @next_number += path_count
+}
+
+fn Writer.add_tail(edit self, route: Str) fails OutOfRoom {
+  proved require @is_sound()
+  claim if succeeds {
+    @keeps(old self, :tail)
+      and @legend.tails.size == old @legend.tails.size + 1
+      and @words(:tail, old @legend.tails.size) == route.bytes
+  }
+
+  piece = @store(route)
+  @legend.tails.push(piece)
 }
 
 fn Writer.store(edit self, route: Str) -> Piece fails OutOfRoom {

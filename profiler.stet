@@ -26,7 +26,7 @@ pub type Profiler {
 }
   // Its parts are all made from the one program, even after `tune`.
   claim @paths.code == @program.code and @instrumented.is_for(@paths)
-  claim @counts.size == @paths.count()
+  claim @counts.size == @paths.count() and @legend.is_for(@program, @paths)
 
 pub fn Profiler.new(program: Program, path_limit: PathLimit = default_path_limit) -> Profiler
     fails TooManyPaths {
@@ -100,6 +100,9 @@ pub fn Profiler.unexercised(self) -> List<Int> {
 // that follows a back edge begins with "again".
 pub fn Profiler.describe(self, number: Int) -> Text {
   require 0 <= number < @path_count()
+  claim if @path(number) returns path {
+    result == legend.description(@program, path.beginning, path.blocks, path.ending)
+  }
 
   @legend.describe(@program, @paths, number)
 }

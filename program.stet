@@ -7,8 +7,14 @@ import ./machine { Cost, OutOfSteps }
 
 pub data Label { name: Text, address: Address }
 
-// The labels are in order of address.
 pub type Program { internal readonly code: List<Instruction>, labels: List<Label> }
+  claim are_in_order(@labels)
+
+spec fn are_in_order(labels: [Label]) -> Bool {
+  every j in 0..labels.size {
+    every i in 0..j { labels[i].address <= labels[j].address }
+  }
+}
 
 // Runs one wash. A program that's still running after `step_limit` instructions is stopped at its
 // next jump.
@@ -24,13 +30,23 @@ pub fn Program.listing(self) -> Text { bytecode.listing(@code) }
 // Names an address by the nearest label at or before it, as in "rinse" or "rinse+3". With no such
 // label, it's just the number.
 pub fn Program.name_of(self, address: Address) -> Text {
+  claim result == @name(address)
+
   var name = ""
   @write_name(address, edit name)
   name
 }
 
+internal spec fn Program.name(self, address: Address) -> [u8] {
+  label = @labels.last_where(label => label.address <= address) else return signed_decimal(address)
+  if label.address == address { return label.name.bytes }
+  label.name.bytes + "+" + signed_decimal(address - label.address)
+}
+
 // Adds the address's name to the text.
 internal fn Program.write_name(self, address: Address, edit text: Text) {
+  claim text == old text + @name(address)
+
   labels_before = @labels.partition_point(label => label.address <= address)
   label = @labels[..labels_before].last() else return text.add_int(address)
   text.add(label.name)
@@ -67,6 +83,7 @@ pub type Builder {
   jumps: List<Text> = [],
   labels: List<Label> = [],
 }
+  claim are_in_order(@labels) and every label in @labels { label.address <= @code.size }
 
 pub fn Builder.new() -> Builder { Builder {} }
 
