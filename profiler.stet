@@ -8,7 +8,7 @@ import ./instrumented { Instrumented }
 import ./legend { Legend }
 import ./machine { Cost, OutOfSteps }
 import ./numbering { PathLimit, TooManyPaths }
-import ./paths { Path, Paths, graph_of_code, total_paths }
+import ./paths { Path, Paths, every_number_has_a_path, graph_of_code, total_paths }
 import ./program { Program }
 import ./traffic
 
@@ -79,15 +79,26 @@ pub fn Profiler.path_count(self) -> Int { @counts.size }
 
 pub fn Profiler.path(self, number: Int) -> Path {
   require 0 <= number < @path_count()
+  claim @number_of(result) == number
 
+  proof every_number_has_a_path(@paths, number)
   @paths.decode(number)
 }
 
 // Returns none if the program has no such path.
-pub fn Profiler.number_of(self, path: Path) -> Int? { @paths.encode(path) }
+pub fn Profiler.number_of(self, path: Path) -> Int? {
+  claim (result is not none) == @paths.has_path(path.beginning, path.blocks, path.ending)
+  claim if result is some(number) {
+    0 <= number < @path_count() and @paths.decode(number) == path
+  }
+
+  @paths.encode(path)
+}
 
 // The numbers of the paths that have never run, in order. Some of them may be impossible to take.
 pub fn Profiler.unexercised(self) -> List<Int> {
+  claim result == range_list(0, @path_count()).filter(number => @counts[number] == 0)
+
   var numbers = List<Int>()
   for number, count in @counts {
     if count == 0 { numbers.push(number) }

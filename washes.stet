@@ -44,23 +44,74 @@ pub fn run(
     Part { cost, counts: without_zeros(own_counts) }
   })
 
+  add_parts(parts, edit counts)
+}
+
+// Adds the parts' counts to those that are already there, and returns their total cost.
+fn add_parts(parts: [Part], edit counts: [Int]) -> Cost? {
+  claim (result is none) == parts.any(part => part.cost is none)
+  claim if result is some(total) {
+    total.steps == parts.sum(part => part.cost?.steps else 0)
+      and total.probes == parts.sum(part => part.cost?.probes else 0)
+  }
+
+  claim every number, count in old counts {
+    counts[number] == count + parts.sum(part => count_in(part.counts, number))
+  }
+
   var total: Cost? = Cost { steps: 0, probes: 0 }
-  for part in parts {
+  for done, part in parts {
+    invariant (total is none) == parts[..done].any(earlier => earlier.cost is none)
+    invariant if total is some(cost) {
+      cost.steps == parts[..done].sum(earlier => earlier.cost?.steps else 0)
+        and cost.probes == parts[..done].sum(earlier => earlier.cost?.probes else 0)
+    }
+
+    invariant every number, count in old counts {
+      counts[number] == count + parts[..done].sum(earlier => count_in(earlier.counts, number))
+    }
+
     total = sum(total, part.cost)
-    for (number, count) in part.counts { counts[number] += count }
+    add_counts(part.counts, edit counts)
   }
 
   total
 }
 
+fn add_counts(found: [(u32, Int)], edit counts: [Int]) {
+  claim every number, count in old counts { counts[number] == count + count_in(found, number) }
+
+  for done, (path, times) in found {
+    invariant every number, count in old counts {
+      counts[number] == count + count_in(found[..done], number)
+    }
+
+    counts[path] += times
+  }
+}
+
+spec fn count_in(found: [(u32, Int)], number: Int) -> Int {
+  found.sum(entry => if entry.0 == number { entry.1 } else { 0 })
+}
+
 // Shares the batches out evenly, so that only the last part has one that isn't full.
 fn part_start(part: Int, part_count: Int, washes: Size) -> Size {
+  // Each part ends where the next one starts, so between them they have every wash once.
+  claim if part == 0 { result == 0 }
+  claim if part == part_count { result == washes }
+
   min(washes.ceil_div(batch_size) * part / part_count * batch_size, washes)
 }
 
 fn without_zeros(counts: [Int]) -> List<(u32, Int)> {
+  claim every number, count in counts { count_in(result, number) == count }
+
   var found = List<(u32, Int)>()
   for number, count in counts {
+    invariant every other, times in counts {
+      count_in(found, other) == if other < number { times } else { 0 }
+    }
+
     if count != 0 { found.push((u32(number), count)) }
   }
 
