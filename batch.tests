@@ -1,7 +1,7 @@
 import random
 
 import ./bytecode { Register }
-import ./helpers { doubtful_dirt, doubtful_seed, uses_every_register }
+import ./helpers { doubtful_dirt, doubtful_seed, rare_seed, uses_every_register }
 import ./instrumented { Instrumented }
 import ./paths { Paths }
 import ./placement
@@ -132,6 +132,40 @@ test "it gives up on a result that a lane can't hold, but only in a wash that wo
   code.label("done")
   code.halt()
   expect outcome_of(code.build(), 0, 64, 100) == expected
+}
+
+test "an overflow in one wash isn't hidden by another group, or by a later result that fits" {
+  var code = Builder.new()
+  code.sense(:r0, :dirt)
+  code.sense(:r1, :soap_left)
+  code.add(:r0, Register.r1)
+  code.jump_if(:r0, :above, 0, "fits")
+  code.set(:r2, 32_767)
+  code.label("fits")
+  code.add(:r2, 1)
+  match each(0..3) {
+    0 => code.add(:r3, 1)
+    1 => code.subtract(:r3, 1)
+    else => code.multiply(:r3, 1)
+  }
+
+  code.halt()
+  place = each(0..most_groups) * (lane_count + 1)
+  expect outcome_of(code.build(), rare_seed - place, batch_size, 100) == :gave_up
+  expect outcome_of(code.build(), rare_seed + 1, batch_size, 100) == :agreed
+}
+
+test "washes that come back to one header by different edges all go on" {
+  var code = Builder.new()
+  code.label("top")
+  code.add(:r1, 1)
+  code.jump_if(:r1, :above, 3, "done")
+  code.sense(:r0, :brush_load)
+  code.jump_if(:r0, :below, 17, "top")
+  code.jump("top")
+  code.label("done")
+  code.halt()
+  expect outcome_of(code.build(), 0, batch_size, 100) == :agreed
 }
 
 test "it gives up if a random number may be wrong, in any of its groups" {

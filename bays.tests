@@ -58,6 +58,20 @@ test "a number that comes out wrong leaves the bays unsure" {
   bays.admit(doubtful_seed)
   expect plain.sense(:dirt) == doubtful_dirt
   expect bays.sense(every_lane, :dirt)[0] != doubtful_dirt and not bays.is_sure()
+
+  // The doubt ends with those visits, or every later batch would give up.
+  bays.admit(0)
+  expect bays.is_sure()
+}
+
+test "a visit stays settled for longer than a lane could count" {
+  var bays = Bays.new()
+  bays.admit(0)
+  for _ in 0..20 {
+    bays.wait(every_lane, [i16.max_value(); lane_count])
+    expect bays.sense(every_lane, :car_ready) == [1; lane_count]
+    expect bays.sense(every_lane, :exit_blocked) == zeros
+  }
 }
 
 test "copying a lane leaves nothing of the visit that was there" {

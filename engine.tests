@@ -72,6 +72,13 @@ test "a run stops at the same jump under every limit, however long its traces ar
   expect agrees(edit rng, code.build(), [1, 1, 1, 1], step_limits)
 }
 
+test "straight code is cut into traces that a tally can count" {
+  var code = Builder.new(), rng = random.new(0)
+  for _ in 0..3 * tally.greatest_change { code.wait(1) }
+  code.halt()
+  expect agrees(edit rng, code.build(), [], [0, most])
+}
+
 test "a run keeps every register, wherever it's handed over to the plain interpreter" {
   var rng = random.new(0)
   step_limits = List.filled_by(250, limit => limit) + [most]

@@ -131,3 +131,6 @@ pub fn with_any_tree(edit rng: random.Rng, program: Program, paths: Paths) -> Li
 // The first seed whose dirt a lane gets wrong, and what it should be.
 pub const doubtful_seed = 158_049_669
 pub const doubtful_dirt = 4
+
+// This seed's dirt and soap_left are both 0, and no other's are within 4,096 of it.
+pub const rare_seed = 21_943

@@ -1,7 +1,9 @@
 import random
 
 import ./bytecode { Register }
-import ./helpers { ScriptedBay, choose, programs_of_both_kinds, random_bay, soap_and_rinse }
+import ./helpers {
+  ScriptedBay, choose, programs_of_both_kinds, random_bay, rare_seed, soap_and_rinse,
+}
 import ./program { Builder }
 import ./random_programs { varied_program }
 import ./reference { Reference }
@@ -165,6 +167,27 @@ test "simulating many washes is the same as running each" (seed: i32) {
   }
 }
 
+test "a constant at either side of a lane's limits is simulated exactly, in any instruction" {
+  constant = each(-32_769, -32_768, 32_767, 32_768)
+  var code = Builder.new()
+  code.sense(:r0, :package)
+  match each(0..7) {
+    0 => code.set(:r0, constant)
+    1 => code.add(:r0, constant)
+    2 => code.subtract(:r0, constant)
+    3 => code.multiply(:r0, constant)
+    4 => code.drive(:conveyor, constant)
+    5 => code.wait(constant)
+    else => code.jump_if(:r0, :below, constant, "done")
+  }
+
+  code.jump_if(:r0, :below, 0, "done")
+  code.wait(1)
+  code.label("done")
+  code.halt()
+  expect simulates_alike(code.build(), 0, 64, 100)
+}
+
 test "if some simulated washes are stopped, the others still count" {
   var code = Builder.new()
   code.sense(:r0, :dirt)
@@ -189,18 +212,15 @@ fn rarely_endless() -> Program {
   code.build()
 }
 
-// No other wash within 4,096 seeds of this one is endless.
-const endless_seed = 21_943
-
 test "one wash that's stopped fails the call, in whichever batch and on whichever core it runs" {
   washes = each(1536, 4096)
   place = each(0, 1, 2, 3, 4, 5, 6, 7) * (washes - 1) / 7
   var profiler = Profiler.new(rarely_endless())
-  expect profiler.simulate(endless_seed - washes, washes, 50) succeeds
-  expect profiler.simulate(endless_seed + 1, washes, 50) succeeds
+  expect profiler.simulate(rare_seed - washes, washes, 50) succeeds
+  expect profiler.simulate(rare_seed + 1, washes, 50) succeeds
 
-  expect profiler.simulate(endless_seed - place, washes, 50) fails OutOfSteps { step_limit: 50 }
-  expect simulates_alike(rarely_endless(), endless_seed - place, washes, 50)
+  expect profiler.simulate(rare_seed - place, washes, 50) fails OutOfSteps { step_limit: 50 }
+  expect simulates_alike(rarely_endless(), rare_seed - place, washes, 50)
 }
 
 test "any run of seeds can be simulated" {

@@ -57,7 +57,7 @@ pub fn halting_program(edit rng: random.Rng, size: Size, constants: [Int]) -> Pr
   for place in 0..size {
     code.label("back{place}")
     code.subtract(fuel, 20)
-    code.jump_if(fuel, :above, 0, "at{place}")
+    code.jump_if(fuel, :above, 0, "at{rng.below(place + 1)}")
     code.halt()
   }
 
