@@ -72,7 +72,6 @@ fn check_apart(code_size: Size, blocks: [Block]) -> Bool {
 
   var is_taken = List.filled(code_size, false)
   for done, block in blocks {
-    invariant is_taken.size == code_size and are_apart(blocks[..done])
     invariant every i in 0..done {
       every address in blocks[i].start..blocks[i].last + 1 { is_taken[address] }
     }

@@ -76,14 +76,7 @@ fn block_by_block(program: Program, path: paths.Path) -> Text {
   claim result == description(program, path.beginning, path.blocks, path.ending)
 
   var text: Text = word_for(path.beginning)
-  for done, block in path.blocks {
-    invariant text
-      == opening(path.beginning)
-        + path.blocks[..done].flat_map(start => block_words(program, start))
-
-    add_block(edit text, program, block)
-  }
-
+  for block in path.blocks { add_block(edit text, program, block) }
   add_ending(edit text, program, path.ending)
   text
 }
@@ -137,9 +130,6 @@ pub fn Legend.of(program: Program, paths: Paths) -> Legend {
   // A head that gets all the way to its path's end takes this empty tail.
   writer.legend.tails.push(Piece { start: 0, end: 0 })
   for choice, entrance in paths.entrances {
-    invariant writer.is_sound()
-      and identical(writer.program, program)
-      and identical(writer.paths, paths)
     invariant writer.next_number == paths.paths_before(paths.blocks.size, choice)
     invariant every number in 0..writer.next_number {
       writer.words(:head, number) == path_words(program, paths, number)

@@ -82,9 +82,7 @@ fn number_edges(earlier: [Node], targets: [Size?], path_limit: PathLimit) -> Nod
   claim if succeeds { shares_out(earlier, result.edges, result.path_count) }
 
   var edges = List<Edge>(), path_count = 0
-  for at, target in targets {
-    invariant path_count == targets[..at].sum(target => paths_from(earlier, target))
-
+  for target in targets {
     edges.push(Edge { target, value: path_count })
     path_count += if target is some(node) { earlier[node].path_count } else { 1 }
     if path_count > path_limit { fail TooManyPaths { path_limit } }
@@ -324,10 +322,6 @@ pub proof fn edge_fits(graph: [List<Size?>], node: Size, choice: Size) {
 
   claim paths_before(graph, node, choice) + share_of(graph, graph[node][choice])
     <= count_paths(graph, node)
-
-  prove every later in choice + 1..graph[node].size + 1 {
-    paths_before(graph, node, choice + 1) <= paths_before(graph, node, later)
-  }
 }
 
 // How many paths take an edge to this target.

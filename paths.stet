@@ -60,6 +60,7 @@ fn find_entrances(blocks: [Block]) -> List<Entrance> {
   is_header = find_headers(blocks)
   var entrances: List<Entrance> = [Entrance { beginning: :start, block: blocks.size - 1 }]
   for block in reverse 0..blocks.size {
+    // The headers from this block up have their entrances.
     invariant are_entrances_from(blocks, entrances, block)
 
     if is_header[block] {
@@ -76,13 +77,7 @@ fn find_headers(blocks: [Block]) -> List<Bool> {
 
   var is_header = List.filled(blocks.size, false)
   for done, block in blocks {
-    invariant is_header.size == blocks.size
-    invariant every header in 0..blocks.size {
-      is_header[header] == has_back_edge_to(blocks[..done], header)
-    }
-
     for choice, exit in block.exits {
-      invariant is_header.size == blocks.size
       invariant every header in 0..blocks.size {
         is_header[header]
           == (has_back_edge_to(blocks[..done], header) or block.exits[..choice].has(:back(header)))

@@ -31,7 +31,6 @@ pub fn profiling_is_exact(
   var plain = Wash { state: State {}, bay: RecordingBay { readings }, counts: [] }
   var probed = Wash { state: State {}, bay: RecordingBay { readings }, counts }
   var trace = Trace { beginning: :start, walked: [], block: paths.blocks.size - 1, counts }
-  proof starting(paths, instrumented)
   for _ in 0..steps {
     invariant are_alike(plain, probed) and probed.counts == trace.counts and trace.is_sound(paths)
     invariant are_in_step(paths, instrumented, trace, plain.state.next, probed.state)
@@ -173,7 +172,6 @@ fn Trace.leave_block(edit self, paths: Paths, choice: Size) -> Bool {
 
   spec sum = @sum + paths.paths_before(@block, choice)
   proof leaving(paths, @beginning, @walked, @block, @sum, choice)
-  prove flow_check.is_block_of(paths.code, paths.blocks, @block)
 
   exit = paths.blocks[@block].exits[choice]
   @walked.push(paths.blocks[@block].start)

@@ -31,13 +31,6 @@ pub fn rewrite(code: [Instruction], blocks: [Block], probes: [List<Instruction?>
     finishing_moves(code, on_edge, unfinished, rewritten, address)
   }
 
-  prove every source, block in blocks {
-    every address in block.start..block.last + 1 {
-      around_in(on_edge, code, address)
-        == around(code, address, if address == block.last { probes[source] } else { [] })
-    }
-  }
-
   rewritten
 }
 
@@ -93,11 +86,11 @@ fn probes_by_edge(blocks: [Block], probes: [List<Instruction?>]) -> EdgeProbes {
 
   var on_edge = EdgeProbes()
   for source, block in blocks {
+    // No two blocks end at one address, so none replaces another's probes.
     invariant has_probes_of(on_edge, blocks, probes, source) and is_keyed_by_target(on_edge)
 
     spec before = on_edge
     for choice, placed in probes[source] {
-      invariant is_keyed_by_target(on_edge)
       invariant every edge: (Address, Address?) {
         on_edge.get(edge)
           == if edge.0 == block.last {

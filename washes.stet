@@ -60,17 +60,7 @@ fn add_parts(parts: [Part], edit counts: [Int]) -> Cost? {
   }
 
   var total: Cost? = Cost { steps: 0, probes: 0 }
-  for done, part in parts {
-    invariant (total is none) == parts[..done].any(earlier => earlier.cost is none)
-    invariant if total is some(cost) {
-      cost.steps == parts[..done].sum(earlier => earlier.cost?.steps else 0)
-        and cost.probes == parts[..done].sum(earlier => earlier.cost?.probes else 0)
-    }
-
-    invariant every number, count in old counts {
-      counts[number] == count + parts[..done].sum(earlier => count_in(earlier.counts, number))
-    }
-
+  for part in parts {
     total = sum(total, part.cost)
     add_counts(part.counts, edit counts)
   }
@@ -81,13 +71,7 @@ fn add_parts(parts: [Part], edit counts: [Int]) -> Cost? {
 fn add_counts(found: [(u32, Int)], edit counts: [Int]) {
   claim every number, count in old counts { counts[number] == count + count_in(found, number) }
 
-  for done, (path, times) in found {
-    invariant every number, count in old counts {
-      counts[number] == count + count_in(found[..done], number)
-    }
-
-    counts[path] += times
-  }
+  for (path, times) in found { counts[path] += times }
 }
 
 spec fn count_in(found: [(u32, Int)], number: Int) -> Int {

@@ -21,6 +21,8 @@ proof fn no_block_has_more_paths(
       and blocks.find_where(block => block.exits.has(:forward(node))) is some(source)
       and blocks[source].exits.find(:forward(node)) is some(choice) {
     prove flow_check.is_block_of(code, blocks, source)
+
+    // The source has at least as many paths, and is nearer to the start.
     numbering.edge_fits(graph, source, choice)
     no_block_has_more_paths(code, blocks, entrances, graph, source)
   }
@@ -86,9 +88,6 @@ pub proof fn exit_has_its_share(paths: Paths, block: Size, choice: Size) {
       and paths.route_from(block, first).blocks == [start]
       and paths.route_from(block, first).ending == paths.ending_by(exit)
   }
-
-  prove flow_check.is_block_of(paths.code, paths.blocks, block)
-  numbering.share_decodes(paths.numbering, block, choice)
 }
 
 pub proof fn entering(paths: Paths, choice: Size) {
@@ -183,7 +182,6 @@ proof fn route_is_a_path(paths: Paths, number: Int) {
   )
 
   spec choice = paths.numbering.choice_at(paths.blocks.size, number)
-  numbering.number_is_in_a_share(paths.numbering, paths.blocks.size, number)
   route_goes_through(
     paths,
     paths.entrance_of(number).block,
@@ -201,8 +199,6 @@ proof fn route_goes_through(paths: Paths, block: Size, number: Int) {
   decreases block
 
   spec choice = paths.numbering.choice_at(block, number)
-  numbering.number_is_in_a_share(paths.numbering, block, number)
-  prove flow_check.is_block_of(paths.code, paths.blocks, block)
   if paths.blocks[block].exits[choice] is :forward(next) {
     route_goes_through(paths, next, number - paths.paths_before(block, choice))
   }
@@ -221,7 +217,6 @@ proof fn routes_differ(paths: Paths, a: Int, b: Int) {
   numbering.number_is_in_a_share(paths.numbering, entry, b)
   starts_differ(paths)
   spec choice = paths.numbering.choice_at(entry, a)
-  prove paths.entrance_of(a).block == paths.entrance_of(b).block
   prove choice == paths.numbering.choice_at(entry, b)
   spec first = paths.paths_before(entry, choice)
   routes_from_differ(paths, paths.entrance_of(a).block, a - first, b - first)

@@ -57,15 +57,6 @@ spec fn is_twin(own: Instruction, twin: Instruction) -> Bool {
   not own.is_probe() and twin == own.with_target(twin.target() else 0)
 }
 
-proof fn starting(paths: Paths, instrumented: Instrumented) {
-  require instrumented.is_for(paths)
-
-  claim paths.is_prefix(:start, [], Size(paths.blocks.size - 1), 0)
-  claim flow_check.is_block_of(paths.code, paths.blocks, Size(paths.blocks.size - 1))
-
-  entering(paths, 0)
-}
-
 proof fn restarting(paths: Paths, header: Size, source: Size) {
   require source < paths.blocks.size and paths.blocks[source].exits.has(:back(header))
 
@@ -157,8 +148,6 @@ proof fn counting_at_halt(
   }
 
   locating(paths, instrumented, trace.block, address)
-  prove flow_check.is_block_of(paths.code, paths.blocks, trace.block)
-  leaving(paths, trace.beginning, trace.walked, trace.block, trace.sum, 0)
   prove placement.is_probe_for(
     paths,
     instrumented.placement.debts,
@@ -207,7 +196,6 @@ proof fn crossing(
     else => after.counts == before.counts and are_in_step(paths, instrumented, after, start, probed)
   }
 
-  prove flow_check.is_block_of(paths.code, paths.blocks, before.block)
   prove flow_check.is_block_of(paths.code, paths.blocks, after.block)
   prove placement.is_probe_for(
     paths,
