@@ -33,7 +33,8 @@ pub fn Profiler.new(program: Program, path_limit: PathLimit = default_path_limit
   // A program is refused if it has too many paths, and only then.
   claim fails == (total_paths(graph_of_code(program.code)) > path_limit)
   claim if succeeds {
-    result.path_count() == total_paths(graph_of_code(program.code))
+    identical(result.program, program)
+      and result.path_count() == total_paths(graph_of_code(program.code))
       and result.counts.all(count => count == 0)
   }
 
