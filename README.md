@@ -85,13 +85,36 @@ bench/campaign.stet does a tester's campaign twenty times: it makes a profiler f
 - `describe` joins two pieces of text that the profiler wrote when it was made (legend.stet).
 
 ## What's proved, and what's tested
-**Proved,** in numbering.stet, for any acyclic graph that it accepts: every path has a number of its own, the numbers run from 0 with no gaps, each decodes back to its path, and there are no more than the limit. That the graph is acyclic is checked on every call.
+In short, the numbering, the rewritten program and the descriptions are proved. The fast code that runs the rewritten program, for `run` and `simulate`, is mostly only tested.
 
-**Only tested:** everything else. That includes making the graph from a program, and naming a path's blocks. These are compared with reference.stet, a slow version that shares no logic with the profiler, on random programs with nested, tangled and endless loops:
-- The numbered paths are exactly those found by walking the program, and a program is refused exactly when it has too many.
-- The rewritten program makes the same calls to the bay as the original, in the same order.
-- The counts, and so the unexercised paths, match a block-by-block trace.
+### Proved
+These hold for every program, and for any choice of spanning tree, so `tune` keeps them.
 
-The fast code is only tested too, against plain versions on random programs: `run` and `simulate` against the plain interpreter, the bays in lanes against `SimulatedBay`, and `describe`, which doesn't use the proved decoding for most programs, against the decoded path.
+| What | Where | Where the proof stops |
+|-|-|-|
+| Every path has a number of its own, the numbers run from 0 with no gaps, and `path` and `number_of` undo each other. `number_of` returns none just for a route that isn't a path. | numbering.stet, paths.stet, profiler.stet | The paths are those of the blocks that flow.stet found (see below). |
+| `Profiler.new` fails with `TooManyPaths` exactly when the program has more paths than the limit. | the same | It doesn't rule out a panic. |
+| Whatever the sensors read, the rewritten program makes the same calls to the bay as the original, in the same order. It takes the same steps, and halts or runs out of them at the same point. | proved.stet, which rests on rewrite.stet | It's about `State.step`, the plain interpreter's one step. The loop around that, and the fast code, are only tested. |
+| The probes along a path that runs add up to its number. After each instruction, the counts are those of a block-by-block trace. | proved.stet, which also rests on placement.stet | The same. |
+| `unexercised` lists exactly the numbers whose count is 0, in order. `tune` changes no count and no number. | profiler.stet | |
+| `describe` gives the beginning, the blocks and the ending of the path that its number decodes to, with each block named by the nearest label at or before it. | legend.stet, program.stet | |
 
-Other tests check that the tree's edges have no additions. test/full_size.stet compares the calls and the counts over the demo's 100,000 washes, with `run` and `simulate`, and checks that profiling adds under 15%.
+These parts of the fast code are proved too, though not that they're put together correctly:
+- A tally's path, probes and steps don't disturb each other while a stint's totals stay in range (tally.stet). That they do stay in range is only tested.
+- The range that stands for a comparison holds exactly the words that satisfy it (translate.stet), and a comparison's opposite holds exactly when it doesn't (machine.stet).
+- From the same 64 random bits, a lane draws the number that `Rng.below` does, or else its dice are no longer sure (dice.stet). That a lane has the same bits, and that a batch gives up on any doubt, are only tested.
+- When the cores' parts are added up, no earlier count is lost, and one part that ran out of steps makes the total fail (washes.stet).
+
+The claims are about calls that return. The longer lemmas are in proofs/.
+
+### Checked on every call
+`Profiler.new` checks the blocks that it finds against the code, and would panic if they were wrong (flow_check.stet). Each block has to run straight, overlap no other, be reachable, and have an exit for each place that its last instruction can go. Forward edges can't form a cycle. The check is proved to imply all that the proofs above assume of the blocks.
+
+### Only tested
+reference.stet is a slow version that shares no logic with the profiler. The random programs have nested, tangled and endless loops, every instruction and register, and constants at the ends of a word's range.
+- Blocks are no shorter than they need be, and loops are cut where NOTES.md says: the paths are compared with the reference's.
+- `run` gives the calls, the steps and the counts that the reference and the plain interpreter do.
+- `simulate` gives the counts, the cost and the failure that `run` does, and the bays in lanes behave as `SimulatedBay` does. test/processors.sh compares `simulate` with the reference on random programs, with the machine's widest vectors, without AVX-512 and with no vectors, each with 1, 2, 3 and 16 cores allowed. It only tries the kind of processor that it runs on.
+- The tree's edges have no additions.
+- Each instruction does what "The machine" says, and the builder points each jump at its label.
+- test/full_size.stet compares the calls and the counts over the demo's 100,000 washes, with `run` and `simulate`, and checks that profiling adds under 15%.
