@@ -108,13 +108,13 @@ These parts of the fast code are proved too, though not that they're put togethe
 The claims are about calls that return. The longer lemmas are in proofs/.
 
 ### Checked on every call
-`Profiler.new` checks the blocks that it finds against the code, and would panic if they were wrong (flow_check.stet). Each block has to run straight, overlap no other, be reachable, and have an exit for each place that its last instruction can go. Forward edges can't form a cycle. The check is proved to imply all that the proofs above assume of the blocks.
+`Profiler.new` checks the blocks that it finds against the code, and would panic if they were wrong (flow_check.stet). Each block has to run straight, overlap no other, be reachable, and have an exit for each place that its last instruction can go. Forward edges can't form a cycle. The check is proved to imply all that the proofs above assume of the blocks. That it passes for every program is only tested.
 
 ### Only tested
 reference.stet is a slow version that shares no logic with the profiler. The random programs have nested, tangled and endless loops, every instruction and register, and constants at the ends of a word's range.
 - Blocks are no shorter than they need be, and loops are cut where NOTES.md says: the paths are compared with the reference's.
 - `run` gives the calls, the steps and the counts that the reference and the plain interpreter do.
 - `simulate` gives the counts, the cost and the failure that `run` does, and the bays in lanes behave as `SimulatedBay` does. test/processors.sh compares `simulate` with the reference on random programs, with the machine's widest vectors, without AVX-512 and with no vectors, each with 1, 2, 3 and 16 cores allowed. It only tries the kind of processor that it runs on.
-- The tree's edges have no additions.
+- The tree's edges have no additions, `tune` moves them off busy edges, and `describe` has its pieces for ordinary programs.
 - Each instruction does what "The machine" says, and the builder points each jump at its label.
 - test/full_size.stet compares the calls and the counts over the demo's 100,000 washes, with `run` and `simulate`, and checks that profiling adds under 15%.
