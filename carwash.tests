@@ -34,3 +34,22 @@ test "a failure's message names the limit or the label that caused it" {
     == "a jump goes to the label dry, which isn't in the program"
   expect "{BuildError.duplicate_label("dry")}" == "the label dry is in the program twice"
 }
+
+test "a controller that runs the conveyor and waits long enough never finds a vehicle stuck" {
+  var code = Builder.new()
+  code.label("carry")
+  code.drive(:conveyor, 100)
+  code.wait(700)
+  code.sense(:r0, :position)
+  code.jump_if(:r0, :at_least, 300, "through")
+  code.label("stuck")
+  code.drive(:alarm, 100)
+  code.label("through")
+  code.halt()
+
+  // One wash runs alone, and a thousand run in batches.
+  var washes = Profiler.new(code.build())
+  _ = washes.simulate(first_seed: 0, washes: each(1, 1000))
+  expect washes.unexercised().map(number => washes.describe(number))
+    == ["start > carry > stuck > through > halt"]
+}

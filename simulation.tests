@@ -18,6 +18,13 @@ test "the conveyor carries a vehicle that's ready, as far as the end of the tunn
   expect bay.sense(:position) == tunnel_length
 }
 
+test "a vehicle that becomes ready during a wait is carried for the rest of it" {
+  var bay = SimulatedBay { ..SimulatedBay.new(1), ready_at: 5 }
+  bay.drive(:conveyor, 20)
+  bay.wait(15)
+  expect bay.sense(:position) == 20
+}
+
 type Call = drive(Actuator, Int) | wait(Int)
 
 test "whatever a program asks, the readings stay in range" (seed: Int, calls: List<Call>) {
