@@ -17,10 +17,14 @@ internal const full_power = 100
 // no different.
 internal const settling_time = 3600
 
+// The slowest driver takes this many seconds to roll on.
+const latest_arrival = 600
+
 // A time that no visit reaches.
 const not_today = Int.max_value()
 
 type Level = u8 where it <= full_power
+type Arrival = Int where 0 <= it <= latest_arrival
 type Centimeters = u16 where it <= tunnel_length * 10
 
 // One customer's visit, with its vehicle, its weather and its mishaps.
@@ -35,9 +39,9 @@ pub type SimulatedBay {
   air_temperature: Int,
   soap_left: Int,
 
-  // These are in seconds since the visit began.
-  now: Int = 0,
-  ready_at: Int,
+  // These are in seconds since the visit began. The clock stops at the settling time.
+  now: Size = 0,
+  ready_at: Arrival,
   exit_clear_at: Int,
   emergency_at: Int,
 
@@ -57,7 +61,7 @@ pub fn SimulatedBay.new(seed: Int) -> SimulatedBay {
     has_open_bed: is_large and rng.chance(0.3),
     air_temperature: rng.between(-8, 35),
     soap_left: rng.between(0, 100),
-    ready_at: if rng.chance(0.01) { 600 } else { rng.below(15) },
+    ready_at: if rng.chance(0.01) { latest_arrival } else { rng.below(15) },
     exit_clear_at: if rng.chance(0.05) { rng.below(240) } else { 0 },
     emergency_at: if rng.chance(0.005) { rng.below(150) } else { not_today },
     rng,
@@ -102,6 +106,17 @@ pub SimulatedBay is Bay {
       @moved = Centimeters(min(@moved + @level(:conveyor) * elapsed, tunnel_length * 10))
     }
 
-    @now += elapsed
+    @now = min(@now + elapsed, settling_time)
   }
+}
+
+// Two waits in a row leave a visit just as one wait of their total does.
+internal fn waits_add_up(bay: SimulatedBay, first: Size, second: Size) -> ProofOnly<Bool> {
+  claim result
+
+  var whole = copy bay, split = copy bay
+  whole.wait(first + second)
+  split.wait(first)
+  split.wait(second)
+  proof_only(identical(whole, split))
 }
