@@ -18,3 +18,4 @@
 - Code that no route from the first instruction reaches is on no path, so it isn't listed as unexercised. It stays in the rewritten program.
 - A path's number depends only on the program's code, and not on its labels, the limit or `tune`.
 - The step limit counts only the program's own instructions, and is tested at jumps, taken or not. So a profiled run stops exactly where a plain one does. The paths that it finished stay counted, and the one that it was on isn't.
+- A simulated vehicle is carried from the second that it's ready, even partway through a wait. So dividing a wait in two changes no reading.

@@ -4,7 +4,7 @@
 import ./bay { Actuator, Sensor }
 import ./dice { Dice }
 import ./lanes { Lane, Mask, Row, assign, every_lane, lane_count, row_of, zeros }
-import ./simulation { full_power, settling_time, tunnel_length }
+import ./simulation { full_power, latest_arrival, settling_time, tunnel_length }
 
 // The clock stops at the settling time, so it never gets to this.
 const not_today = i16.max_value()
@@ -41,7 +41,7 @@ pub simd fn Bays.admit(edit self, first_seed: Int) {
   @open_bed = ones_in(@dice.chance(large, 0.3))
   @air_temperature = @between(every_lane, -8, 35)
   @soap_left = @between(every_lane, 0, 100)
-  @ready_at = @below_or(~@dice.chance(every_lane, 0.01), 15, 600)
+  @ready_at = @below_or(~@dice.chance(every_lane, 0.01), 15, latest_arrival)
   @exit_clear_at = @below_or(@dice.chance(every_lane, 0.05), 240, 0)
   @emergency_at = @below_or(@dice.chance(every_lane, 0.005), 150, not_today)
   @now = zeros
@@ -117,12 +117,12 @@ pub inline fn Bays.drive(edit self, mask: Mask, actuator: Actuator, levels: Row)
 }
 
 pub inline fn Bays.wait(edit self, mask: Mask, seconds: Row) {
-  elapsed = row_of(lane => seconds[lane].clamp(0, settling_time))
-  moving = mask & lanes.lanes_where(lane => @now[lane] >= @ready_at[lane])
+  end = row_of(lane => @now[lane] + seconds[lane].clamp(0, settling_time))
+  carried_for = row_of(lane => max(end[lane] - max(@now[lane], @ready_at[lane]), 0))
   moved = row_of(lane => {
-    i16(min(@moved[lane] + i32(@level(:conveyor, lane)) * elapsed[lane], tunnel_length * 10))
+    i16(min(@moved[lane] + i32(@level(:conveyor, lane)) * carried_for[lane], tunnel_length * 10))
   })
 
-  assign(edit @moved, moving, moved)
-  assign(edit @now, mask, row_of(lane => min(@now[lane] + elapsed[lane], settling_time)))
+  assign(edit @moved, mask, moved)
+  assign(edit @now, mask, row_of(lane => min(end[lane], settling_time)))
 }

@@ -10,7 +10,7 @@ import ./bay { Actuator, Bay, Sensor }
 pub const tunnel_length = 300
 
 // Equipment can't run backward or above full power, whatever a program asks of it. The conveyor
-// moves a decimeter a second for each 10.
+// moves a vehicle a decimeter a second for each 10, from the moment that it's ready.
 internal const full_power = 100
 
 // Whatever was going to happen in the bay has happened after this many seconds, so a longer wait is
@@ -18,7 +18,7 @@ internal const full_power = 100
 internal const settling_time = 3600
 
 // The slowest driver takes this many seconds to roll on.
-const latest_arrival = 600
+internal const latest_arrival = 600
 
 // A time that no visit reaches.
 const not_today = Int.max_value()
@@ -101,12 +101,10 @@ pub SimulatedBay is Bay {
   }
 
   inline fn wait(edit self, seconds: Int) {
-    elapsed = seconds.clamp(0, settling_time)
-    if @now >= @ready_at {
-      @moved = Centimeters(min(@moved + @level(:conveyor) * elapsed, tunnel_length * 10))
-    }
-
-    @now = min(@now + elapsed, settling_time)
+    end = @now + seconds.clamp(0, settling_time)
+    carried_for = max(end - max(@now, @ready_at), 0)
+    @moved = Centimeters(min(@moved + @level(:conveyor) * carried_for, tunnel_length * 10))
+    @now = min(end, settling_time)
   }
 }
 

@@ -146,8 +146,9 @@ PlainBay is Bay {
 
   fn wait(edit self, seconds: Int) {
     elapsed = seconds.clamp(0, settling_time)
-    if @ready_in == 0 {
-      @centimeters_moved = min(@centimeters_moved + @level(:conveyor) * elapsed, tunnel_length * 10)
+    if elapsed > @ready_in {
+      distance = @level(:conveyor) * (elapsed - @ready_in)
+      @centimeters_moved = min(@centimeters_moved + distance, tunnel_length * 10)
     }
 
     @ready_in = max(@ready_in - elapsed, 0)
