@@ -33,6 +33,8 @@ test "a failure's message names the limit or the label that caused it" {
   expect "{BuildError.missing_label("dry")}"
     == "a jump goes to the label dry, which isn't in the program"
   expect "{BuildError.duplicate_label("dry")}" == "the label dry is in the program twice"
+  expect "{BuildError.runs_past_end}"
+    == "the program has to end with a halt or a jump, and no jump can go to a label after that"
 }
 
 test "a controller that runs the conveyor and waits long enough never finds a vehicle stuck" {

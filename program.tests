@@ -66,3 +66,10 @@ test "a program that could run past its end is refused" {
   code.label("end")
   expect code.build() fails :runs_past_end
 }
+
+test "a label after the last instruction does no harm if nothing jumps to it" {
+  var code = Builder.new()
+  code.halt()
+  code.label("end")
+  expect code.build().listing() == "0: halt\n"
+}
