@@ -8,7 +8,18 @@ import ./machine { Cost, OutOfSteps }
 pub data Label { name: Text, address: Address }
 
 pub type Program { internal readonly code: List<Instruction>, labels: List<Label> }
-  claim are_in_order(@labels)
+  claim stays_inside(@code) and are_in_order(@labels)
+
+// Whether the code has only a program's own instructions, and none leads to an address outside it.
+spec fn stays_inside(code: [Instruction]) -> Bool {
+  code.size > 0 and not code[code.size - 1].falls_through() and has_targets_below(code, code.size)
+}
+
+spec fn has_targets_below(code: [Instruction], end: Int) -> Bool {
+  every instruction in code {
+    not instruction.is_probe() and if instruction.target() is some(target) { target < end }
+  }
+}
 
 spec fn are_in_order(labels: [Label]) -> Bool {
   every j in 0..labels.size {
@@ -84,6 +95,7 @@ pub type Builder {
   labels: List<Label> = [],
 }
   claim are_in_order(@labels) and every label in @labels { label.address <= @code.size }
+  claim has_targets_below(@code, @jumps.size)
 
 pub fn Builder.new() -> Builder { Builder {} }
 
@@ -144,6 +156,22 @@ fn Builder.refer_to(edit self, label: Str) -> Address {
 }
 
 pub fn Builder.build(self) -> Program fails BuildError {
+  // A program is refused only for one of these, and the failure names one that it has.
+  claim fails
+    == (@can_run_past_end()
+      or @labels.any(label => @is_repeated(label.name))
+      or @jumps.any(name => @is_missing(name)))
+  claim if fails :runs_past_end { @can_run_past_end() }
+  claim if fails :duplicate_label(name) { @is_repeated(name) }
+  claim if fails :missing_label(name) { @jumps.has(name) and @is_missing(name) }
+
+  // Each instruction is the one that was added, and each jump goes to its label.
+  claim if succeeds {
+    result.labels == @labels
+      and result.code.size == @code.size
+      and every at, added in @code { @is_built_as(added, result.code[at]) }
+  }
+
   last = @code.last() else fail :runs_past_end
   if last.falls_through() { fail :runs_past_end }
 
@@ -158,4 +186,29 @@ pub fn Builder.build(self) -> Program fails BuildError {
   var code = copy @code
   for edit instruction in code { instruction.retarget(jump => targets[jump]) }
   Program { code, labels: @labels }
+}
+
+// The claims above are written in terms of these definitions.
+
+spec fn Builder.can_run_past_end(self) -> Bool {
+  last = @code.last() else return true
+  last.falls_through()
+    or any label in @labels { label.address == @code.size and @jumps.has(label.name) }
+}
+
+spec fn Builder.is_repeated(self, name: Str) -> Bool {
+  any j in 0..@labels.size {
+    @labels[j].name == name and any i in 0..j { @labels[i].name == name }
+  }
+}
+
+spec fn Builder.is_missing(self, name: Str) -> Bool {
+  every label in @labels { label.name != name }
+}
+
+spec fn Builder.is_built_as(self, added: Instruction, built: Instruction) -> Bool {
+  jump = added.target() else return built == added
+  any label in @labels {
+    @jumps.get(jump) == label.name and built == added.with_target(label.address)
+  }
 }
