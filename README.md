@@ -49,7 +49,7 @@ There are 16 registers, `:r0` to `:r15`, of 64 bits. Each run is one wash, and s
 | `label(name)`, `jump(name)` | Names the next instruction, or goes to one. |
 | `jump_if(register, comparison, value, name)` | Jumps if the register `:equals`, `:differs_from`, is `:below`, `:at_most`, `:above` or `:at_least` the value. |
 | `halt()` | Ends the wash. |
-| `build()` | Returns the Program. It fails if a label is missing or repeated, or the program could run past its end. |
+| `build()` | Returns the Program. It fails if a label is missing or repeated, the last instruction isn't a `halt` or a `jump`, or a jump goes to a label after that. |
 
 `program.run(edit bay)` runs it without profiling. A bay is anything that meets the trait `Bay` in bay.stet, which also lists the sensors and the equipment. With a `step_limit`, a run that goes on longer fails with `OutOfSteps`. By default there's no limit.
 

@@ -82,7 +82,8 @@ BuildError is Shown {
     match self {
       :missing_label(name) => "a jump goes to the label {name}, which isn't in the program"
       :duplicate_label(name) => "the label {name} is in the program twice"
-      :runs_past_end => "the program has to end with a halt or a jump"
+      :runs_past_end =>
+        "the program has to end with a halt or a jump, and no jump can go to a label after that"
     }
   }
 }
@@ -176,13 +177,18 @@ pub fn Builder.build(self) -> Program fails BuildError {
   if last.falls_through() { fail :runs_past_end }
 
   var addresses = Map<Text, Address>()
-  for label in @labels {
-    if label.address == @code.size { fail :runs_past_end }
+  for done, label in @labels {
+    invariant every name, _ in addresses {
+      any i in 0..done { @labels[i].name == name }
+    }
+
     if addresses.has(label.name) { fail :duplicate_label(label.name) }
     addresses[label.name] = label.address
   }
 
   targets = @jumps.map(name => addresses.get(name) else fail BuildError.missing_label(name))
+  if targets.any(target => target == @code.size) { fail :runs_past_end }
+
   var code = copy @code
   for edit instruction in code { instruction.retarget(jump => targets[jump]) }
   Program { code, labels: @labels }
