@@ -79,6 +79,34 @@ test "straight code is cut into traces that a tally can count" {
   expect agrees(edit rng, code.build(), [], [0, most])
 }
 
+// A loop of choices, each of which skips a stretch that may be long enough to be cut into traces.
+fn long_stretches(edit rng: random.Rng) -> Program {
+  var code = Builder.new()
+  code.label("top")
+  for choice in 0..4 {
+    choose(edit code, "after{choice}")
+    length = [1, 250 + rng.below(12), rng.below(2 * tally.greatest_change)][rng.below(3)]
+    for place in 0..length {
+      if rng.below(8) == 0 { code.jump("{choice}.{place}") } else { code.wait(place) }
+      code.label("{choice}.{place}")
+    }
+
+    code.label("after{choice}")
+  }
+
+  choose(edit code, "top")
+  code.halt()
+  code.build()
+}
+
+test "a trace that's cut keeps its additions, its probes and its step limit" {
+  var rng = random.new(each(0..40))
+  program = long_stretches(edit rng)
+  readings = List.filled_by(30, _ => rng.below(2))
+  step_limits = List.filled_by(20, _ => rng.below(3000)) + [most]
+  expect agrees(edit rng, program, readings, step_limits)
+}
+
 test "a run keeps every register, wherever it's handed over to the plain interpreter" {
   var rng = random.new(0)
   step_limits = List.filled_by(250, limit => limit) + [most]
