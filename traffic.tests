@@ -42,3 +42,20 @@ test "tuning moves the additions off the edges that turned out to be busy" {
   expect profiler.run(edit after).probes == 1
   expect profiler.counts[0] == 2
 }
+
+test "tuning goes by how often the paths ran, and not by how many of them did" {
+  var profiler = Profiler.new(soap_and_rinse())
+  soaps_and_rinses: List<Int> = [0, 0, 0]
+  for _ in 0..20 {
+    var bay = ScriptedBay { readings: soaps_and_rinses }
+    _ = profiler.run(edit bay)
+  }
+
+  // This skips both, on three different paths.
+  var skipping = ScriptedBay { readings: [1, 1, 1, 1, 1, 1, 1, 1, 0] }
+  _ = profiler.run(edit skipping)
+
+  profiler.tune()
+  var usual = ScriptedBay { readings: soaps_and_rinses }
+  expect profiler.run(edit usual).probes == 1
+}
