@@ -59,7 +59,7 @@ fn profile_one_wash(name: Str, program: Program, path_count: Int) {
 
 // The profiler decides by a program's size whether to use batches, and how many cores.
 fn simulate_both_ways(name: Str, program: Program, washes: Size) {
-  var together = Profiler.new(program), apart = Profiler.new(program), steps = 0
+  var together = Profiler.new(program, path_limit: 1 << 23), apart = copy together, steps = 0
   for seed in 0..washes {
     var bay = SimulatedBay.new(seed)
     steps += apart.run(edit bay).steps
@@ -76,6 +76,7 @@ fn main() {
   profile_one_wash("1,023 nested loops", nested_loops(1023), 1 << 20)
 
   simulate_both_ways("20 choices", choices_in_a_row(20), 200_000)
+  simulate_both_ways("23 choices", choices_in_a_row(23), 1 << 20)
   simulate_both_ways("5,000 blocks", long_chain(5000), 3000)
   simulate_both_ways("1,023 nested loops", nested_loops(1023), 3000)
 }
