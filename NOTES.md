@@ -2,7 +2,8 @@
 
 ## Open questions
 - The spec doesn't say how many paths are too many. The default limit is 1,048,576, which takes 8 MB of counters, and a caller can choose another.
-- The spec doesn't say what a modest share of instructions is. It's taken to be under 15% on the demo's controller. The share depends on the program: a loop of two instructions pays one more each time around.
+- The spec doesn't say what a modest share of instructions is. It's taken to be under 15% on the demo's controller. The share depends on the program: a loop of two instructions pays one more each time around. Each probe counts as one instruction, though a back edge's counts a path, sets the path register and jumps.
+- The spec doesn't say how a path is written out. `describe` uses labels as they are, so two paths can read the same if a label looks like another block's name, as `2` or `tick+2` can, or contains ` > `. Their numbers and `path` still differ. The alternatives are to quote such labels, or to refuse them.
 
 ## Rules that must always hold
 1. Profiling never changes a wash. The rewritten program reads the same sensors and gives the same commands as the original, in the same order.

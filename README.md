@@ -51,14 +51,14 @@ There are 16 registers, `:r0` to `:r15`, of 64 bits. Each run is one wash, and s
 | `halt()` | Ends the wash. |
 | `build()` | Returns the Program. It fails if a label is missing or repeated, the last instruction isn't a `halt` or a `jump`, or a jump goes to a label after that. |
 
-`program.run(edit bay)` runs it without profiling. A bay is anything that meets the trait `Bay` in bay.stet, which also lists the sensors and the equipment. With a `step_limit`, a run that goes on longer fails with `OutOfSteps`. By default there's no limit.
+`program.run(edit bay)` runs it without profiling. A bay is anything that meets the trait `Bay` in bay.stet, which also lists the sensors and the equipment. With a `step_limit`, a run that goes on longer fails with `OutOfSteps` at its next jump, unless it halts first. By default there's no limit.
 
 ## The profiler
 | Call | What it does |
 |-|-|
 | `Profiler.new(program, path_limit)` | Numbers the paths and rewrites the program. It fails with `TooManyPaths` above the limit, which is 2^20 by default and can be up to 2^30. |
 | `run(edit bay, step_limit)` | Runs one wash and counts its paths. It returns how many `steps` the program took, and how many `probes` profiling added. `a.plus(b)` adds two such costs. |
-| `simulate(first_seed, washes, step_limit)` | Does what `run` would on `SimulatedBay.new(seed)` for each of that many seeds, but side by side and on all the cores. It returns the total cost. If any wash runs out of steps, the rest still run, and then it fails with `OutOfSteps`. |
+| `simulate(first_seed, washes, step_limit)` | Does what `run` would on `SimulatedBay.new(seed)` for each of that many seeds, but side by side, and on all the cores if there are enough washes. It returns the total cost. If any wash runs out of steps, the rest still run, and then it fails with `OutOfSteps`. |
 | `path_count()`, `counts[number]` | Says how many paths there are, and how often one has run. |
 | `unexercised()` | Lists the numbers of the paths that never ran. |
 | `path(number)`, `number_of(path)` | Turns a number into its blocks, and back. |
@@ -81,7 +81,8 @@ bench/campaign.stet does a tester's campaign twenty times: it makes a profiler f
 | `run`, for each wash (`--one-by-one`) | 1.6 s | 1.7 MB |
 
 - `run` works with any bay. It translates the rewritten program into traces, where several instructions make one op and the probes' additions are summed ahead of time (translate.stet, ops.stet, tally.stet and engine.stet). The cost that it returns still counts the rewritten program's instructions.
-- `simulate` runs batches of 512 washes in the 16-bit lanes of vectors (washes.stet, batch.stet, group.stet and bays.stet). It gives the same answers at the speed of `run`, on each core, where a batch can't be used: if a constant or a result is outside -32,768 to 32,767, a wash comes near its step limit, a few washes go on far longer than the rest, or the program has over 4,096 blocks.
+- `simulate` runs batches of 512 washes in the 16-bit lanes of vectors (washes.stet, batch.stet, group.stet and bays.stet). It gives the same answers at the speed of `run`, on each core, where a batch can't be used: if a constant or a result is outside -32,768 to 32,767, a wash comes near its step limit, a few washes go on far longer than the rest, or the program has over 4,096 blocks. A program with over 2^22 paths stays on one core.
+- A batch gains where its washes share paths. If nearly every wash takes a long path of its own, `simulate` can be slower than `run`. On one core it took twice as long for 100 noisy loops in a row, and 70 times as long for 16 noisy choices followed by 3,000 bare jumps, which cost `run` nothing.
 - `describe` joins two pieces of text that the profiler wrote when it was made (legend.stet).
 
 ## What's proved, and what's tested
@@ -99,6 +100,10 @@ These hold for every program, and for any choice of spanning tree, so `tune` kee
 | `unexercised` lists exactly the numbers whose count is 0, in order. `tune` changes no count and no number. | profiler.stet | |
 | `describe` gives the beginning, the blocks and the ending of the path that its number decodes to, with each block named by the nearest label at or before it. | legend.stet, program.stet | |
 
+These are proved of the builder and the simulation:
+- `build` fails exactly for the faults that "The machine" lists, and names one that the program has. Otherwise it keeps each instruction, points each jump at the label that was recorded for it, and leaves no way to run outside the program (program.stet). That each builder call records the right instruction or label is only tested.
+- In a `SimulatedBay`, two waits in a row, neither of them negative, have the same effect as one wait of their total (simulation.stet). What that effect is, and that the bays in lanes match it, are only tested.
+
 These parts of the fast code are proved too, though not that they're put together correctly:
 - A tally's path, probes and steps don't disturb each other while a stint's totals stay in range (tally.stet). That they do stay in range is only tested.
 - The range that stands for a comparison holds exactly the words that satisfy it (translate.stet), and a comparison's opposite holds exactly when it doesn't (machine.stet).
@@ -112,9 +117,9 @@ The claims are about calls that return. The longer lemmas are in proofs/.
 
 ### Only tested
 reference.stet is a slow version that shares no logic with the profiler. The random programs have nested, tangled and endless loops, every instruction and register, and constants at the ends of a word's range.
-- Blocks are no shorter than they need be, and loops are cut where NOTES.md says: the paths are compared with the reference's.
+- Blocks are cut only at a jump's target and after a jump or a halt, reachable or not, and loops are cut where NOTES.md says: the paths are compared with the reference's.
 - `run` gives the calls, the steps and the counts that the reference and the plain interpreter do.
-- `simulate` gives the counts, the cost and the failure that `run` does, and the bays in lanes behave as `SimulatedBay` does. test/processors.sh compares `simulate` with the reference on random programs, with the machine's widest vectors, without AVX-512 and with no vectors, each with 1, 2, 3 and 16 cores allowed. It only tries the kind of processor that it runs on.
+- `simulate` gives the counts, the cost and the failure that `run` does, and the bays in lanes behave as `SimulatedBay` does. test/processors.sh compares `simulate` with the reference on random programs, with the machine's widest vectors, without AVX-512 and with no vectors, each with 1, 2, 3 and 16 cores allowed. It only tries the kind of processor that it runs on. No test checks that `simulate` is faster than `run`, so time bench/campaign.stet after a change.
 - The tree's edges have no additions, `tune` moves them off busy edges, and `describe` has its pieces for ordinary programs.
-- Each instruction does what "The machine" says, and the builder points each jump at its label.
+- Each instruction does what "The machine" says.
 - test/full_size.stet compares the calls and the counts over the demo's 100,000 washes, with `run` and `simulate`, and checks that profiling adds under 15%.

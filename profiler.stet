@@ -61,8 +61,8 @@ pub fn Profiler.run(edit self, edit bay: any Bay, step_limit: Int = machine.no_s
 }
 
 // Runs a wash in `SimulatedBay.new(seed)` for each of `washes` consecutive seeds, and returns their
-// total cost. The counts come out as they would from `run`, but many times sooner. If any wash runs
-// out of steps, the others still run, and then it fails.
+// total cost. The counts come out as they would from `run`, and usually many times sooner. If any
+// wash runs out of steps, the others still run, and then it fails.
 pub fn Profiler.simulate(
   edit self,
   first_seed: Int,
