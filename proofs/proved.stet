@@ -148,13 +148,6 @@ proof fn counting_at_halt(
   }
 
   locating(paths, instrumented, trace.block, address)
-  prove placement.is_probe_for(
-    paths,
-    instrumented.placement.debts,
-    trace.block,
-    0,
-    instrumented.placement.probes[trace.block][0],
-  )
 }
 
 // After an edge and its probe, if it has one, the washes are in step again.
