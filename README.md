@@ -62,11 +62,13 @@ There are 16 registers, `:r0` to `:r15`, of 64 bits. Each run is one wash, and s
 | `path_count()`, `counts[number]` | Says how many paths there are, and how often one has run. |
 | `unexercised()` | Lists the numbers of the paths that never ran. |
 | `path(number)`, `number_of(path)` | Turns a number into its blocks, and back. |
-| `describe(number)` | Writes a path with the program's labels. `tick+2` is the block that starts two instructions after `tick`. |
+| `describe(number)` | Writes a path with the program's labels. `tick+2` is the block that starts two instructions after `tick`. Labels are used as they are, so an odd one, such as `2`, `tick+2` or one that contains ` > `, can make two paths read alike. Their numbers and `path` still differ. |
 | `tune()` | Moves the additions to the edges that the washes so far used least. Until then, it guesses from the program's shape. |
 | `listing()` | Shows the rewritten program. |
 
 The rewritten program has one more instruction to run on each edge outside a spanning tree, unless there's nothing to add there, and one wherever a path ends. They use a register and counters that the program's own instructions can't reach.
+
+The demo pays 10.7% for that, but very short blocks and tight polling loops pay more. Twenty choices in a row, each of two instructions that may skip a third, pay 22%. A loop pays one probe each time around, which is 33% if it waits, reads a sensor and jumps, and nearly 50% if it only reads and jumps. Each probe counts as one instruction, though a back edge's counts a path, sets the path register and jumps.
 
 To read the code, follow a program through flow.stet (blocks and back edges), numbering.stet and paths.stet (numbers), traffic.stet and placement.stet (the tree), rewrite.stet and machine.stet, the plain interpreter.
 

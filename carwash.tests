@@ -55,3 +55,32 @@ test "a controller that runs the conveyor and waits long enough never finds a ve
   expect washes.unexercised().map(number => washes.describe(number))
     == ["start > carry > stuck > through > halt"]
 }
+
+// The share of instructions that profiling adds over 100,000 washes, to the nearest percent.
+fn percent_added(code: Builder) -> Int {
+  var washes = Profiler.new(code.build())
+  Cost { steps, probes } = washes.simulate(first_seed: 0, washes: 100_000)
+  (100 * probes + steps / 2) / steps
+}
+
+test "very short blocks and tight polling loops pay what the README says" {
+  var choices = Builder.new()
+  for choice in 0..20 {
+    choices.sense(:r0, :brush_load)
+    choices.jump_if(:r0, :below, 17, "after{choice}")
+    choices.wait(1)
+    choices.label("after{choice}")
+  }
+
+  choices.halt()
+  expect percent_added(choices) == 22
+
+  waits = each(true, false)
+  var polling = Builder.new()
+  polling.label("poll")
+  if waits { polling.wait(1) }
+  polling.sense(:r0, :brush_load)
+  polling.jump_if(:r0, :below, 33, "poll")
+  polling.halt()
+  expect percent_added(polling) == if waits { 33 } else { 49 }
+}
