@@ -134,3 +134,17 @@ pub const doubtful_dirt = 4
 
 // This seed's dirt and soap_left are both 0, and no other's are within 4,096 of it.
 pub const rare_seed = 21_943
+
+// Two choices in a row. The blocks that they may skip, at 2 and 5, are both named "2".
+pub fn namesakes() -> Program {
+  var code = Builder.new()
+  choose(edit code, "ask")
+  code.wait(1)
+  code.label("ask")
+  choose(edit code, "done")
+  code.label("2")
+  code.wait(1)
+  code.label("done")
+  code.halt()
+  code.build()
+}
