@@ -5,10 +5,12 @@ pub module
 
 import ./bytecode
 import ./machine
+import ./marks
 import ./numbering
 import ./paths
 import ./profiler
 import ./program
+import ./report
 
 pub type Address = bytecode.Address
 pub type Register = bytecode.Register
@@ -27,3 +29,11 @@ pub type TooManyPaths = numbering.TooManyPaths
 pub type Path = paths.Path
 pub type Beginning = paths.Beginning
 pub type Ending = paths.Ending
+
+pub type Part = marks.Part
+pub type Mark = marks.Mark
+pub type WaiverError = marks.WaiverError
+pub type Report = report.Report
+pub type JudgedWaiver = report.JudgedWaiver
+pub type Verdict = report.Verdict
+pub type DescribedPath = report.DescribedPath

@@ -1,4 +1,6 @@
-test "the README's example finds the route that no wash takes" {
+import ./helpers { ScriptedBay }
+
+fn readme_example() -> Profiler {
   var code = Builder.new()
   code.label("check")
   code.sense(:r0, :dirt)
@@ -14,10 +16,31 @@ test "the README's example finds the route that no wash takes" {
 
   var washes = Profiler.new(code.build())
   _ = washes.simulate(first_seed: 0, washes: 1000, step_limit: 10_000)
+  washes
+}
 
+test "the README's example finds the route that no wash takes" {
+  washes = readme_example()
   expect washes.counts.sum() == 1000
   expect washes.unexercised().map(number => washes.describe(number))
     == ["start > check > soap > sensor_fault > rinse > halt"]
+}
+
+test "the README's waiver holds until a sensor reads above 100" {
+  var washes = readme_example()
+  expect washes.report() is Report { ran: 2, waived: 0, open: 1, .. }
+
+  washes.waive("dirt never reads above 100", [Mark.of(:block("sensor_fault"))])
+  expect washes.report() is Report { ran: 2, waived: 1, open: 0, .. }
+  expect washes.unexercised() == [0]
+
+  var bay = ScriptedBay { readings: [101] }
+  _ = washes.run(edit bay)
+  expect washes.report() is Report { ran: 3, waived: 0, open: 0, .. }
+  expect washes.report().waivers[0].verdict == :disproved(DescribedPath {
+    number: 0,
+    description: "start > check > soap > sensor_fault > rinse > halt",
+  })
 }
 
 test "the listing shows the rewritten program" {
@@ -35,6 +58,13 @@ test "a failure's message names the limit or the label that caused it" {
   expect "{BuildError.duplicate_label("dry")}" == "the label dry is in the program twice"
   expect "{BuildError.runs_past_end}"
     == "the program has to end with a halt or a jump, and no jump can go to a label after that"
+}
+
+test "a refused waiver's message says why" {
+  expect "{WaiverError.no_marks}" == "a waiver needs at least one mark"
+  expect "{WaiverError.unknown_block("polish")}" == "no block on any path is named polish"
+  expect "{WaiverError.ambiguous_block("2")}" == "several blocks are named 2"
+  expect "{WaiverError.covers_no_path}" == "no path has all of the waiver's marks"
 }
 
 test "a controller that runs the conveyor and waits long enough never finds a vehicle stuck" {

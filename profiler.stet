@@ -7,9 +7,11 @@ import ./washes as simulated
 import ./instrumented { Instrumented }
 import ./legend { Legend }
 import ./machine { Cost, OutOfSteps }
+import ./marks { Mark, WaiverError }
 import ./numbering { PathLimit, TooManyPaths }
 import ./paths { Path, Paths, every_number_has_a_path, graph_of_code, total_paths }
 import ./program { Program }
+import ./report { Report, Waiver }
 import ./traffic
 
 // The counters for this many paths take 8 MiB.
@@ -20,6 +22,7 @@ pub type Profiler {
   paths: Paths,
   legend: Legend,
   instrumented: Instrumented,
+  waivers: List<Waiver> = [],
 
   // How often each path has run, by its number.
   pub readonly counts: List<Int>,
@@ -118,6 +121,17 @@ pub fn Profiler.describe(self, number: Int) -> Text {
 
   @legend.describe(@program, @paths, number)
 }
+
+// Strikes off the paths that have all of these marks, for as long as none of them has run. A waiver
+// that's already disproved is accepted, and the report shows it so.
+pub fn Profiler.waive(edit self, reason: Str, marks: [Mark]) fails WaiverError {
+  claim identical(self, Profiler { ..old self, waivers: @waivers })
+  claim if fails { identical(self, old self) }
+
+  @waivers.push(Waiver.of(@program, @paths, reason, marks))
+}
+
+pub fn Profiler.report(self) -> Report { Report.of(@program, @paths, @legend, @counts, @waivers) }
 
 // The rewritten program, with one line for each instruction.
 pub fn Profiler.listing(self) -> Text { bytecode.listing(@instrumented.rewritten.code) }
