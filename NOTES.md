@@ -24,4 +24,4 @@ None.
 - A waiver names a block only as descriptions do. So a label in the middle of a block, in code that's never reached, or followed by another on the same instruction fits no block. A name that fits several blocks is refused after `back to` as well, even if only one of them begins a loop.
 - A gap's marks are always accepted as a waiver, even where a name fits several blocks, because they remember which block they meant. The same name from a tester is refused.
 - A waiver's reason can be any text, and its marks can repeat. The report shows both as they were given. A waiver can't be withdrawn, and one that's given twice is listed twice.
-- If two gaps tie and even read alike, the one whose marks come earlier on a path goes first. So the beginning `start` goes before a block with that label.
+- If two gaps tie and even read alike, their order depends only on the program's code, and the beginning `start` goes before a block with that label.

@@ -36,4 +36,5 @@ pub type WaiverError = marks.WaiverError
 pub type Report = report.Report
 pub type JudgedWaiver = report.JudgedWaiver
 pub type Verdict = report.Verdict
+pub type Gap = report.Gap
 pub type DescribedPath = report.DescribedPath

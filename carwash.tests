@@ -29,9 +29,10 @@ test "the README's example finds the route that no wash takes" {
 test "the README's waiver holds until a sensor reads above 100" {
   var washes = readme_example()
   expect washes.report() is Report { ran: 2, waived: 0, open: 1, .. }
+  expect washes.report().gaps.map(gap => gap.marks) == [[Mark.of(:block("sensor_fault"))]]
 
   washes.waive("dirt never reads above 100", [Mark.of(:block("sensor_fault"))])
-  expect washes.report() is Report { ran: 2, waived: 1, open: 0, .. }
+  expect washes.report() is Report { ran: 2, waived: 1, open: 0, gaps: [], .. }
   expect washes.unexercised() == [0]
 
   var bay = ScriptedBay { readings: [101] }

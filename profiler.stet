@@ -131,7 +131,10 @@ pub fn Profiler.waive(edit self, reason: Str, marks: [Mark]) fails WaiverError {
   @waivers.push(Waiver.of(@program, @paths, reason, marks))
 }
 
-pub fn Profiler.report(self) -> Report { Report.of(@program, @paths, @legend, @counts, @waivers) }
+// Says how many paths ran, are waived and are open, and lists the gaps behind the open ones.
+pub fn Profiler.report(self, most_gaps: Size = 20) -> Report {
+  Report.of(@program, @paths, @legend, @counts, @waivers, most_gaps)
+}
 
 // The rewritten program, with one line for each instruction.
 pub fn Profiler.listing(self) -> Text { bytecode.listing(@instrumented.rewritten.code) }

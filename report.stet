@@ -1,8 +1,10 @@
-// Waivers, and the report that sorts every path into those that ran, are waived or are open.
+// Waivers, and the report that sorts every path into those that ran, are waived or are open, and
+// accounts for the open ones by gaps.
 
 import bitset { BitSet }
 
 import ./features { Feature, Index }
+import ./gaps
 import ./legend { Legend }
 import ./marks { Mark, Names, WaiverError }
 import ./paths { Paths }
@@ -27,6 +29,10 @@ pub type Verdict = holds(Int) | disproved(DescribedPath)
 
 pub data JudgedWaiver { reason: Text, marks: List<Mark>, verdict: Verdict }
 
+// It accounts for the open paths that it covers and no earlier gap did. The example is the
+// lowest-numbered of those.
+pub data Gap { marks: List<Mark>, path_count: Int, example: DescribedPath }
+
 pub data Report {
   // Each path is counted in one of these.
   ran: Int,
@@ -36,8 +42,10 @@ pub data Report {
   // In the order that they were given.
   waivers: List<JudgedWaiver>,
 
-  // The numbers of the open paths, in order.
-  remaining: List<Int>,
+  gaps: List<Gap>,
+
+  // The numbers of the open paths that no gap accounts for, in order.
+  remaining: List<Size>,
 }
 
 internal fn Report.of(
@@ -46,6 +54,7 @@ internal fn Report.of(
   legend: Legend,
   counts: [Int],
   waivers: [Waiver],
+  most_gaps: Size,
 ) -> Report {
   proved require legend.is_for(program, paths) and counts.size == paths.count()
 
@@ -63,7 +72,7 @@ internal fn Report.of(
     judged.push(JudgedWaiver { reason: waiver.reason, marks: waiver.marks, verdict })
   }
 
-  var report = Report { ran: 0, waived: 0, open: 0, waivers: judged, remaining: [] }
+  var report = Report { ran: 0, waived: 0, open: 0, waivers: judged, gaps: [], remaining: [] }
   for number, count in counts {
     if count != 0 {
       report.ran += 1
@@ -73,6 +82,12 @@ internal fn Report.of(
       report.open += 1
       report.remaining.push(number)
     }
+  }
+
+  names = Names.of(program, paths)
+  open = BitSet.of(report.remaining)
+  for features in gaps.choose(reporter.index, names, reporter.ran, open, most_gaps) {
+    report.gaps.push(reporter.account(names, features, edit report.remaining))
   }
 
   report
@@ -98,12 +113,24 @@ type Reporter {
 // If the waiver holds, its paths are added to `waived`.
 fn Reporter.judge(self, waiver: Waiver, edit waived: BitSet) -> Verdict {
   covered = @index.covered_by(waiver.features)
-  var disproofs = copy covered
-  disproofs.retain_all(@ran)
-  if disproofs.first_from(0) is some(number) { return :disproved(@described(number)) }
+  if gaps.both(covered, @ran).first_from(0) is some(number) {
+    return :disproved(@described(number))
+  }
 
   waived.add_all(covered)
   :holds(covered.count())
+}
+
+// Takes the paths that the gap covers out of those that remain.
+fn Reporter.account(self, names: Names, features: [Feature], edit remaining: List<Size>) -> Gap {
+  covered = @index.covered_by(features)
+  accounted = remaining.filter(number => covered.has(number))
+  remaining.retain(number => not covered.has(number))
+  Gap {
+    marks: features.map(feature => names.mark_of(feature)),
+    path_count: accounted.size,
+    example: @described(accounted[0]),
+  }
 }
 
 fn Reporter.described(self, number: Int) -> DescribedPath {

@@ -8,6 +8,10 @@ fn block(name: Str) -> Mark { Mark.of(:block(name)) }
 fn Report.totals(self) -> (Int, Int, Int) { (@ran, @waived, @open) }
 fn Report.verdicts(self) -> List<Verdict> { @waivers.map(waiver => waiver.verdict) }
 
+fn Report.gap_counts(self) -> List<(Text, Int)> {
+  @gaps.map(gap => (marks.joined(gap.marks), gap.path_count))
+}
+
 // Each `ask_` block may skip the block after it.
 fn three_choices() -> Profiler {
   var code = Builder.new()
@@ -41,6 +45,34 @@ fn never_dried() -> Profiler {
   profiler
 }
 
+test "gaps of one mark come first, and what they leave out remains" {
+  profiler = never_dried()
+  report = profiler.report()
+  expect report.totals() == (3, 0, 5)
+  expect report.gap_counts() == [("dry", 4), ("soap and wax", 1)]
+  expect report.gaps[1].example.description
+    == "start > ask_soap > soap > ask_wax > wax > ask_dry > done > halt"
+  expect report.remaining == []
+
+  expect profiler.report(most_gaps: 1).gaps == report.gaps[..1]
+  expect profiler.report(most_gaps: 1).remaining == [report.gaps[1].example.number]
+  expect profiler.report(most_gaps: 0).gaps == []
+  expect profiler.report(most_gaps: 0).remaining == [0, 1, 2, 4, 6]
+}
+
+test "before any wash one gap has every path, and paths remain once every pair has run" {
+  var profiler = three_choices()
+  expect profiler.report().totals() == (0, 0, 8)
+  expect profiler.report().gap_counts() == [("ask_dry", 8)]
+
+  wash_with(edit profiler, [])
+  wash_with(edit profiler, ["wax", "dry"])
+  wash_with(edit profiler, ["soap", "dry"])
+  wash_with(edit profiler, ["soap", "wax"])
+  expect profiler.report() is Report { ran: 4, waived: 0, open: 4, gaps: [], .. }
+  expect profiler.report().remaining == profiler.unexercised()
+}
+
 test "waivers can overlap, and one that's disproved waives nothing" {
   var profiler = never_dried()
   expect profiler.report().totals() == (3, 0, 5)
@@ -58,6 +90,7 @@ test "waivers can overlap, and one that's disproved waives nothing" {
   description: Text = "start > ask_soap > ask_wax > ask_dry > dry > done > halt"
   expect report.verdicts() == [:disproved(DescribedPath { number: 6, description }), :holds(2)]
   expect report.totals() == (4, 2, 2)
+  expect report.gap_counts() == [("soap and dry", 1), ("wax and dry", 1)]
 
   profiler.tune()
   expect profiler.report() == report
@@ -103,14 +136,56 @@ test "a block labeled start is a different mark from the beginning" {
   }
 
   expect profiler.report().totals() == (6, 0, 2)
+  expect profiler.report().gap_counts() == [("again and soap", 2)]
 
   profiler.waive("the block", [block("start"), block("soap")])
   expect profiler.report().verdicts() is [:disproved(DescribedPath { number: 0, .. })]
   expect profiler.report().totals() == (6, 0, 2)
 
-  profiler.waive("later passes", [Mark.of(:again), block("soap")])
+  profiler.waive("later passes", profiler.report().gaps[0].marks)
   expect profiler.report().verdicts()[1] == :holds(2)
   expect profiler.report().totals() == (6, 2, 0)
+}
+
+test "a gap can be waived even if its name fits several blocks" {
+  var profiler = Profiler.new(namesakes())
+  wash(edit profiler, [1, 1])
+  gaps = profiler.report().gaps
+  expect profiler.report().gap_counts() == [("2", 2), ("2", 1)]
+  expect gaps.map(gap => gap.example.number) == [0, 2]
+
+  profiler.waive("the second", gaps[1].marks)
+  expect profiler.report().totals() == (1, 2, 1)
+  expect profiler.report().gaps.map(gap => (gap.marks, gap.example.number)) == [(gaps[0].marks, 1)]
+}
+
+test "a beginning goes before a block that reads alike" {
+  var code = Builder.new()
+  code.label("start")
+  choose(edit code, "wax")
+  code.label("t")
+  code.halt()
+  code.label("wax")
+  code.jump("start")
+
+  var profiler = Profiler.new(code.build())
+  profiler.waive("one pass", [Mark.of(:again)])
+  expect profiler.report().gaps.map(gap => gap.marks) == [[Mark.of(:start)]]
+}
+
+test "twenty gaps are listed unless the caller asks for another number" {
+  var code = Builder.new()
+  for exit in 0..30 {
+    choose(edit code, "after{exit}")
+    code.halt()
+    code.label("after{exit}")
+  }
+
+  code.halt()
+  var profiler = Profiler.new(code.build())
+  wash(edit profiler, List.filled(30, 1))
+  expect profiler.report().gaps.size == 20 and profiler.report().remaining.size == 10
+  expect profiler.report(most_gaps: each(30, 1 << 56)).gaps.size == 30
 }
 
 test "waivers and reports change no wash, count or number, and tuning changes no report" (

@@ -1,0 +1,106 @@
+// Chooses a report's gaps: each is one feature, or two, that some open path has and no path that
+// ran does. Each time, it takes the one that accounts for most of the open paths that are left.
+
+import bitset { BitSet }
+
+import ./features { Feature, Index }
+import ./marks { Names }
+
+// Returns each gap's features, in path order.
+pub fn choose(
+  index: Index,
+  names: Names,
+  ran: BitSet,
+  take open: BitSet,
+  most: Size,
+) -> List<List<Feature>> {
+  var search = Search { most, left: open }
+  if search.is_over() { return [] }
+
+  // A feature that never ran is a gap by itself, and leaves nothing for a pair with it to account
+  // for. One that's on every path that ran has been tried with all the rest.
+  var singles = List<Candidate>(), halves = List<Feature>()
+  for feature in index.features() {
+    covered = index.paths_with(feature)
+    count = covered.count_shared(search.left)
+    if count == 0 { continue }
+    if not covered.has_any(ran) {
+      singles.push(Candidate.of(names, [feature], count, order: singles.size))
+    } else if not covered.has_all(ran) {
+      halves.push(feature)
+    }
+  }
+
+  search.take_from(singles, features => index.paths_with(features[0]))
+  if not search.is_over() { search.take_pairs(index, names, ran, halves) }
+  take search.gaps
+}
+
+// `left` has the open paths that no gap so far accounts for.
+type Search { most: Size, left: BitSet, gaps: List<List<Feature>> = [] }
+
+fn Search.is_over(self) -> Bool { @gaps.size >= @most or @left.is_empty() }
+
+fn Search.take_pairs(edit self, index: Index, names: Names, ran: BitSet, halves: [Feature]) {
+  // Each set is used once for every other, so they're kept.
+  var sets = Map<Feature, BitSet>()
+  for feature in halves {
+    covered = index.paths_with(feature)
+    if covered.has_any(@left) { sets[feature] = covered }
+  }
+
+  features = sets.keys()
+  var pairs = List<Candidate>()
+  for at, first in features {
+    (first_ran, first_left) = (both(sets[first], ran), both(sets[first], @left))
+    for second in features[at + 1..] {
+      if sets[second].has_any(first_ran) { continue }
+      count = sets[second].count_shared(first_left)
+      if count > 0 {
+        pairs.push(Candidate.of(names, [first, second], count, order: pairs.size))
+      }
+    }
+  }
+
+  @take_from(pairs, pair => both(sets[pair[0]], sets[pair[1]]))
+}
+
+// A candidate's count only falls as gaps are taken. So if the best one's is still right, no other
+// needs to be counted again.
+fn Search.take_from(
+  edit self,
+  take candidates: List<Candidate>,
+  covered_by: pure fn([Feature]) -> BitSet,
+) {
+  var waiting = Heap.of(candidates, goes_before)
+  while not @is_over() and waiting.pop(goes_before) is some(best) {
+    covered = covered_by(best.features)
+    count = covered.count_shared(@left)
+    if count == best.count {
+      @left.remove_all(covered)
+      @gaps.push(best.features)
+    } else if count > 0 {
+      waiting.push(Candidate { ..best, count }, goes_before)
+    }
+  }
+}
+
+// `count` is how many paths it would account for, when it was last counted. `order` only decides
+// between two that read alike.
+data Candidate { features: List<Feature>, count: Int, turns: Int, text: Text, order: Size }
+
+fn Candidate.of(names: Names, take features: List<Feature>, count: Int, order: Size) -> Candidate {
+  turns = features.count(feature => feature is :turn(_, _))
+  text = marks.joined(features.map(feature => names.mark_of(feature)))
+  Candidate { features, count, turns, text, order }
+}
+
+fn goes_before(a: Candidate, b: Candidate) -> Bool {
+  (b.count, a.turns, a.text[..], a.order) < (a.count, b.turns, b.text[..], b.order)
+}
+
+pub fn both(take a: BitSet, b: BitSet) -> BitSet {
+  var shared = a
+  shared.retain_all(b)
+  shared
+}
