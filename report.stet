@@ -48,6 +48,43 @@ pub data Report {
   remaining: List<Size>,
 }
 
+// No line break follows the last line.
+pub Report is Shown {
+  fn text(self) -> Text {
+    var lines = List<Text>()
+    disproved = @waivers.count(waiver => waiver.verdict is :disproved(_))
+    if disproved > 0 {
+      lines.push("!!! {disproved.with_noun("WAIVER", "WAIVERS")} DISPROVED !!!")
+    }
+
+    lines.push(
+      "Paths: {@ran.with_commas()} ran, {@waived.with_commas()} waived, {@open.with_commas()} open"
+    )
+
+    if not @waivers.is_empty() { lines.push("\nWaivers:") }
+    for waiver in @waivers { lines.push(waiver_text(waiver)) }
+
+    if not @gaps.is_empty() { lines.push("\nGaps:") }
+    for gap in @gaps {
+      lines.push("  {marks.joined(gap.marks)}: {gap.path_count.with_noun("path", "paths")}")
+      lines.push("    such as {path_text(gap.example)}")
+    }
+
+    lines.push("\n{@remaining.size.with_noun("open path remains", "open paths remain")}.")
+    lines.join("\n")
+  }
+}
+
+fn waiver_text(waiver: JudgedWaiver) -> Text {
+  heading = "{marks.joined(waiver.marks)}: {waiver.reason}"
+  match waiver.verdict {
+    :holds(count) => "  {heading}\n    holds, and covers {count.with_noun("path", "paths")}"
+    :disproved(path) => "  {heading}\n!!! DISPROVED by {path_text(path)}"
+  }
+}
+
+fn path_text(path: DescribedPath) -> Text { "path {path.number}: {path.description}" }
+
 internal fn Report.of(
   program: Program,
   paths: Paths,

@@ -96,6 +96,34 @@ test "waivers can overlap, and one that's disproved waives nothing" {
   expect profiler.report() == report
 }
 
+test "the text describes each path that it names, and begins with any disproved waivers" {
+  var profiler = never_dried()
+  profiler.waive("no dryer", [block("dry")])
+  profiler.waive("never both", [block("wax"), Mark.turn(:block("ask_soap"), :block("soap"))])
+  wash_with(edit profiler, ["dry"])
+  expect "{profiler.report(most_gaps: 1)}" == """
+    !!! 1 WAIVER DISPROVED !!!
+    Paths: 4 ran, 2 waived, 2 open
+
+    Waivers:
+      dry: no dryer
+    !!! DISPROVED by path 6: start > ask_soap > ask_wax > ask_dry > dry > done > halt
+      wax and ask_soap > soap: never both
+        holds, and covers 2 paths
+
+    Gaps:
+      soap and dry: 1 path
+        such as path 2: start > ask_soap > soap > ask_wax > ask_dry > dry > done > halt
+
+    1 open path remains.
+    """
+}
+
+test "the text leaves out the lists that are empty" {
+  expect "{never_dried().report(most_gaps: 0)}"
+    == "Paths: 3 ran, 0 waived, 5 open\n\n5 open paths remain."
+}
+
 test "a waiver that's refused says why, and leaves the report as it was" {
   var profiler = never_dried()
   profiler.waive("no dryer", [block("dry")])
