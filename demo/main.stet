@@ -1,10 +1,10 @@
-// Profiles a controller over simulated washes, and prints what ran most and what never ran.
+// Profiles a controller over simulated washes, and prints what ran most and a report on the rest.
 
 import carwash { Cost, Profiler }
 
 import ./controller
 
-// Without --all, each list shows only this many paths.
+// Without --all, only this many of the paths that ran are shown.
 const sample_size = 3
 
 fn main() -> u8 {
@@ -25,11 +25,14 @@ fn main() -> u8 {
   share = 100.0 * F64(probes) / F64(steps)
   Console.print("{washes.with_noun("wash", "washes")} ran {steps.with_commas()} instructions.")
   Console.print("Profiling added {probes.with_commas()}, or {share.to_fixed(1)}%.")
-  print_paths(profiler, if shows_all { profiler.path_count() } else { sample_size })
+  print_exercised(profiler, if shows_all { profiler.path_count() } else { sample_size })
+  if shows_all { print_unexercised(profiler) }
+  Console.print("\n{profiler.report()}")
+  if not shows_all { Console.print("\nAdd --all to list every path.") }
   0
 }
 
-fn print_paths(profiler: Profiler, most: Size) {
+fn print_exercised(profiler: Profiler, most: Size) {
   counts = profiler.counts
   exercised = List.filled_by(counts.size, number => number).filter(number => counts[number] > 0)
   Console.print("\n{exercised.size.with_commas()} of {counts.size.with_commas()} paths ran:")
@@ -38,12 +41,12 @@ fn print_paths(profiler: Profiler, most: Size) {
       "  path {number}, {counts[number].with_noun("time", "times")}: {profiler.describe(number)}"
     )
   }
+}
 
+fn print_unexercised(profiler: Profiler) {
   unexercised = profiler.unexercised()
   Console.print("\n{unexercised.size.with_commas()} never ran:")
-  for number in unexercised.first_items(most) {
+  for number in unexercised {
     Console.print("  path {number}: {profiler.describe(number)}")
   }
-
-  if unexercised.size > most { Console.print("\nAdd --all to list every path.") }
 }

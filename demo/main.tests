@@ -7,11 +7,15 @@ fn run_demo(arguments: List<Text>) -> (u8, List<Text>) {
   (code, stdout.out.utf8_lossy().lines().map(line => "{line}"))
 }
 
-test "it shows a few paths that ran, and a few that didn't" {
+test "it shows a few paths that ran, and then the report" {
   (code, lines) = run_demo(["1"])
   expect code == 0
   expect lines[0].starts_with("1 wash ran ")
-  expect lines.count(line => line.starts_with("  path ")) == 2 * sample_size
+  expect lines.count(line => line.starts_with("  path ")) == sample_size
+
+  var profiler = Profiler.new(controller.build())
+  _ = profiler.simulate(0, 1)
+  expect lines.join("\n").ends_with("\n\n{profiler.report()}\n\nAdd --all to list every path.")
 }
 
 test "with --all, it lists every path" {
