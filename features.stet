@@ -22,8 +22,9 @@ data Edge { node: Size, next: Size?, from: Place, to: Place, first: Int, end: In
 pub type Index {
   path_count: Size,
 
-  // For each node, the lowest number of the paths that reach it by each route.
-  starts: List<List<u32>>,
+  // For each node, the lowest number of the paths that reach it by each route. The blocks of a
+  // chain share one list.
+  starts: List<Frozen<List<u32>>>,
 
   // A path has a feature if it takes one of these edges.
   edges_with: Map<Feature, List<Edge>>,
@@ -38,8 +39,32 @@ pub fn Index.of(paths: Paths) -> Index {
   }
 }
 
-// Every feature that some path has. Any path's features are in this order.
-pub fn Index.features(self) -> List<Feature> { @edges_with.keys() }
+// Every feature that some path has, in the order that any path has them. They're in stretches, such
+// as a chain of jumps, whose features are all on the same paths.
+pub fn Index.stretches(self) -> List<List<Feature>> {
+  var stretches = List<List<Feature>>(), last: Feature? = none
+  for feature, _ in @edges_with {
+    if not (last is some(before) and @go_together(before, feature)) { stretches.push([]) }
+    stretches[stretches.size - 1].push(feature)
+    last = feature
+  }
+
+  stretches
+}
+
+// A path that has a turn has both its parts. So if a part is on no more paths, it's on the same.
+fn Index.go_together(self, before: Feature, after: Feature) -> Bool {
+  meet = match (before, after) {
+    (:part(place), :turn(end, _)) | (:turn(_, end), :part(place)) => place == end
+    else => false
+  }
+
+  meet and @count_with(before) == @count_with(after)
+}
+
+fn Index.count_with(self, feature: Feature) -> Int {
+  @edges_with[feature].sum(edge => @starts[edge.node].value.size * (edge.end - edge.first))
+}
 
 // The numbers of the paths that have all of these features.
 pub fn Index.covered_by(self, features: [Feature]) -> BitSet {
@@ -52,7 +77,9 @@ pub fn Index.paths_with(self, feature: Feature) -> BitSet {
   var numbers = BitSet.new()
   edges = @edges_with.get(feature) else return numbers
   for edge in edges {
-    for start in @starts[edge.node] { _ = numbers.add_range(start + edge.first, start + edge.end) }
+    for start in @starts[edge.node].value {
+      _ = numbers.add_range(start + edge.first, start + edge.end)
+    }
   }
 
   numbers
@@ -101,13 +128,17 @@ fn exit_edge(paths: Paths, node: Size, choice: Size) -> Edge {
   }
 }
 
-fn find_starts(paths: Paths, edges: [Edge]) -> List<List<u32>> {
-  var starts = List.filled(paths.blocks.size + 1, List<u32>())
-  starts[paths.blocks.size].push(0)
+fn find_starts(paths: Paths, edges: [Edge]) -> List<Frozen<List<u32>>> {
+  var starts = List.filled(paths.blocks.size, Frozen.of(List<u32>()))
+  starts.push(Frozen.of([0]))
   for edge in edges {
     next = edge.next else continue
-    arrivals = starts[edge.node].map(start => u32(start + edge.first))
-    starts[next].append(arrivals)
+    if edge.first == 0 and starts[next].value.is_empty() {
+      starts[next] = starts[edge.node]
+    } else {
+      arrivals = starts[edge.node].value.map(start => u32(start + edge.first))
+      starts[next].edit_value(list => list.extend(arrivals))
+    }
   }
 
   starts

@@ -2,6 +2,7 @@ import random
 
 import ./helpers { programs_of_both_kinds, soap_and_rinse }
 import ./paths { Path }
+import ./program { Builder }
 
 // A path's parts, with the turns between them.
 fn features_along(path: Path) -> List<Feature> {
@@ -30,11 +31,24 @@ test "the index has each path under just the features that it has, in their orde
     paths = Paths.of(program.code, 1 << 20)
     index = Index.of(paths)
     var found = List.filled(paths.count(), List<Feature>())
-    for feature in index.features() {
-      expect not index.paths_with(feature).is_empty()
-      for number in index.paths_with(feature).list() { found[number].push(feature) }
+    for stretch in index.stretches() {
+      numbers = index.paths_with(stretch[0]).list()
+      expect not numbers.is_empty()
+      expect stretch.all(feature => index.paths_with(feature).list() == numbers)
+      for number in numbers { found[number].extend(stretch) }
     }
 
     for number, features in found { expect features == features_along(paths.decode(number)) }
   }
+}
+
+test "a chain of jumps is one stretch" {
+  var code = Builder.new()
+  for link in 0..50 {
+    code.jump("link{link}")
+    code.label("link{link}")
+  }
+
+  code.halt()
+  expect Index.of(Paths.of(code.build().code, 1)).stretches().size == 1
 }

@@ -20,7 +20,7 @@ pub fn choose(
   // A feature that never ran is a gap by itself, and leaves nothing for a pair with it to account
   // for. One that's on every path that ran has been tried with all the rest.
   var singles = List<Candidate>(), halves = List<Feature>()
-  for feature in index.features() {
+  for feature in index.stretches().flat_map(stretch => contenders(names, stretch)) {
     covered = index.paths_with(feature)
     count = covered.count_shared(search.left)
     if count == 0 { continue }
@@ -34,6 +34,17 @@ pub fn choose(
   search.take_from(singles, features => index.paths_with(features[0]))
   if not search.is_over() { search.take_pairs(index, names, ran, halves) }
   take search.gaps
+}
+
+// A stretch's features always tie, so only a part whose text is first can be listed. Or one whose
+// text goes on from that with a space or a lower byte can, as "a a and b" is before "a and b".
+fn contenders(names: Names, stretch: [Feature]) -> List<Feature> {
+  if stretch.size == 1 { return copy stretch }
+  parts =
+    stretch.filter(feature => feature is :part(_)).map(part => (part, "{names.mark_of(part)}"))
+  first = parts.map(((_, text)) => text).min() else panic("two turns are never together")
+  bound = "{first}!"
+  parts.filter(((_, text)) => text < bound).map(((part, _)) => part)
 }
 
 // `left` has the open paths that no gap so far accounts for.
