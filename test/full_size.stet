@@ -71,5 +71,10 @@ fn main() {
     panic("{probes} probes are too many for {steps} steps")
   }
 
+  start = Clock.monotonic()
+  report = profiler.report()
+  if Clock.monotonic() - start > 500ms { panic("the report is too slow") }
+  if report != batched.report() or report.ran != traced.size { panic("the report is wrong") }
+
   Console.print("{all_paths.size} paths, {steps} steps and {probes} probes")
 }
