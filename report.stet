@@ -146,6 +146,7 @@ type Reporter {
   index: Index,
   ran: BitSet,
 }
+  claim @legend.is_for(@program, @paths)
 
 // If the waiver holds, its paths are added to `waived`.
 fn Reporter.judge(self, waiver: Waiver, edit waived: BitSet) -> Verdict {
