@@ -14,13 +14,17 @@ pub fn choose(
   take open: BitSet,
   most: Size,
 ) -> List<List<Feature>> {
-  var search = Search { most, left: open }
+  claim result.size <= most and every gap in result { never_ran(index, ran, gap) }
+
+  var search = Search { index, ran, most, left: open }
   if search.is_over() { return [] }
 
   // A feature that never ran is a gap by itself, and leaves nothing for a pair with it to account
   // for. One that's on every path that ran has been tried with all the rest.
   var singles = List<Candidate>(), halves = List<Feature>()
   for feature in index.stretches().flat_map(stretch => contenders(names, stretch)) {
+    invariant every single in singles { never_ran(index, ran, single.features) }
+
     covered = index.paths_with(feature)
     count = covered.count_shared(search.left)
     if count == 0 { continue }
@@ -32,7 +36,7 @@ pub fn choose(
   }
 
   search.take_from(singles, features => index.paths_with(features[0]))
-  if not search.is_over() { search.take_pairs(index, names, ran, halves) }
+  if not search.is_over() { search.take_pairs(names, halves) }
   take search.gaps
 }
 
@@ -48,23 +52,36 @@ fn contenders(names: Names, stretch: [Feature]) -> List<Feature> {
 }
 
 // `left` has the open paths that no gap so far accounts for.
-type Search { most: Size, left: BitSet, gaps: List<List<Feature>> = [] }
+type Search {
+  index: read Index,
+  ran: read BitSet,
+  most: Size,
+  left: BitSet,
+  gaps: List<List<Feature>> = [],
+}
+  claim @gaps.size <= @most and every gap in @gaps { never_ran(@index, @ran, gap) }
 
 fn Search.is_over(self) -> Bool { @gaps.size >= @most or @left.is_empty() }
 
-fn Search.take_pairs(edit self, index: Index, names: Names, ran: BitSet, halves: [Feature]) {
+fn Search.take_pairs(edit self, names: Names, halves: [Feature]) {
   // Each set is used once for every other, so they're kept.
   var sets = Map<Feature, BitSet>()
   for feature in halves {
-    covered = index.paths_with(feature)
+    invariant every key, set in sets {
+      every number: Int { set.has(number) == @index.lists(key, number) }
+    }
+
+    covered = @index.paths_with(feature)
     if covered.has_any(@left) { sets[feature] = covered }
   }
 
   features = sets.keys()
   var pairs = List<Candidate>()
   for at, first in features {
-    (first_ran, first_left) = (both(sets[first], ran), both(sets[first], @left))
+    (first_ran, first_left) = (both(sets[first], @ran), both(sets[first], @left))
     for second in features[at + 1..] {
+      invariant every pair in pairs { never_ran(@index, @ran, pair.features) }
+
       if sets[second].has_any(first_ran) { continue }
       count = sets[second].count_shared(first_left)
       if count > 0 {
@@ -83,8 +100,12 @@ fn Search.take_from(
   take candidates: List<Candidate>,
   covered_by: pure fn([Feature]) -> BitSet,
 ) {
+  proved require every candidate in candidates { never_ran(@index, @ran, candidate.features) }
+
   var waiting = Heap.of(candidates, goes_before)
   while not @is_over() and waiting.pop(goes_before) is some(best) {
+    invariant every candidate in waiting.items() { never_ran(@index, @ran, candidate.features) }
+
     covered = covered_by(best.features)
     count = covered.count_shared(@left)
     if count == best.count {
@@ -101,6 +122,8 @@ fn Search.take_from(
 data Candidate { features: List<Feature>, count: Int, turns: Int, text: Text, order: Size }
 
 fn Candidate.of(names: Names, take features: List<Feature>, count: Int, order: Size) -> Candidate {
+  claim result.features == old features
+
   turns = features.count(feature => feature is :turn(_, _))
   text = marks.joined(features.map(feature => names.mark_of(feature)))
   Candidate { features, count, turns, text, order }
@@ -114,4 +137,8 @@ pub fn both(take a: BitSet, b: BitSet) -> BitSet {
   var shared = a
   shared.retain_all(b)
   shared
+}
+
+pub spec fn never_ran(index: Index, ran: BitSet, features: [Feature]) -> Bool {
+  every number: Int { not (ran.has(number) and index.covers(features, number)) }
 }

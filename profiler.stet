@@ -11,7 +11,7 @@ import ./marks { Mark, WaiverError }
 import ./numbering { PathLimit, TooManyPaths }
 import ./paths { Path, Paths, every_number_has_a_path, graph_of_code, total_paths }
 import ./program { Program }
-import ./report { Report, Waiver }
+import ./report { Report, Waiver, is_acceptable, is_untried }
 import ./traffic
 
 // The counters for this many paths take 8 MiB.
@@ -30,6 +30,7 @@ pub type Profiler {
   // Its parts are all made from the one program, even after `tune`.
   claim @paths.code == @program.code and @instrumented.is_for(@paths)
   claim @counts.size == @paths.count() and @legend.is_for(@program, @paths)
+  claim every waiver in @waivers { waiver.is_for(@program, @paths) }
 
 pub fn Profiler.new(program: Program, path_limit: PathLimit = default_path_limit) -> Profiler
     fails TooManyPaths {
@@ -52,6 +53,7 @@ pub fn Profiler.new(program: Program, path_limit: PathLimit = default_path_limit
 // that `new` made was wrong. The paths keep their numbers and their counts.
 pub fn Profiler.tune(edit self) {
   claim identical(self, Profiler { ..old self, instrumented: @instrumented })
+  claim every most_gaps: Size { identical(@report(most_gaps), (old self).report(most_gaps)) }
 
   @instrumented = Instrumented.of(@program, @paths, traffic.measured(@paths, @counts))
 }
@@ -126,13 +128,32 @@ pub fn Profiler.describe(self, number: Int) -> Text {
 // that's already disproved is accepted, and the report shows it so.
 pub fn Profiler.waive(edit self, reason: Str, marks: [Mark]) fails WaiverError {
   claim identical(self, Profiler { ..old self, waivers: @waivers })
+  claim succeeds == is_acceptable(@program, @paths, marks)
   claim if fails { identical(self, old self) }
+  claim if succeeds {
+    @waivers.last() is some(last)
+      and last.reason == reason
+      and last.marks == marks
+      and identical(@waivers[..@waivers.size - 1], old @waivers)
+  }
 
   @waivers.push(Waiver.of(@program, @paths, reason, marks))
 }
 
 // Says how many paths ran, are waived and are open, and lists the gaps behind the open ones.
 pub fn Profiler.report(self, most_gaps: Size = 20) -> Report {
+  claim result.is_true_of(@program, @paths, @counts, @waivers) and result.gaps.size <= most_gaps
+
+  // No path is lost or counted twice.
+  claim result.ran + result.waived + result.open == @path_count()
+  claim result.gaps.sum(gap => gap.path_count) + result.remaining.size == result.open
+
+  // A tester is never told that a path is impossible or untried when it ran.
+  claim every gap in result.gaps { is_untried(@program, @paths, @counts, gap.marks) }
+  claim every waiver in result.waivers {
+    (waiver.verdict is :holds(_)) == is_untried(@program, @paths, @counts, waiver.marks)
+  }
+
   Report.of(@program, @paths, @legend, @counts, @waivers, most_gaps)
 }
 

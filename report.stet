@@ -1,24 +1,37 @@
 // Waivers, and the report that sorts every path into those that ran, are waived or are open, and
 // accounts for the open ones by gaps.
 
+part proofs/report
+
 import bitset { BitSet }
 
 import ./features { Feature, Index }
 import ./gaps
 import ./legend { Legend }
-import ./marks { Mark, Names, WaiverError }
+import ./marks { Mark, Names, WaiverError, covers, meaning }
 import ./paths { Paths }
 import ./program { Program }
 
 // Whether it holds isn't kept, since any wash can change that.
-pub type Waiver { reason: Text, marks: List<Mark>, features: List<Feature> }
+pub type Waiver {
+  pub readonly reason: Text,
+  pub readonly marks: List<Mark>,
+  features: List<Feature>,
+}
 
 pub fn Waiver.of(program: Program, paths: Paths, reason: Str, marks: [Mark]) -> Waiver
     fails WaiverError {
+  claim succeeds == is_acceptable(program, paths, marks)
+  claim if succeeds {
+    result.reason == reason and result.marks == marks and result.is_for(program, paths)
+  }
+
   if marks.is_empty() { fail :no_marks }
   names = Names.of(program, paths)
   features = marks.map(mark => names.feature_of(mark))
-  if Index.of(paths).covered_by(features).first_from(0) is none { fail :covers_no_path }
+  index = Index.of(paths)
+  proof covering(program, paths, index, marks, features)
+  if index.covered_by(features).first_from(0) is none { fail :covers_no_path }
   Waiver { reason, marks, features }
 }
 
@@ -45,7 +58,7 @@ pub data Report {
   gaps: List<Gap>,
 
   // The numbers of the open paths that no gap accounts for, in order.
-  remaining: List<Size>,
+  remaining: List<Int>,
 }
 
 // No line break follows the last line.
@@ -94,22 +107,62 @@ internal fn Report.of(
   most_gaps: Size,
 ) -> Report {
   proved require legend.is_for(program, paths) and counts.size == paths.count()
+  proved require every waiver in waivers { waiver.is_for(program, paths) }
+  claim result.is_true_of(program, paths, counts, waivers) and result.gaps.size <= most_gaps
 
   reporter = Reporter {
     program,
     paths,
     legend,
+    counts,
     index: Index.of(paths),
+    names: Names.of(program, paths),
     ran: paths_that_ran(counts),
   }
 
   var waived = BitSet.new(), judged = List<JudgedWaiver>()
-  for waiver in waivers {
+  for done, waiver in waivers {
+    invariant are_judged(program, paths, counts, waivers[..done], judged)
+    invariant every number: Int {
+      waived.has(number) == is_waived(program, paths, counts, waivers[..done], number)
+    }
+
     verdict = reporter.judge(waiver, edit waived)
     judged.push(JudgedWaiver { reason: waiver.reason, marks: waiver.marks, verdict })
   }
 
-  var report = Report { ran: 0, waived: 0, open: 0, waivers: judged, gaps: [], remaining: [] }
+  var report = sorted_out(counts, waived)
+  report.waivers = judged
+  report.gaps = reporter.list_gaps(edit report.remaining, most_gaps)
+  report
+}
+
+fn paths_that_ran(counts: [Int]) -> BitSet {
+  claim every number: Int { result.has(number) == has_run(counts, number) }
+
+  var ran = BitSet.new()
+  for done, count in counts {
+    invariant every number: Int {
+      ran.has(number) == (number < done and has_run(counts, number))
+    }
+
+    if count != 0 { ran.add(done) }
+  }
+
+  ran
+}
+
+// A report that has just the totals, with every open path remaining.
+fn sorted_out(counts: [Int], waived: BitSet) -> Report {
+  spec numbers = range_list(0, counts.size)
+
+  claim result.ran == counts.count(count => count != 0)
+  claim result.remaining
+    == numbers.filter(number => not has_run(counts, number) and not waived.has(number))
+  claim result.open == result.remaining.size
+    and result.ran + result.waived + result.open == counts.size
+
+  var report = Report { ran: 0, waived: 0, open: 0, waivers: [], gaps: [], remaining: [] }
   for number, count in counts {
     if count != 0 {
       report.ran += 1
@@ -121,35 +174,32 @@ internal fn Report.of(
     }
   }
 
-  names = Names.of(program, paths)
-  open = BitSet.of(report.remaining)
-  for features in gaps.choose(reporter.index, names, reporter.ran, open, most_gaps) {
-    report.gaps.push(reporter.account(names, features, edit report.remaining))
-  }
-
   report
-}
-
-fn paths_that_ran(counts: [Int]) -> BitSet {
-  var ran = BitSet.new()
-  for number, count in counts {
-    if count != 0 { ran.add(number) }
-  }
-
-  ran
 }
 
 type Reporter {
   program: read Program,
   paths: read Paths,
   legend: read Legend,
+  counts: [Int],
   index: Index,
+  names: Names,
   ran: BitSet,
 }
-  claim @legend.is_for(@program, @paths)
+  claim @legend.is_for(@program, @paths) and @counts.size == @paths.count()
+  claim @index.is_for(@paths) and @names.is_for(@program, @paths)
+  claim every number: Int { @ran.has(number) == has_run(@counts, number) }
 
 // If the waiver holds, its paths are added to `waived`.
 fn Reporter.judge(self, waiver: Waiver, edit waived: BitSet) -> Verdict {
+  proved require waiver.is_for(@program, @paths)
+  claim is_verdict_on(@program, @paths, @counts, waiver.marks, result)
+  claim every number: Int {
+    waived.has(number)
+      == ((old waived).has(number) or waives(@program, @paths, @counts, waiver.marks, number))
+  }
+
+  proof covering(@program, @paths, @index, waiver.marks, waiver.features)
   covered = @index.covered_by(waiver.features)
   if gaps.both(covered, @ran).first_from(0) is some(number) {
     return :disproved(@described(number))
@@ -159,18 +209,171 @@ fn Reporter.judge(self, waiver: Waiver, edit waived: BitSet) -> Verdict {
   :holds(covered.count())
 }
 
-// Takes the paths that the gap covers out of those that remain.
-fn Reporter.account(self, names: Names, features: [Feature], edit remaining: List<Size>) -> Gap {
+// Takes the paths that the gaps account for out of those that remain.
+fn Reporter.list_gaps(self, edit remaining: List<Int>, most: Size) -> List<Gap> {
+  claim result.size <= most
+    and every gap in result { is_untried(@program, @paths, @counts, gap.marks) }
+  claim account_for(@program, @paths, result, old remaining, remaining)
+
+  var open = BitSet.new(), listed = List<Gap>()
+  for number in remaining { open.add(number) }
+  for done, features in gaps.choose(@index, @names, @ran, open, most) {
+    invariant listed.size == done
+    invariant every gap in listed { is_untried(@program, @paths, @counts, gap.marks) }
+    invariant account_for(@program, @paths, listed, old remaining, remaining)
+
+    spec before = remaining
+    gap = @account(features, edit remaining)
+    proof one_more_gap(@program, @paths, listed, gap, old remaining, before, remaining)
+    listed.push(gap)
+  }
+
+  listed
+}
+
+fn Reporter.account(self, features: [Feature], edit remaining: List<Int>) -> Gap {
+  proved require gaps.never_ran(@index, @ran, features)
+  claim is_untried(@program, @paths, @counts, result.marks)
+  claim result.accounts_for(@program, @paths, old remaining)
+  claim remaining == not_covered(@program, @paths, result.marks, old remaining)
+
+  named = features.map(feature => @names.mark_of(feature))
+  proof covering(@program, @paths, @index, named, features)
   covered = @index.covered_by(features)
   accounted = remaining.filter(number => covered.has(number))
   remaining.retain(number => not covered.has(number))
-  Gap {
-    marks: features.map(feature => names.mark_of(feature)),
-    path_count: accounted.size,
-    example: @described(accounted[0]),
-  }
+  Gap { marks: named, path_count: accounted.size, example: @described(accounted[0]) }
 }
 
 fn Reporter.described(self, number: Int) -> DescribedPath {
+  claim result.describes(@program, @paths, number)
+
   DescribedPath { number, description: @legend.describe(@program, @paths, number) }
+}
+
+// The claims above are written in terms of these definitions.
+
+internal spec fn Report.is_true_of(
+  self,
+  program: Program,
+  paths: Paths,
+  counts: [Int],
+  waivers: [Waiver],
+) -> Bool {
+  open = range_list(0, counts.size).filter(number => {
+    not has_run(counts, number) and not is_waived(program, paths, counts, waivers, number)
+  })
+
+  @ran == counts.count(count => count != 0)
+    and @open == open.size
+    and @ran + @waived + @open == counts.size
+    and are_judged(program, paths, counts, waivers, @waivers)
+    and (every gap in @gaps { is_untried(program, paths, counts, gap.marks) })
+    and account_for(program, paths, @gaps, open, @remaining)
+}
+
+pub spec fn is_acceptable(program: Program, paths: Paths, marks: [Mark]) -> Bool {
+  marks.size > 0 and any number: Int { covers(program, paths, marks, number) }
+}
+
+pub spec fn Waiver.is_for(self, program: Program, paths: Paths) -> Bool {
+  stand_for(program, paths, @marks, @features)
+}
+
+spec fn stand_for(program: Program, paths: Paths, marks: [Mark], features: [Feature]) -> Bool {
+  marks.size == features.size
+    and every i, mark in marks { meaning(program, paths, mark) == features[i] }
+}
+
+spec fn has_run(counts: [Int], number: Int) -> Bool {
+  0 <= number < counts.size and counts[number] != 0
+}
+
+// Whether the marks cover no path that ran.
+pub spec fn is_untried(program: Program, paths: Paths, counts: [Int], marks: [Mark]) -> Bool {
+  every number: Int {
+    not (has_run(counts, number) and covers(program, paths, marks, number))
+  }
+}
+
+spec fn waives(program: Program, paths: Paths, counts: [Int], marks: [Mark], number: Int) -> Bool {
+  is_untried(program, paths, counts, marks) and covers(program, paths, marks, number)
+}
+
+spec fn is_waived(
+  program: Program,
+  paths: Paths,
+  counts: [Int],
+  waivers: [Waiver],
+  number: Int,
+) -> Bool {
+  any waiver in waivers { waives(program, paths, counts, waiver.marks, number) }
+}
+
+spec fn are_judged(
+  program: Program,
+  paths: Paths,
+  counts: [Int],
+  given: [Waiver],
+  judged: [JudgedWaiver],
+) -> Bool {
+  given.size == judged.size and every i, waiver in judged {
+    waiver.reason == given[i].reason
+      and waiver.marks == given[i].marks
+      and is_verdict_on(program, paths, counts, waiver.marks, waiver.verdict)
+  }
+}
+
+spec fn is_verdict_on(
+  program: Program,
+  paths: Paths,
+  counts: [Int],
+  marks: [Mark],
+  verdict: Verdict,
+) -> Bool {
+  :disproved(path) = verdict else return is_untried(program, paths, counts, marks)
+  has_run(counts, path.number)
+    and covers(program, paths, marks, path.number)
+    and path.describes(program, paths, path.number)
+    and every lower in 0..path.number {
+      not (has_run(counts, lower) and covers(program, paths, marks, lower))
+    }
+}
+
+// Whether each gap accounts for the open paths that it covers and no earlier one does, and the rest
+// remain.
+spec fn account_for(
+  program: Program,
+  paths: Paths,
+  listed: [Gap],
+  open: [Int],
+  remaining: [Int],
+) -> Bool {
+  remaining == left_by(program, paths, listed, open)
+    and listed.sum(gap => gap.path_count) + remaining.size == open.size
+    and every i, gap in listed {
+      gap.accounts_for(program, paths, left_by(program, paths, listed[..i], open))
+    }
+}
+
+spec fn Gap.accounts_for(self, program: Program, paths: Paths, left: [Int]) -> Bool {
+  covered = left.filter(number => covers(program, paths, @marks, number))
+  @path_count == covered.size
+    and covered.size > 0
+    and @example.describes(program, paths, covered[0])
+}
+
+spec fn left_by(program: Program, paths: Paths, listed: [Gap], open: [Int]) -> [Int] {
+  decreases listed.size
+
+  last = listed.last() else return open
+  not_covered(program, paths, last.marks, left_by(program, paths, listed[..listed.size - 1], open))
+}
+
+spec fn not_covered(program: Program, paths: Paths, marks: [Mark], numbers: [Int]) -> [Int] {
+  numbers.filter(number => not covers(program, paths, marks, number))
+}
+
+spec fn DescribedPath.describes(self, program: Program, paths: Paths, number: Int) -> Bool {
+  @number == number and @description.bytes == legend.path_words(program, paths, number)
 }
