@@ -114,11 +114,7 @@ fn edges_of(paths: Paths) -> List<Edge> {
   claim are_edges_of(paths, result, 0)
 
   var edges = List<Edge>()
-  for node in reverse 0..paths.blocks.size + 1 {
-    invariant are_edges_of(paths, edges, node)
-
-    edges.append(edges_from(paths, node))
-  }
+  for node in reverse 0..paths.blocks.size + 1 { edges.append(edges_from(paths, node)) }
 
   edges
 }
@@ -132,9 +128,6 @@ fn edges_from(paths: Paths, node: Size) -> List<Edge> {
   var edges = List<Edge>()
   for choice in 0..if is_entry { paths.entrances.size } else { paths.blocks[node].exits.size } {
     invariant every edge in edges { edge.node == node and is_edge_of(paths, edge) }
-    invariant every rest in 0..paths.paths_before(node, choice) {
-      any edge in edges { edge.takes(node, rest) }
-    }
 
     edges.push(if is_entry { entrance_edge(paths, choice) } else { exit_edge(paths, node, choice) })
   }

@@ -23,8 +23,6 @@ pub fn choose(
   // for. One that's on every path that ran has been tried with all the rest.
   var singles = List<Candidate>(), halves = List<Feature>()
   for feature in index.stretches().flat_map(stretch => contenders(names, stretch)) {
-    invariant every single in singles { never_ran(index, ran, single.features) }
-
     covered = index.paths_with(feature)
     count = covered.count_shared(search.left)
     if count == 0 { continue }

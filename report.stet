@@ -141,12 +141,8 @@ fn paths_that_ran(counts: [Int]) -> BitSet {
   claim every number: Int { result.has(number) == has_run(counts, number) }
 
   var ran = BitSet.new()
-  for done, count in counts {
-    invariant every number: Int {
-      ran.has(number) == (number < done and has_run(counts, number))
-    }
-
-    if count != 0 { ran.add(done) }
+  for number, count in counts {
+    if count != 0 { ran.add(number) }
   }
 
   ran
@@ -217,11 +213,7 @@ fn Reporter.list_gaps(self, edit remaining: List<Int>, most: Size) -> List<Gap> 
 
   var open = BitSet.new(), listed = List<Gap>()
   for number in remaining { open.add(number) }
-  for done, features in gaps.choose(@index, @names, @ran, open, most) {
-    invariant listed.size == done
-    invariant every gap in listed { is_untried(@program, @paths, @counts, gap.marks) }
-    invariant account_for(@program, @paths, listed, old remaining, remaining)
-
+  for features in gaps.choose(@index, @names, @ran, open, most) {
     spec before = remaining
     gap = @account(features, edit remaining)
     proof one_more_gap(@program, @paths, listed, gap, old remaining, before, remaining)

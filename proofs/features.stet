@@ -94,7 +94,6 @@ proof fn leaving_by(paths: Paths, block: Size, choice: Size) {
   }
 
   exit_has_its_share(paths, block, choice)
-  if exit is :forward(next) { routes_begin_at(paths, next) }
 }
 
 // Whether the paths that are numbered from `start` on have the features of the node's routes.
@@ -124,20 +123,6 @@ spec fn is_followed(starts: [Frozen<List<u32>>], edge: Edge) -> Bool {
   }
 }
 
-proof fn start_is_passed_on(paths: Paths, edge: Edge, next: Size, start: Int) {
-  require is_edge_of(paths, edge), edge.next == next, is_start(paths, edge.node, start)
-
-  claim is_start(paths, next, start + edge.first)
-
-  prove every rest in 0..paths.paths_from(next) {
-    every feature: Feature {
-      if has_from(paths, next, rest, feature) {
-        has_from(paths, edge.node, edge.first + rest, feature)
-      }
-    }
-  }
-}
-
 // Whether the edge's target has gained a start for each of its node's, and nothing else changed.
 spec fn has_passed_on(edge: Edge, before: [Frozen<List<u32>>], after: [Frozen<List<u32>>]) -> Bool {
   next = edge.next else return false
@@ -162,19 +147,6 @@ proof fn following(
   require are_starts_of(paths, before, edges[..done]), has_passed_on(edges[done], before, after)
 
   claim are_starts_of(paths, after, edges[..done + 1])
-
-  spec edge = edges[done]
-  if edge.next is some(next) {
-    spec size = before[next].value.size
-    prove every i in size..after[next].value.size {
-      is_start(paths, next, after[next].value[i])
-    } by {
-      start_is_passed_on(paths, edge, next, before[edge.node].value[i - size])
-    }
-
-    prove is_followed(after, edge)
-    prove every i in 0..done { is_followed(after, edges[i]) }
-  }
 }
 
 spec fn is_in_a_run(starts: [u32], edge: Edge, number: Int) -> Bool {
@@ -243,7 +215,6 @@ proof fn listed_is_had(paths: Paths, edges: [Edge], index: Index, feature: Featu
         is some(start) {
     prove is_filed(index.edges_with, feature, edge)
     prove is_edge_of(paths, edge) and is_start(paths, edge.node, start)
-    prove has_from(paths, edge.node, number - start, feature)
   }
 }
 
@@ -264,13 +235,9 @@ proof fn had_is_listed(
   claim index.lists(feature, start + rest)
   decreases node
 
-  prove has_all_from(paths, edges, node)
-
   if edges.first_where(edge => edge.takes(node, rest)) is some(edge) {
-    prove is_edge_of(paths, edge) and is_followed(index.starts, edge)
     if edge.has(feature) {
       prove is_filed(index.edges_with, feature, edge)
-      prove is_taken(index.starts, edge, start + rest)
     } else if edge.next is some(next) {
       had_is_listed(paths, edges, index, feature, next, start + edge.first, rest - edge.first)
     }

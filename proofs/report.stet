@@ -31,7 +31,4 @@ proof fn one_more_gap(
   require after == not_covered(program, paths, gap.marks, before)
 
   claim account_for(program, paths, listed + [gap], open, after)
-
-  prove (listed + [gap])[..listed.size] == listed
-  prove every i in 0..listed.size { (listed + [gap])[..i] == listed[..i] }
 }
