@@ -201,6 +201,27 @@ test "a beginning goes before a block that reads alike" {
   expect profiler.report().gaps.map(gap => gap.marks) == [[Mark.of(:start)]]
 }
 
+test "a tie goes by a gap's whole text, and not by its first mark's" {
+  var code = Builder.new()
+  choose(edit code, "next")
+  code.label("a")
+  code.jump("a a")
+  code.label("a a")
+  code.wait(1)
+  code.label("next")
+  choose(edit code, "done")
+  code.label("b")
+  code.wait(1)
+  code.label("done")
+  code.halt()
+
+  var profiler = Profiler.new(code.build())
+  wash(edit profiler, [0, 1])
+  wash(edit profiler, [1, 0])
+  wash(edit profiler, [1, 1])
+  expect profiler.report().gap_counts() == [("a a and b", 1)]
+}
+
 test "twenty gaps are listed unless the caller asks for another number" {
   var code = Builder.new()
   for exit in 0..30 {
