@@ -1,10 +1,10 @@
 # carwash
-A tiny bytecode machine for a car wash's controller, and a Ball-Larus path profiler for it. The profiler counts every acyclic route that a program takes, and lists those that never ran. A loop's back edge ends one path and starts another.
+A tiny bytecode machine for a car wash's controller, and a Ball-Larus path profiler for it. The profiler counts every acyclic route that a program takes, lists those that never ran, and reports the few gaps behind them. A loop's back edge ends one path and starts another.
 
 Add this folder to a project with `stet add DIR local/carwash`, and then:
 
 ```stet
-import local/carwash { Builder, Profiler }
+import local/carwash { Builder, Mark, Profiler }
 
 fn main() {
   var code = Builder.new()
@@ -24,18 +24,30 @@ fn main() {
   _ = profiler.simulate(first_seed: 0, washes: 1000, step_limit: 10_000)
 
   for number in profiler.unexercised() { Console.print(profiler.describe(number)) }
+
+  profiler.waive("dirt never reads above 100", [Mark.of(:block("sensor_fault"))])
+  Console.print("{profiler.report()}")
 }
 ```
 
-It prints the one route that no wash took. An unexercised path may be impossible to take, and the profiler doesn't say which are.
+It prints the one route that no wash took. An unexercised path may be impossible to take, and the profiler doesn't say which are. Here the tester knows that it is, and waives it.
 
     start > check > soap > sensor_fault > rinse > halt
+    Paths: 2 ran, 1 waived, 0 open
+
+    Waivers:
+      sensor_fault: dirt never reads above 100
+        holds, and covers 1 path
+
+    0 open paths remain.
+
+If a wash's dirt ever does read 101, the report begins with `!!! 1 WAIVER DISPROVED !!!`, and shows that path under the waiver.
 
 ## The demo
-demo/ profiles a conveyor wash's controller, which has 15,191 paths, over 100,000 simulated washes. Profiling adds 10.7% to their 64 million instructions, and the whole run takes about 0.01 seconds.
+demo/ profiles a conveyor wash's controller, which has 15,191 paths, over 100,000 simulated washes. Profiling adds 10.7% to their 64 million instructions, and its report puts all but 127 of the 14,389 paths that never ran down to 14 gaps. The whole run takes about 0.02 seconds.
 
     stet build demo/main.stet -o tmp/demo
-    tmp/demo              # a summary
+    tmp/demo              # a summary, and the report
     tmp/demo 500 --all    # 500 washes, and every path
 
 ## The machine
@@ -63,6 +75,8 @@ There are 16 registers, `:r0` to `:r15`, of 64 bits. Each run is one wash, and s
 | `unexercised()` | Lists the numbers of the paths that never ran. |
 | `path(number)`, `number_of(path)` | Turns a number into its blocks, and back. |
 | `describe(number)` | Writes a path with the program's labels. `tick+2` is the block that starts two instructions after `tick`. Labels are used as they are, so an odd one, such as `2`, `tick+2` or one that contains ` > `, can make two paths read alike. Their numbers and `path` still differ. |
+| `waive(reason, marks)` | Strikes off the paths that have all of the marks, as long as none of them has run. It fails with a `WaiverError`, and changes nothing, if there are no marks, a name fits several blocks or none, or no path has them all. |
+| `report(most_gaps)` | Returns a `Report`, with at most 20 gaps by default. `"{report}"` is its text. |
 | `tune()` | Moves the additions to the edges that the washes so far used least. Until then, it guesses from the program's shape. |
 | `listing()` | Shows the rewritten program. |
 
@@ -71,6 +85,29 @@ The rewritten program has one more instruction to run on each edge outside a spa
 The demo pays 10.7% for that, but very short blocks and tight polling loops pay more. Twenty choices in a row, each of two instructions that may skip a third, pay 22%. A loop pays one probe each time around, which is 33% if it waits, reads a sensor and jumps, and nearly 50% if it only reads and jumps. Each probe counts as one instruction, though a back edge's counts a path, sets the path register and jumps.
 
 To read the code, follow a program through flow.stet (blocks and back edges), numbering.stet and paths.stet (numbers), traffic.stet and placement.stet (the tree), rewrite.stet and machine.stet, the plain interpreter.
+
+## The report
+A *mark* is one part of a path's description, or a turn from one part to the next. Marks cover each path that has them all.
+
+| Mark | Written as |
+|-|-|
+| `Mark.of(:start)`, `Mark.of(:again)`, `Mark.of(:halt)` | `start`, `again`, `halt` |
+| `Mark.of(:block("tick+2"))` | `tick+2`. A block labeled `start` is `:block("start")`, which isn't the beginning. |
+| `Mark.of(:back_to("tick"))` | `back to tick` |
+| `Mark.turn(:block("await_car"), :block("abort"))` | `await_car > abort` |
+
+A waiver holds while no path that it covers has run. Once one has, before or after it was given, it's disproved and waives nothing. A path is *waived* if a waiver that holds covers it, and *open* if it neither ran nor is waived.
+
+A *gap* is one mark, or two, that cover some open path and no path that ran. Each accounts for the open paths that it covers and no earlier gap did. Gaps of one mark go first, and within each kind the next is the one that accounts for most. Ties go to fewer turns, and then to the text that's first in byte order. To waive a gap, write `profiler.waive(reason, gap.marks)`.
+
+| A report's field | What it has |
+|-|-|
+| `ran`, `waived`, `open` | How many paths are of each kind. |
+| `waivers` | Each one's `reason`, `marks` and `verdict`, in the order given. That's `:holds(count)` with how many paths it covers, or `:disproved(path)` with the lowest-numbered of them that ran. |
+| `gaps` | Each one's `marks` in path order, the `path_count` that it accounts for, and the lowest-numbered of those as its `example`. |
+| `remaining` | The numbers of the open paths that no listed gap accounts for, in order. The text only says how many. |
+
+A path in a report has its `number` and its `description`. The code is in features.stet (which paths have a mark), marks.stet (names), gaps.stet and report.stet.
 
 ## Speed
 bench/campaign.stet does a tester's campaign twenty times: it makes a profiler for the demo's controller, runs 100,000 washes with a `tune()` after the first 1,000, and describes every path that never ran. These times are from a machine with four cores and AVX-512.
@@ -87,8 +124,24 @@ bench/campaign.stet does a tester's campaign twenty times: it makes a profiler f
 - A batch gains where its washes share paths. If nearly every wash takes a long path of its own, `simulate` can be slower than `run`. On one core it took twice as long for 100 noisy loops in a row, and 70 times as long for 16 noisy choices followed by 3,000 bare jumps, which cost `run` nothing.
 - `describe` joins two pieces of text that the profiler wrote when it was made (legend.stet).
 
+### What makes a report slow
+Waivers and reports cost the washes nothing, since each report is worked out afresh from the counts. It makes a set of paths for each mark, and then, if gaps of one mark don't fill the list, compares the sets of every two marks that have run. So it's slow where there are **many paths, and many branches that have been taken both ways**: the time grows with the paths times the square of those branches, and the memory with the paths times the branches. Blocks in a chain, with no way in or out between them, count as one. A lower `most_gaps` saves the comparing only if gaps of one mark fill it, as they always do with 0.
+
+| Program | Paths | A report takes |
+|-|-|-|
+| The demo, after 100,000 washes | 15,191 | under 0.01 s |
+| 20 choices in a row, after 100,000 washes | 2^20 | 0.15 to 0.3 s, and 35 MB |
+| 24 choices, likewise | 2^24 | 4 s, and 500 MB |
+| 26 choices, likewise | 2^26 | 40 s, and 2 GB |
+| 1,023 nested loops, after one wash | 2^20 | 0.3 s |
+| 300 nested loops that have all gone around | 90,601 | 2.4 s |
+| 1,023 nested loops that have all gone around | 2^20 | over 100 s, and over 1 GB |
+| A chain of a million blocks | 1 | 2 s, and 600 MB |
+
+Each call of `waive` takes time that grows with the paths and the blocks too, which is about 0.02 s for 20 choices.
+
 ## What's proved, and what's tested
-In short, the numbering, the rewritten program and the descriptions are proved. The fast code that runs the rewritten program, for `run` and `simulate`, is mostly only tested.
+In short, the numbering, the rewritten program, the descriptions and a report's accounting are proved. The fast code that runs the rewritten program, for `run` and `simulate`, is mostly only tested, and so is the choice of a report's gaps.
 
 ### Proved
 These hold for every program, and for any choice of spanning tree, so `tune` keeps them.
@@ -101,6 +154,9 @@ These hold for every program, and for any choice of spanning tree, so `tune` kee
 | The probes along a path that runs add up to its number. After each instruction, the counts are those of a block-by-block trace. | proved.stet, which also rests on placement.stet | The same. |
 | `unexercised` lists exactly the numbers whose count is 0, in order. `tune` changes no count and no number. | profiler.stet | |
 | `describe` gives the beginning, the blocks and the ending of the path that its number decodes to, with each block named by the nearest label at or before it. | legend.stet, program.stet | |
+| A report counts every path exactly once, as ran, waived or open. Each gap's count and example are those of the open paths that it covers and no earlier gap does, and the rest remain, in order. | report.stet, which rests on marks.stet and features.stet | A report with no gaps would meet this. That gaps are found, and in the right order, is only tested. |
+| No path that ran is covered by a listed gap. A waiver is shown as holding exactly when no path that it covers ran, and otherwise with the lowest-numbered that did. | the same, and gaps.stet | A path "ran" if its count isn't 0. The count that a holding waiver shows, and the report's text, are only tested. |
+| `waive` succeeds exactly when it has marks, each name fits one block (or is from a gap), and some path has them all. It changes only the list of waivers, and nothing if it fails. `tune` changes no report. | profiler.stet, report.stet | Which reason a refusal gives is only tested, and so is that washes ignore the waivers. |
 
 These are proved of the builder and the simulation:
 - `build` fails exactly for the faults that "The machine" lists, and names one that the program has. Otherwise it keeps each instruction, points each jump at the label that was recorded for it, and leaves no way to run outside the program (program.stet). That each builder call records the right instruction or label is only tested.
@@ -123,5 +179,6 @@ reference.stet is a slow version that shares no logic with the profiler. The ran
 - `run` gives the calls, the steps and the counts that the reference and the plain interpreter do.
 - `simulate` gives the counts, the cost and the failure that `run` does, and the bays in lanes behave as `SimulatedBay` does. test/processors.sh compares `simulate` with the reference on random programs, with the machine's widest vectors, without AVX-512 and with no vectors, each with 1, 2, 3 and 16 cores allowed. It only tries the kind of processor that it runs on. No test checks that `simulate` is faster than `run`, so time bench/campaign.stet after a change.
 - The tree's edges have no additions, `tune` moves them off busy edges, and `describe` has its pieces for ordinary programs.
+- Reports agree with reference_report.tests, a slow version that looks at one whole path at a time, on tangled programs and odd labels. It checks that each gap is the best that's left, and that none is missed. test/full_size.stet and test/large_programs.stet check that reports stay fast.
 - Each instruction does what "The machine" says.
 - test/full_size.stet compares the calls and the counts over the demo's 100,000 washes, with `run` and `simulate`, and checks that profiling adds under 15%.
