@@ -1,6 +1,6 @@
 import ./helpers { ScriptedBay }
 
-fn readme_example() -> Profiler {
+fn readme_program() -> Program {
   var code = Builder.new()
   code.label("check")
   code.sense(:r0, :dirt)
@@ -13,8 +13,11 @@ fn readme_example() -> Profiler {
   code.label("rinse")
   code.drive(:water, 70)
   code.halt()
+  code.build()
+}
 
-  var washes = Profiler.new(code.build())
+fn readme_example() -> Profiler {
+  var washes = Profiler.new(readme_program())
   _ = washes.simulate(first_seed: 0, washes: 1000, step_limit: 10_000)
   washes
 }
@@ -42,6 +45,25 @@ test "the README's waiver holds until a sensor reads above 100" {
     number: 0,
     description: "start > check > soap > sensor_fault > rinse > halt",
   })
+}
+
+// Testers keep texts like this one, so it has to stay readable.
+const readme_counts = """
+  carwash saved counts, version 1
+  program 659d845ca2f2404b
+  path 1, count 505: start > check > soap > rinse > halt
+  path 2, count 495: start > check > rinse > halt
+  end, checksum 3445b24bba26820f
+
+  """
+
+test "the README's example saves a line for each path that ran, however it's tuned or waived" {
+  var washes = readme_example()
+  expect washes.save_counts() == readme_counts
+
+  washes.tune()
+  washes.waive("dirt never reads above 100", [Mark.of(:block("sensor_fault"))])
+  expect washes.save_counts() == readme_counts
 }
 
 test "the listing shows the rewritten program" {

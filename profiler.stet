@@ -12,6 +12,7 @@ import ./numbering { PathLimit, TooManyPaths }
 import ./paths { Path, Paths, every_number_has_a_path, graph_of_code, total_paths }
 import ./program { Program }
 import ./report { Report, Waiver, is_acceptable, is_untried }
+import ./saved
 import ./traffic
 
 // The counters for this many paths take 8 MiB.
@@ -155,6 +156,11 @@ pub fn Profiler.report(self, most_gaps: Size = 20) -> Report {
   }
 
   Report.of(@program, @paths, @legend, @counts, @waivers, most_gaps)
+}
+
+// The counts as text, with a line for each path that ran. It has no waivers.
+pub fn Profiler.save_counts(self) -> Text {
+  saved.write(@program, @counts, number => @describe(number))
 }
 
 // The rewritten program, with one line for each instruction.
