@@ -228,3 +228,17 @@ test "any run of seeds can be simulated" {
   first_seed = each(Int.min_value(), -20, Int.max_value() - max(washes - 1, 0))
   expect simulates_alike(choices_in_a_row(3), first_seed, washes, 100)
 }
+
+test "tuning finds the busy edges even where their counts add up to more than an Int holds" {
+  var profiler = Profiler.new(choices_in_a_row(6))
+
+  // The first 32 paths don't skip the first wait, which is against the guess that `new` makes.
+  for edit count in profiler.counts[..32] { count = 1_000_000_000_000_000_000 }
+  var small = copy profiler
+  for edit count in small.counts[..32] { count = 1 }
+
+  guessed = profiler.listing()
+  profiler.tune()
+  small.tune()
+  expect profiler.listing() == small.listing() and profiler.listing() != guessed
+}

@@ -25,7 +25,8 @@ pub fn estimated(paths: Paths) -> List<Edge> {
 
 // Orders the forward edges by how often the counted paths took them, and ties by the estimate.
 pub fn measured(paths: Paths, counts: [Int]) -> List<Edge> {
-  var taken = Map<(Address, Address), Int>()
+  // Added counts can each be 10^18, and ten of those don't fit in an Int.
+  var taken = Map<(Address, Address), i128>()
   for number, count in counts {
     if count == 0 { continue }
     route = paths.decode(number).blocks
