@@ -11,6 +11,7 @@ import ./paths
 import ./profiler
 import ./program
 import ./report
+import ./saved
 
 pub type Address = bytecode.Address
 pub type Register = bytecode.Register
@@ -38,3 +39,5 @@ pub type JudgedWaiver = report.JudgedWaiver
 pub type Verdict = report.Verdict
 pub type Gap = report.Gap
 pub type DescribedPath = report.DescribedPath
+
+pub type SavedCountsError = saved.SavedCountsError

@@ -66,6 +66,46 @@ test "the README's example saves a line for each path that ran, however it's tun
   expect washes.save_counts() == readme_counts
 }
 
+test "the README's counts can be added to a fresh profiler, and count twice if they're added twice" {
+  var washes = Profiler.new(readme_program())
+  washes.add_counts(readme_counts)
+  expect washes.counts == [0, 505, 495]
+  expect washes.report() is Report { ran: 2, waived: 0, open: 1, .. }
+  expect washes.save_counts() == readme_counts
+
+  washes.add_counts(readme_counts)
+  expect washes.counts == [0, 1010, 990]
+}
+
+test "the text of a profiler that has run no wash adds nothing" {
+  var washes = readme_example()
+  washes.add_counts(Profiler.new(readme_program()).save_counts())
+  expect washes.counts == [0, 505, 495]
+}
+
+test "a text that isn't saved counts, or is cut short anywhere, is refused and changes nothing" {
+  var washes = readme_example()
+  for text in ["", "\n", "hello", "hello\n{readme_counts}", "{washes.report()}"] {
+    expect washes.add_counts(text) fails :not_saved_counts
+  }
+
+  for size in 1..readme_counts.size {
+    expect washes.add_counts(readme_counts[..size]) fails :cut_short
+  }
+
+  expect washes.counts == [0, 505, 495]
+}
+
+test "a count can be doubled 59 times, and the 60th would take it above 10^18" {
+  var washes = Profiler.new(readme_program()), bay = ScriptedBay { readings: [10] }
+  _ = washes.run(edit bay)
+  for _ in 0..59 { washes.add_counts(washes.save_counts()) }
+  expect washes.counts == [0, 0, 576_460_752_303_423_488]
+
+  expect washes.add_counts(washes.save_counts()) fails :count_too_large(2)
+  expect washes.counts == [0, 0, 576_460_752_303_423_488]
+}
+
 test "the listing shows the rewritten program" {
   var code = Builder.new()
   code.halt()
@@ -88,6 +128,17 @@ test "a refused waiver's message says why" {
   expect "{WaiverError.unknown_block("polish")}" == "no block on any path is named polish"
   expect "{WaiverError.ambiguous_block("2")}" == "several blocks are named 2"
   expect "{WaiverError.covers_no_path}" == "no path has all of the waiver's marks"
+}
+
+test "a refused text's message says why" {
+  expect "{SavedCountsError.not_saved_counts}" == "the text isn't saved counts"
+  expect "{SavedCountsError.cut_short}"
+    == "the saved counts don't finish with their last line and its line break"
+  expect "{SavedCountsError.damaged}" == "the saved counts have been changed since they were saved"
+  expect "{SavedCountsError.other_program}"
+    == "the counts were saved from a program with different instructions"
+  expect "{SavedCountsError.count_too_large(2)}"
+    == "the text would take the count of path 2 above 10^18"
 }
 
 test "a controller that runs the conveyor and waits long enough never finds a vehicle stuck" {

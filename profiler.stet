@@ -12,7 +12,7 @@ import ./numbering { PathLimit, TooManyPaths }
 import ./paths { Path, Paths, every_number_has_a_path, graph_of_code, total_paths }
 import ./program { Program }
 import ./report { Report, Waiver, is_acceptable, is_untried }
-import ./saved
+import ./saved { SavedCountsError }
 import ./traffic
 
 // The counters for this many paths take 8 MiB.
@@ -161,6 +161,12 @@ pub fn Profiler.report(self, most_gaps: Size = 20) -> Report {
 // The counts as text, with a line for each path that ran. It has no waivers.
 pub fn Profiler.save_counts(self) -> Text {
   saved.write(@program, @counts, number => @describe(number))
+}
+
+// Adds the counts in a text from `save_counts`, which has to be of a program with the same
+// instructions. One that's added twice counts twice, and one that's refused changes nothing.
+pub fn Profiler.add_counts(edit self, text: Str) fails SavedCountsError {
+  saved.add(text, @program, edit @counts)
 }
 
 // The rewritten program, with one line for each instruction.

@@ -1,4 +1,4 @@
-import ./helpers { ScriptedBay }
+import ./helpers { ScriptedBay, soap_and_rinse }
 import ./profiler { Profiler }
 import ./program { Builder }
 
@@ -22,4 +22,111 @@ test "a path keeps to one line, and only the line breaks in its labels are writt
 
   text = labeled(name).save_counts()
   expect text.lines() is [_, _, line, _] and line == "path 0, count 1: start > {written} > halt"
+}
+
+test "counts can be added under other labels, and no label can pass for the end of a text" {
+  whole = labeled("plain").save_counts()
+  text = labeled("x > halt\n{whole}").save_counts()
+  var washes = labeled("plain")
+  for size in 1..text.size { expect washes.add_counts(text[..size]) fails :cut_short }
+
+  washes.add_counts(text)
+  expect washes.counts == [2]
+}
+
+// Every one of these has the same two paths, with the same descriptions.
+fn soap_if_dirty(threshold: Int, level: Int) -> Profiler {
+  var code = Builder.new()
+  code.sense(:r0, :dirt)
+  code.jump_if(:r0, :below, threshold, "done")
+  code.drive(:soap, level)
+  code.label("done")
+  code.halt()
+  Profiler.new(code.build())
+}
+
+test "another program's counts are refused, even if only a constant differs" {
+  var other = each(soap_if_dirty(51, 80), soap_if_dirty(50, 81), Profiler.new(soap_and_rinse()))
+  _ = other.simulate(0, each(0, 1), step_limit: 1000) catch _ {}
+
+  var washes = soap_if_dirty(50, 80)
+  expect washes.add_counts(other.save_counts()) fails :other_program
+  expect washes.counts == [0, 0]
+}
+
+// These counts are for the first of `soap_and_rinse`'s 16 paths.
+fn padded(counts: [Int]) -> List<Int> { counts + List.filled(16 - counts.size, 0) }
+
+fn text_of(counts: [Int]) -> Text { write(soap_and_rinse(), padded(counts), _ => "a path") }
+
+// Returns the counts after adding the text to these. A text that's refused mustn't change them.
+fn after_adding(text: Str, counts: [Int] = []) -> List<Int> {
+  var sums = padded(counts)
+  add(text, soap_and_rinse(), edit sums) catch e {
+    if sums != padded(counts) { panic("a refused text changed the counts") }
+    fail e
+  }
+
+  sums
+}
+
+test "a count can reach 10^18 and no further, and a refusal keeps even the counts that fit" {
+  limit = 10.pow(18)
+  expect after_adding(text_of([1, 1]), [1, limit - 1]) == padded([2, limit])
+  expect after_adding(text_of([1, limit])) == padded([1, limit])
+  expect after_adding(text_of([1, 2, 2]), [1, limit - 1, limit]) fails :count_too_large(1)
+  expect after_adding(text_of([1, limit + 1])) fails :count_too_large(1)
+  expect after_adding(text_of([1, Int.max_value()]), [1, limit]) fails :count_too_large(1)
+
+  // Washes took this count past the limit, and the text leaves it alone.
+  expect after_adding(text_of([1]), [1, limit + 1]) == padded([2, limit + 1])
+}
+
+test "a text can be printed, or kept on Windows" {
+  text = text_of([3, 0, 5])
+  kept = each("{text}\n", text.replace("\n", "\r\n"), "\u{feff}{text}")
+  expect after_adding(kept) == padded([3, 0, 5])
+}
+
+test "a text is refused if any one character is changed or lost" {
+  text = text_of([3, 0, 15])
+  for at in 0..text.size {
+    for other in ["", "0", "7", "x", " ", "\n"] {
+      changed = "{text[..at]}{other}{text[at + 1..]}"
+      if changed != text { expect after_adding(changed) fails _ }
+    }
+  }
+}
+
+test "a text is refused if a line is lost or repeated, or another text follows it" {
+  text = text_of([3, 0, 15])
+  line = "path 2, count 15: a path\n"
+  changed = each(text.replace(line, ""), text.replace(line, line.repeat(2)), text.repeat(2))
+  expect after_adding(changed) fails :damaged
+}
+
+// A text with these lines after its heading, and the right checksum for them.
+fn forged(lines: [Str]) -> Text {
+  all: List<Str> = [heading] + lines
+  "{all.join("\n")}\n{end_line(all)}\n"
+}
+
+test "a line that no profiler would write is refused, even with the right checksum" {
+  (saved_from, first) = (program_line(soap_and_rinse()), "path 1, count 2: a path")
+  expect after_adding(forged([saved_from, first])) == padded([0, 2])
+  expect after_adding(forged([])) fails :damaged
+
+  line = each(
+    "path 1, count 2: twice",
+    "path 0, count 2: out of order",
+    "path -1, count 2: before the first path",
+    "path 16, count 2: after the last path",
+    "path 2, count 0: never ran",
+    "path 2, count -2: negative",
+    "path 2, count 9223372036854775808: not an Int",
+    "path 2",
+    "",
+  )
+
+  expect after_adding(forged([saved_from, first, line])) fails :damaged
 }
