@@ -123,6 +123,17 @@ fn report_on(name: Str, program: Program, washes: Size, time_limit: Duration) ->
   report
 }
 
+fn carry_over(name: Str, program: Program, washes: Size) {
+  var first_day = Profiler.new(program), second_day = copy first_day
+  _ = first_day.simulate(0, washes)
+  start = Clock.monotonic()
+  second_day.add_counts(first_day.save_counts())
+  time = Clock.monotonic() - start
+  if time > 10s { panic("{name}: saving and adding took {time}") }
+  if second_day.counts != first_day.counts { panic("{name}: the counts weren't carried over") }
+  Console.print("{name}: saved and added in {time}")
+}
+
 fn main() {
   profile_one_wash("20 choices", choices_in_a_row(20), 1 << 20)
   profile_one_wash("a million blocks", long_chain(1_000_000), 1)
@@ -132,6 +143,9 @@ fn main() {
   simulate_both_ways("23 choices", choices_in_a_row(23), 1 << 20)
   simulate_both_ways("5,000 blocks", long_chain(5000), 3000)
   simulate_both_ways("1,023 nested loops", nested_loops(1023), 3000)
+
+  carry_over("20 choices", choices_in_a_row(20), 200_000)
+  carry_over("a million blocks", long_chain(1_000_000), 1)
 
   gap_counts = [
     report_on("20 choices", choices_in_a_row(20), 100_000, 5s).gaps.size,
