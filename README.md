@@ -77,6 +77,7 @@ There are 16 registers, `:r0` to `:r15`, of 64 bits. Each run is one wash, and s
 | `describe(number)` | Writes a path with the program's labels. `tick+2` is the block that starts two instructions after `tick`. Labels are used as they are, so an odd one, such as `2`, `tick+2` or one that contains ` > `, can make two paths read alike. Their numbers and `path` still differ. |
 | `waive(reason, marks)` | Strikes off the paths that have all of the marks, as long as none of them has run. It fails with a `WaiverError`, and changes nothing, if there are no marks, a name fits several blocks or none, or no path has them all. |
 | `report(most_gaps)` | Returns a `Report`, with at most 20 gaps by default. `"{report}"` is its text. |
+| `save_counts()`, `add_counts(text)` | Gives the counts as text, or adds those of such a text to its own. Adding can fail with a `SavedCountsError`, and then changes nothing. |
 | `tune()` | Moves the additions to the edges that the washes so far used least. Until then, it guesses from the program's shape. |
 | `listing()` | Shows the rewritten program. |
 
@@ -108,6 +109,49 @@ A *gap* is one mark, or two, that cover some open path and no path that ran. Eac
 | `remaining` | The numbers of the open paths that no listed gap accounts for, in order. The text only says how many. |
 
 A path in a report has its `number` and its `description`. The code is in features.stet (which paths have a mark), marks.stet (names), gaps.stet and report.stet.
+
+## Carrying counts over
+A campaign can last for days and use several rigs. Each part saves its counts, and the texts can be added up in any order. With `import io`, and the `code` from the example at the top, the first day is:
+
+```stet
+var profiler = Profiler.new(code.build())
+_ = profiler.simulate(first_seed: 0, washes: 1000, step_limit: 10_000)
+io.save("day1.counts", profiler.save_counts())
+```
+
+That file has a line for each path that ran, in order of number:
+
+    carwash saved counts, version 1
+    program 659d845ca2f2404b
+    path 1, count 505: start > check > soap > rinse > halt
+    path 2, count 495: start > check > rinse > halt
+    end, checksum 3445b24bba26820f
+
+The second day goes on from there, and reports on all 2,000 washes. Waivers aren't saved, so it gives its own.
+
+```stet
+var profiler = Profiler.new(code.build())
+profiler.add_counts(io.read_text("day1.counts"))
+_ = profiler.simulate(first_seed: 1000, washes: 1000, step_limit: 10_000)
+io.save("day2.counts", profiler.save_counts())
+
+profiler.waive("dirt never reads above 100", [Mark.of(:block("sensor_fault"))])
+Console.print("{profiler.report()}")
+```
+
+A text counts each time that it's added. day2.counts has both days' washes, so adding both files would count the first day twice.
+
+The `program` line is a hash of the program's instructions, and the checksum is a hash of the lines above it. Both are 64-bit FNV-1a, which catches accidents but not forgery. A line break in a label is written as `\n` or `\r`. The code is in saved.stet.
+
+| A text is refused with | If |
+|-|-|
+| `:not_saved_counts` | It doesn't begin as saved counts do. |
+| `:cut_short` | It doesn't finish with its `end` line and that line's break. |
+| `:damaged` | A line has been changed, dropped or added. |
+| `:other_program` | It's from a program whose instructions differ, even by a constant. Labels, the path limit and tuning can differ. |
+| `:count_too_large(number)` | It would take that path's count above 10^18. |
+
+The demo's counts make 213 KB of text, and saving and adding them takes about 2 ms. The time grows with the text, and saving needs about twice its size in memory. If all 2^20 paths of 20 choices have run, that's 356 MB of text, in 1.8 s to save and 1 s to add.
 
 ## Speed
 bench/campaign.stet does a tester's campaign twenty times: it makes a profiler for the demo's controller, runs 100,000 washes with a `tune()` after the first 1,000, and describes every path that never ran. These times are from a machine with four cores and AVX-512.
@@ -180,5 +224,6 @@ reference.stet is a slow version that shares no logic with the profiler. The ran
 - `simulate` gives the counts, the cost and the failure that `run` does, and the bays in lanes behave as `SimulatedBay` does. test/processors.sh compares `simulate` with the reference on random programs, with the machine's widest vectors, without AVX-512 and with no vectors, each with 1, 2, 3 and 16 cores allowed. It only tries the kind of processor that it runs on. No test checks that `simulate` is faster than `run`, so time bench/campaign.stet after a change.
 - The tree's edges have no additions, `tune` moves them off busy edges, and `describe` has its pieces for ordinary programs.
 - Reports agree with reference_report.tests, a slow version that looks at one whole path at a time, on tangled programs and odd labels. It checks that each gap is the best that's left, and that none is missed. test/full_size.stet and test/large_programs.stet check that reports stay fast.
+- A saved text is accepted, and adds just the counts that were saved, so a campaign in parts ends as it does in one go. That's tried on random programs, and on the demo's 100,000 washes in test/carried_over.stet. The text's form, that tuning doesn't change it, and which texts are refused and why, are only tested too.
 - Each instruction does what "The machine" says.
 - test/full_size.stet compares the calls and the counts over the demo's 100,000 washes, with `run` and `simulate`, and checks that profiling adds under 15%.
