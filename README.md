@@ -185,7 +185,7 @@ Waivers and reports cost the washes nothing, since each report is worked out afr
 Each call of `waive` takes time that grows with the paths and the blocks too, which is about 0.02 s for 20 choices.
 
 ## What's proved, and what's tested
-In short, the numbering, the rewritten program, the descriptions and a report's accounting are proved. The fast code that runs the rewritten program, for `run` and `simulate`, is mostly only tested, and so is the choice of a report's gaps.
+In short, the numbering, the rewritten program, the descriptions and a report's accounting are proved. The fast code that runs the rewritten program, for `run` and `simulate`, is mostly only tested, and so are the choice of a report's gaps and that saved counts come back as they were.
 
 ### Proved
 These hold for every program, and for any choice of spanning tree, so `tune` keeps them.
@@ -201,6 +201,7 @@ These hold for every program, and for any choice of spanning tree, so `tune` kee
 | A report counts every path exactly once, as ran, waived or open. Each gap's count and example are those of the open paths that it covers and no earlier gap does, and the rest remain, in order. | report.stet, which rests on marks.stet and features.stet | A report with no gaps would meet this. That gaps are found, and in the right order, is only tested. |
 | No path that ran is covered by a listed gap. A waiver is shown as holding exactly when no path that it covers ran, and otherwise with the lowest-numbered that did. | the same, and gaps.stet | A path "ran" if its count isn't 0. The count that a holding waiver shows, and the report's text, are only tested. |
 | `waive` succeeds exactly when it has marks, each name fits one block (or is from a gap), and some path has them all. It changes only the list of waivers, and nothing if it fails. `tune` changes no report. | profiler.stet, report.stet | Which reason a refusal gives is only tested, and so is that washes ignore the waivers. |
+| `add_counts` changes only the counts, and nothing if it fails. It never lowers a count, or takes one above 10^18. `save_counts` changes nothing, as its type says. | profiler.stet, saved.stet | Refusing every text would meet this. That a saved text is accepted, and adds the right amounts, is only tested. |
 
 These are proved of the builder and the simulation:
 - `build` fails exactly for the faults that "The machine" lists, and names one that the program has. Otherwise it keeps each instruction, points each jump at the label that was recorded for it, and leaves no way to run outside the program (program.stet). That each builder call records the right instruction or label is only tested.

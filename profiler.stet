@@ -166,6 +166,10 @@ pub fn Profiler.save_counts(self) -> Text {
 // Adds the counts in a text from `save_counts`, which has to be of a program with the same
 // instructions. One that's added twice counts twice, and one that's refused changes nothing.
 pub fn Profiler.add_counts(edit self, text: Str) fails SavedCountsError {
+  claim identical(self, Profiler { ..old self, counts: @counts })
+  claim if fails { identical(self, old self) }
+  claim saved.have_only_grown(old @counts, @counts)
+
   saved.add(text, @program, edit @counts)
 }
 

@@ -53,17 +53,43 @@ pub fn write(program: Program, counts: [Int], describe: fn(Int) -> Text) -> Text
 }
 
 pub fn add(text: Str, program: Program, edit counts: [Int]) fails SavedCountsError {
+  claim if fails { counts == old counts }
+  claim have_only_grown(old counts, counts)
+
   entries = read_entries(text, program, counts.size)
   if entries.first_where(entry => counts[entry.number] > greatest_count - entry.count)
       is some(over) {
     fail :count_too_large(over.number)
   }
 
-  for entry in entries { counts[entry.number] += entry.count }
+  for done, entry in entries {
+    invariant have_only_grown(old counts, counts)
+    invariant every later in entries[done..] { counts[later.number] == (old counts)[later.number] }
+
+    counts[entry.number] += entry.count
+  }
+}
+
+// No count is lost, and each that changed is within the limit.
+pub spec fn have_only_grown(before: [Int], after: [Int]) -> Bool {
+  after.size == before.size and every number, count in before {
+    after[number] == count or count < after[number] <= 1_000_000_000_000_000_000
+  }
+}
+
+// Whether each is of a path that ran, and no path has two.
+spec fn are_in_order(entries: [Entry], path_count: Int) -> Bool {
+  every j, entry in entries {
+    0 <= entry.number < path_count
+      and entry.count > 0
+      and every i in 0..j { entries[i].number < entry.number }
+  }
 }
 
 fn read_entries(text: Str, program: Program, path_count: Int) -> List<Entry>
     fails SavedCountsError {
+  claim if succeeds { are_in_order(result, path_count) }
+
   lines = checked_lines(text)
   [_, saved_from, ..] = lines else fail :damaged
   if saved_from != program_line(program) { fail :other_program }
@@ -71,6 +97,9 @@ fn read_entries(text: Str, program: Program, path_count: Int) -> List<Entry>
   // Anyone can work out a checksum, so even lines that match theirs aren't trusted.
   var entries = List<Entry>(), previous = -1
   for line in lines[2..] {
+    invariant are_in_order(entries, path_count) and previous >= -1
+    invariant every earlier in entries { earlier.number <= previous }
+
     entry = read_entry(line) else fail :damaged
     if not (previous < entry.number < path_count and entry.count > 0) { fail :damaged }
     previous = entry.number
