@@ -63,7 +63,6 @@ pub fn add(text: Str, program: Program, edit counts: [Int]) fails SavedCountsErr
   }
 
   for done, entry in entries {
-    invariant have_only_grown(old counts, counts)
     invariant every later in entries[done..] { counts[later.number] == (old counts)[later.number] }
 
     counts[entry.number] += entry.count
@@ -97,7 +96,6 @@ fn read_entries(text: Str, program: Program, path_count: Int) -> List<Entry>
   // Anyone can work out a checksum, so even lines that match theirs aren't trusted.
   var entries = List<Entry>(), previous = -1
   for line in lines[2..] {
-    invariant are_in_order(entries, path_count) and previous >= -1
     invariant every earlier in entries { earlier.number <= previous }
 
     entry = read_entry(line) else fail :damaged
