@@ -185,35 +185,47 @@ Waivers and reports cost the washes nothing, since each report is worked out afr
 Each call of `waive` takes time that grows with the paths and the blocks too, which is about 0.02 s for 20 choices.
 
 ## What's proved, and what's tested
-In short, the numbering, the rewritten program, the descriptions and a report's accounting are proved. The fast code that runs the rewritten program, for `run` and `simulate`, is mostly only tested, and so are the choice of a report's gaps and that saved counts come back as they were.
+The paths' numbers and descriptions, the rewritten program and a report's accounting are proved. **The counts that a profiler ends up with are only tested,** whether they come from `run`, `simulate` or a saved text. So are the choice of a report's gaps, and that profiling is cheap.
 
 ### Proved
-These hold for every program, and for any choice of spanning tree, so `tune` keeps them.
+These hold for every program, before and after `tune`. They don't rule out a panic, or a call that never returns. They also start from the blocks and loops that the profiler found, and finding those is partly checked on every call and partly only tested (see below). The longer lemmas are in proofs/.
 
-| What | Where | Where the proof stops |
-|-|-|-|
-| Every path has a number of its own, the numbers run from 0 with no gaps, and `path` and `number_of` undo each other. `number_of` returns none just for a route that isn't a path. | numbering.stet, paths.stet, profiler.stet | The paths are those of the blocks that flow.stet found (see below). |
-| `Profiler.new` fails with `TooManyPaths` exactly when the program has more paths than the limit. | the same | It doesn't rule out a panic. |
-| Whatever the sensors read, the rewritten program makes the same calls to the bay as the original, in the same order. It takes the same steps, and halts or runs out of them at the same point. | proved.stet, which rests on rewrite.stet | It's about `State.step`, the plain interpreter's one step. The loop around that, and the fast code, are only tested. |
-| The probes along a path that runs add up to its number. After each instruction, the counts are those of a block-by-block trace. | proved.stet, which also rests on placement.stet | The same. |
-| `unexercised` lists exactly the numbers whose count is 0, in order. `tune` changes no count and no number. | profiler.stet | |
-| `describe` gives the beginning, the blocks and the ending of the path that its number decodes to, with each block named by the nearest label at or before it. | legend.stet, program.stet | |
-| A report counts every path exactly once, as ran, waived or open. Each gap's count and example are those of the open paths that it covers and no earlier gap does, and the rest remain, in order. | report.stet, which rests on marks.stet and features.stet | A report with no gaps would meet this. That gaps are found, and in the right order, is only tested. |
-| No path that ran is covered by a listed gap. A waiver is shown as holding exactly when no path that it covers ran, and otherwise with the lowest-numbered that did. | the same, and gaps.stet | A path "ran" if its count isn't 0. The count that a holding waiver shows, and the report's text, are only tested. |
-| `waive` succeeds exactly when it has marks, each name fits one block (or is from a gap), and some path has them all. It changes only the list of waivers, and nothing if it fails. `tune` changes no report. | profiler.stet, report.stet | Which reason a refusal gives is only tested, and so is that washes ignore the waivers. |
-| `add_counts` changes only the counts, and nothing if it fails. It never lowers a count, or takes one above 10^18. `save_counts` changes nothing, as its type says. | profiler.stet, saved.stet | Refusing every text would meet this. That a saved text is accepted, and adds the right amounts, is only tested. |
+**Paths** (numbering.stet, paths.stet, legend.stet and profiler.stet)
+- Every path has a number of its own, the numbers run from 0 with no gaps, and `path` and `number_of` undo each other. `number_of` returns none just for a route that isn't a path.
+- `Profiler.new` fails with `TooManyPaths` exactly when the program has more paths than the limit.
+- `describe` gives a path's beginning, blocks and ending, with each block named by the nearest label at or before it.
 
-These are proved of the builder and the simulation:
-- `build` fails exactly for the faults that "The machine" lists, and names one that the program has. Otherwise it keeps each instruction, points each jump at the label that was recorded for it, and leaves no way to run outside the program (program.stet). That each builder call records the right instruction or label is only tested.
-- In a `SimulatedBay`, two waits in a row, neither of them negative, have the same effect as one wait of their total (simulation.stet). What that effect is, and that the bays in lanes match it, are only tested.
+**The rewritten program** (proved.stet, rewrite.stet and placement.stet)
+- Whatever the sensors read, it makes the same calls to the bay as the original, in the same order. It takes the same steps, and halts or runs out of them at the same point.
+- It counts each path that it finishes under that path's number, just as a block-by-block trace does.
 
-These parts of the fast code are proved too, though not that they're put together correctly:
-- A tally's path, probes and steps don't disturb each other while a stint's totals stay in range (tally.stet). That they do stay in range is only tested.
-- The range that stands for a comparison holds exactly the words that satisfy it (translate.stet), and a comparison's opposite holds exactly when it doesn't (machine.stet).
-- From the same 64 random bits, a lane draws the number that `Rng.below` does, or else its dice are no longer sure (dice.stet). That a lane has the same bits, and that a batch gives up on any doubt, are only tested.
-- When the cores' parts are added up, no earlier count is lost, and one part that ran out of steps makes the total fail (washes.stet).
+Both are proved for the plain interpreter, an instruction at a time. A profiler's `run` and `simulate` use faster code, and it's only tested that they give the same answers.
 
-The claims are about calls that return. The longer lemmas are in proofs/.
+**Reports and waivers** (report.stet, marks.stet, features.stet, gaps.stet and profiler.stet)
+
+These take the counts as they are: a path "ran" if its count isn't 0. A wash that runs out of steps doesn't count the path that it was on, so that path closes no gap and disproves no waiver.
+- `unexercised` lists exactly the paths that never ran, in order.
+- A report counts every path exactly once, as ran, waived or open.
+- A listed gap covers no path that ran. Its count and its example are those of the open paths that it covers and no earlier gap does, and the other open paths are in `remaining`, in order. That any gaps are found, and that the best come first, is only tested.
+- A waiver is shown as holding exactly when no path that it covers ran, and otherwise with the lowest-numbered that did. How many paths it's said to cover is only tested.
+- `waive` succeeds exactly when it has marks, each name fits one block (or is from a gap), and some path has all the marks. It changes only the list of waivers, and nothing if it fails. Which reason it gives for a refusal is only tested, and so is that washes ignore waivers.
+- `tune` changes no count, number or report.
+
+What's proved of a report is its fields. Its text is only tested.
+
+**Saved counts** (saved.stet and profiler.stet)
+- `save_counts` changes nothing.
+- `add_counts` changes only the counts, and nothing if it fails. It never lowers a count, or takes one above 10^18. That it accepts a saved text, adds the right amounts and refuses a bad text is only tested.
+
+**The builder and the simulated bay** (program.stet and simulation.stet)
+- `build` fails exactly for the faults that "The machine" lists, and names one that the program has. Otherwise it keeps each instruction, points each jump at its label, and leaves no way to run outside the program. That each builder call records the right instruction or label is only tested.
+- In a `SimulatedBay`, two waits in a row, neither of them negative, have the same effect as one wait of their total. What a wait does is only tested.
+
+**A few pieces of the faster code,** though not that they're put together correctly
+- `run` packs a path's number and a wash's cost into one word, and they don't disturb each other while the cost fits (tally.stet). That it always fits is only tested.
+- The range that `run` tests in place of a comparison holds just the values that satisfy it, and a comparison's opposite holds just when it doesn't (machine.stet and translate.stet).
+- From the same random bits, `simulate` draws the same whole number as a `SimulatedBay`, or else notes that it may not have (dice.stet). That it has the same bits, and reruns the washes that are in doubt, is only tested.
+- Adding up the results of `simulate`'s cores loses no count, and the total has run out of steps if any core's has (washes.stet).
 
 ### Checked on every call
 `Profiler.new` checks the blocks that it finds against the code, and would panic if they were wrong (flow_check.stet). Each block has to run straight, overlap no other, be reachable, and have an exit for each place that its last instruction can go. Forward edges can't form a cycle. The check is proved to imply all that the proofs above assume of the blocks. That it passes for every program is only tested.
@@ -222,7 +234,7 @@ The claims are about calls that return. The longer lemmas are in proofs/.
 reference.stet is a slow version that shares no logic with the profiler. The random programs have nested, tangled and endless loops, every instruction and register, and constants at the ends of a word's range.
 - Blocks are cut only at a jump's target and after a jump or a halt, reachable or not, and loops are cut where NOTES.md says: the paths are compared with the reference's.
 - `run` gives the calls, the steps and the counts that the reference and the plain interpreter do.
-- `simulate` gives the counts, the cost and the failure that `run` does, and the bays in lanes behave as `SimulatedBay` does. test/processors.sh compares `simulate` with the reference on random programs, with the machine's widest vectors, without AVX-512 and with no vectors, each with 1, 2, 3 and 16 cores allowed. It only tries the kind of processor that it runs on. No test checks that `simulate` is faster than `run`, so time bench/campaign.stet after a change.
+- `simulate` gives the counts, the cost and the failure that `run` does, and its side-by-side bays behave as `SimulatedBay` does. test/processors.sh compares `simulate` with the reference on random programs, with the machine's widest vectors, without AVX-512 and with no vectors, each with 1, 2, 3 and 16 cores allowed. It only tries the kind of processor that it runs on. No test checks that `simulate` is faster than `run`, so time bench/campaign.stet after a change.
 - The tree's edges have no additions, `tune` moves them off busy edges, and `describe` has its pieces for ordinary programs.
 - Reports agree with reference_report.tests, a slow version that looks at one whole path at a time, on tangled programs and odd labels. It checks that each gap is the best that's left, and that none is missed. test/full_size.stet and test/large_programs.stet check that reports stay fast.
 - A saved text is accepted, and adds just the counts that were saved, so a campaign in parts ends as it does in one go. That's tried on random programs, and on the demo's 100,000 washes in test/carried_over.stet. The text's form, that tuning doesn't change it, and which texts are refused and why, are only tested too.
