@@ -1,7 +1,7 @@
 # Notes
 
 ## Open questions
-- Which programs can share saved counts? The ticket doesn't say. For now a text is added only if it was saved from the very same instructions, under any labels. Changing even a constant refuses it, though the paths may look the same, because washes of the old controller would hide routes that the new one has never taken (rule 3). So a campaign starts again whenever its controller changes.
+There are none.
 
 ## Rules that must always hold
 1. Profiling never changes a wash. The rewritten program reads the same sensors and gives the same commands as the original, in the same order.
@@ -15,6 +15,7 @@
 9. Waivers and reports change no wash, count, number or list of unexercised paths, and tuning changes no report.
 10. A campaign that's run in parts, which are saved and added up in any order, ends with the same counts and report as if it had run in one go.
 11. Saving changes nothing, and neither does a text that's refused. The same counts give the same text, tuned or not.
+12. Counts are shared only between programs with the very same instructions, under any labels. Changing even a constant refuses a text, though the paths may look the same, because washes of the old controller would hide routes that the new one has never taken.
 
 ## Other rules
 - A path is its blocks, with how it begins and ends. So a loop's first pass and its later ones are different paths, and a conditional jump to the very next instruction doesn't make two.
