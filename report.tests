@@ -119,6 +119,47 @@ test "the text describes each path that it names, and begins with any disproved 
     """
 }
 
+// Its one wash sounds the alarm on the fifth pass, and never halts.
+fn stopped_after_a_waived_fault(step_limit: Int) -> Report {
+  var code = Builder.new()
+  code.label("poll")
+  code.add(:r0, 1)
+  code.jump_if(:r0, :below, 5, "next")
+  code.label("fault")
+  code.drive(:alarm, 100)
+  code.label("next")
+  code.jump("poll")
+
+  var profiler = Profiler.new(code.build()), bay = ScriptedBay {}
+  profiler.waive("it never faults", [block("fault")])
+  expect profiler.run(edit bay, step_limit) fails _
+  expect bay.events == [:drove(:alarm, 100)]
+  expect profiler.counts == [0, 1, if step_limit == 15 { 0 } else { 1 }, 3]
+  profiler.report()
+}
+
+const one_was_stopped = "!!! 1 WASH STOPPED !!! It ran out of steps, and its last path isn't "
+  + "counted, so it may have gone through a waiver or a gap."
+
+test "the text warns of a wash that was stopped, after it went through a waiver that still holds" {
+  expect "{stopped_after_a_waived_fault(step_limit: 15)}" == """
+    Paths: 2 ran, 2 waived, 0 open
+    {one_was_stopped}
+
+    Waivers:
+      fault: it never faults
+        holds, and covers 2 paths
+
+    0 open paths remain.
+    """
+}
+
+test "a disproved waiver still comes first when a wash was stopped" {
+  text = "{stopped_after_a_waived_fault(step_limit: 16)}"
+  expect text.lines()[..3]
+    == ["!!! 1 WAIVER DISPROVED !!!", "Paths: 3 ran, 0 waived, 1 open", one_was_stopped]
+}
+
 test "the text leaves out the lists that are empty" {
   expect "{never_dried().report(most_gaps: 0)}"
     == "Paths: 3 ran, 0 waived, 5 open\n\n5 open paths remain."
