@@ -5,6 +5,7 @@ import ./marks { Mark, joined }
 import ./profiler { Profiler }
 import ./program { Builder }
 import ./report { Report }
+import ./simulation { SimulatedBay }
 
 // A program of one block with this label, after one wash.
 fn labeled(name: Str) -> Profiler {
@@ -224,5 +225,53 @@ test "a campaign that's run in parts, and added up in any order, ends as it does
     total.tune()
     whole.tune()
     expect total.listing() == whole.listing()
+  }
+}
+
+// How many stopped washes a person finds in the line after the report's totals.
+fn warned_of(rig: Profiler) -> Int {
+  text = "{rig.report(most_gaps: 0)}"
+  warning = text.lines()[1].strip_prefix("!!! ") else return 0
+  warning.cut(' ').0.replace(",", "").to_int() else panic("the warning has no number")
+}
+
+// How many of these washes run out of steps without a profiler.
+fn stopped_among(program: Program, first_seed: Int, washes: Size, step_limit: Int) -> Int {
+  var stopped = 0
+  for seed in first_seed..first_seed + washes {
+    var bay = SimulatedBay.new(seed)
+    _ = program.run(edit bay, step_limit) catch _ { stopped += 1 }
+  }
+
+  stopped
+}
+
+test "a report warns of each stopped wash once, however it was run or handed on" (seed: u32) {
+  var rng = random.new(seed)
+  for program in programs_of_both_kinds(edit rng, [1, 3, 8, 13]) {
+    var rigs = List.filled(2, Profiler.new(program)), stopped = [0, 0]
+    for _ in 0..8 {
+      (rig, first_seed, step_limit) = (rng.below(2), rng.below(1000), rng.below(30))
+      match rng.below(6) {
+        0 => rigs[rig].tune()
+        1..=2 => {
+          giver = rng.below(2)
+          rigs[rig].add_counts(rigs[giver].save_counts())
+          stopped[rig] += stopped[giver]
+        }
+        3 => {
+          var bay = SimulatedBay.new(first_seed)
+          _ = rigs[rig].run(edit bay, step_limit) catch _ {}
+          stopped[rig] += stopped_among(program, first_seed, 1, step_limit)
+        }
+        else => {
+          washes = rng.below(40)
+          _ = rigs[rig].simulate(first_seed, washes, step_limit) catch _ {}
+          stopped[rig] += stopped_among(program, first_seed, washes, step_limit)
+        }
+      }
+
+      expect warned_of(rigs[rig]) == stopped[rig]
+    }
   }
 }
