@@ -139,6 +139,8 @@ test "a refused text's message says why" {
     == "the counts were saved from a program with different instructions"
   expect "{SavedCountsError.count_too_large(2)}"
     == "the text would take the count of path 2 above 10^18"
+  expect "{SavedCountsError.too_many_stopped}"
+    == "the text would take the number of stopped washes above 10^18"
 }
 
 test "a controller that runs the conveyor and waits long enough never finds a vehicle stuck" {

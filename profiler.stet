@@ -27,6 +27,9 @@ pub type Profiler {
 
   // How often each path has run, by its number.
   pub readonly counts: List<Int>,
+
+  // How many washes have run out of steps. The path that each was on has no count for it.
+  stopped: Int = 0,
 }
   // Its parts are all made from the one program, even after `tune`.
   claim @paths.code == @program.code and @instrumented.is_for(@paths)
@@ -41,6 +44,7 @@ pub fn Profiler.new(program: Program, path_limit: PathLimit = default_path_limit
     identical(result.program, program)
       and result.path_count() == total_paths(graph_of_code(program.code))
       and result.counts.all(count => count == 0)
+      and result.stopped == 0
   }
 
   paths = Paths.of(program.code, path_limit)
@@ -60,15 +64,21 @@ pub fn Profiler.tune(edit self) {
 }
 
 // Runs one wash just as `Program.run` would, and counts its paths. If it runs out of steps, the
-// paths that it finished stay counted.
+// paths that it finished stay counted, and reports warn that it was stopped.
 pub fn Profiler.run(edit self, edit bay: any Bay, step_limit: Int = machine.no_step_limit) -> Cost
     fails OutOfSteps {
-  @instrumented.run(edit bay, edit @counts, step_limit)
+  claim @stopped == old @stopped + if fails { 1 } else { 0 }
+
+  @instrumented.run(edit bay, edit @counts, step_limit) catch e {
+    @stopped += 1
+    fail e
+  }
 }
 
 // Runs a wash in `SimulatedBay.new(seed)` for each of `washes` consecutive seeds, and returns their
-// total cost. The counts come out as they would from `run`, and usually many times sooner. If any
-// wash runs out of steps, the others still run, and then it fails.
+// total cost. The counts and the number of stopped washes come out as they would from `run`, and
+// usually many times sooner. If any wash runs out of steps, the others still run, and then it
+// fails.
 pub fn Profiler.simulate(
   edit self,
   first_seed: Int,
@@ -76,9 +86,12 @@ pub fn Profiler.simulate(
   step_limit: Int = machine.no_step_limit,
 ) -> Cost fails OutOfSteps {
   require washes == 0 or first_seed <= Int.max_value() - (washes - 1)
+  claim fails == (@stopped != old @stopped)
 
-  simulated.run(@instrumented, first_seed, washes, step_limit, edit @counts)
-    else fail OutOfSteps { step_limit }
+  outcome = simulated.run(@instrumented, first_seed, washes, step_limit, edit @counts)
+  @stopped += outcome.stopped
+  if outcome.stopped != 0 { fail OutOfSteps { step_limit } }
+  outcome.cost
 }
 
 // The paths are numbered from 0 up to, but not including, this.
@@ -144,6 +157,7 @@ pub fn Profiler.waive(edit self, reason: Str, marks: [Mark]) fails WaiverError {
 // Says how many paths ran, are waived and are open, and lists the gaps behind the open ones.
 pub fn Profiler.report(self, most_gaps: Size = 20) -> Report {
   claim result.is_true_of(@program, @paths, @counts, @waivers) and result.gaps.size <= most_gaps
+  claim result.stopped == @stopped
 
   // No path is lost or counted twice.
   claim result.ran + result.waived + result.open == @path_count()
@@ -155,22 +169,23 @@ pub fn Profiler.report(self, most_gaps: Size = 20) -> Report {
     (waiver.verdict is :holds(_)) == is_untried(@program, @paths, @counts, waiver.marks)
   }
 
-  Report.of(@program, @paths, @legend, @counts, @waivers, most_gaps)
+  Report.of(@program, @paths, @legend, @counts, @stopped, @waivers, most_gaps)
 }
 
-// The counts as text, with a line for each path that ran. It has no waivers.
+// The counts as text, with a line for each path that ran, and one for any stopped washes. It has no
+// waivers.
 pub fn Profiler.save_counts(self) -> Text {
-  saved.write(@program, @counts, number => @describe(number))
+  saved.write(@program, @counts, @stopped, number => @describe(number))
 }
 
 // Adds the counts in a text from `save_counts`, which has to be of a program with the same
 // instructions. One that's added twice counts twice, and one that's refused changes nothing.
 pub fn Profiler.add_counts(edit self, text: Str) fails SavedCountsError {
-  claim identical(self, Profiler { ..old self, counts: @counts })
+  claim identical(self, Profiler { ..old self, counts: @counts, stopped: @stopped })
   claim if fails { identical(self, old self) }
-  claim saved.have_only_grown(old @counts, @counts)
+  claim saved.have_only_grown(old @counts, @counts) and saved.has_only_grown(old @stopped, @stopped)
 
-  saved.add(text, @program, edit @counts)
+  saved.add(text, @program, edit @counts, edit @stopped)
 }
 
 // The rewritten program, with one line for each instruction.

@@ -141,11 +141,12 @@ test "a label can be empty, long or in any script, and a block can have none" {
   }
 }
 
-// Returns whether `simulate` gives the cost, the failure and the counts that a loop of `run` does.
-// Every path starts with a count, so one that's lost or replaced will show.
+// Returns whether `simulate` gives the cost, the failure, the counts and the stopped washes that a
+// loop of `run` does. Each number starts above 0, so one that's lost or replaced will show.
 fn simulates_alike(program: Program, first_seed: Int, washes: Size, step_limit: Int) -> Bool {
   var together = Profiler.new(program) catch _ { panic("the program is too large") }
   for number, edit count in together.counts { count = number + 1 }
+  together.stopped = 1
 
   var apart = copy together, total: Cost? = Cost { steps: 0, probes: 0 }
   for wash in 0..washes {
@@ -155,7 +156,7 @@ fn simulates_alike(program: Program, first_seed: Int, washes: Size, step_limit: 
   }
 
   cost = some(together.simulate(first_seed, washes, step_limit)) catch _ { none }
-  cost == total and together.counts == apart.counts
+  cost == total and together.counts == apart.counts and together.stopped == apart.stopped
 }
 
 test "simulating many washes is the same as running each" (seed: i32) {

@@ -135,7 +135,7 @@ fn check_report(edit rng: random.Rng, program: Program) {
   }
 
   most_gaps = if rng.below(3) == 0 { rng.below(4) } else { 1000 }
-  report = Report.of(program, paths, Legend.of(program, paths), counts, waivers, most_gaps)
+  report = Report.of(program, paths, Legend.of(program, paths), counts, 0, waivers, most_gaps)
   check_gaps(report, all, check_waivers(report, all, given), most_gaps)
 }
 

@@ -52,6 +52,9 @@ pub data Report {
   waived: Int,
   open: Int,
 
+  // How many washes ran out of steps. The other fields know nothing of the paths that they were on.
+  stopped: Int,
+
   // In the order that they were given.
   waivers: List<JudgedWaiver>,
 
@@ -74,6 +77,8 @@ pub Report is Shown {
       "Paths: {@ran.with_commas()} ran, {@waived.with_commas()} waived, {@open.with_commas()} open"
     )
 
+    if @stopped > 0 { lines.push(stopped_warning(@stopped)) }
+
     if not @waivers.is_empty() { lines.push("\nWaivers:") }
     for waiver in @waivers { lines.push(waiver_text(waiver)) }
 
@@ -86,6 +91,17 @@ pub Report is Shown {
     lines.push("\n{@remaining.size.with_noun("open path remains", "open paths remain")}.")
     lines.join("\n")
   }
+}
+
+fn stopped_warning(stopped: Int) -> Text {
+  reason = if stopped == 1 {
+    "It ran out of steps, and its last path isn't counted, so it"
+  } else {
+    "They ran out of steps, and their last paths aren't counted, so they"
+  }
+
+  heading = "!!! {stopped.with_noun("WASH", "WASHES")} STOPPED !!!"
+  "{heading} {reason} may have gone through a waiver or a gap."
 }
 
 fn waiver_text(waiver: JudgedWaiver) -> Text {
@@ -103,12 +119,14 @@ internal fn Report.of(
   paths: Paths,
   legend: Legend,
   counts: [Int],
+  stopped: Int,
   waivers: [Waiver],
   most_gaps: Size,
 ) -> Report {
   proved require legend.is_for(program, paths) and counts.size == paths.count()
   proved require every waiver in waivers { waiver.is_for(program, paths) }
   claim result.is_true_of(program, paths, counts, waivers) and result.gaps.size <= most_gaps
+  claim result.stopped == stopped
 
   reporter = Reporter {
     program,
@@ -131,7 +149,7 @@ internal fn Report.of(
     judged.push(JudgedWaiver { reason: waiver.reason, marks: waiver.marks, verdict })
   }
 
-  var report = sorted_out(counts, waived)
+  var report = sorted_out(counts, stopped, waived)
   report.waivers = judged
   report.gaps = reporter.list_gaps(edit report.remaining, most_gaps)
   report
@@ -149,16 +167,16 @@ fn paths_that_ran(counts: [Int]) -> BitSet {
 }
 
 // A report that has just the totals, with every open path remaining.
-fn sorted_out(counts: [Int], waived: BitSet) -> Report {
+fn sorted_out(counts: [Int], stopped: Int, waived: BitSet) -> Report {
   spec numbers = range_list(0, counts.size)
 
-  claim result.ran == counts.count(count => count != 0)
+  claim result.ran == counts.count(count => count != 0) and result.stopped == stopped
   claim result.remaining
     == numbers.filter(number => not has_run(counts, number) and not waived.has(number))
   claim result.open == result.remaining.size
     and result.ran + result.waived + result.open == counts.size
 
-  var report = Report { ran: 0, waived: 0, open: 0, waivers: [], gaps: [], remaining: [] }
+  var report = Report { ran: 0, waived: 0, open: 0, stopped, waivers: [], gaps: [], remaining: [] }
   for number, count in counts {
     if count != 0 {
       report.ran += 1

@@ -2,20 +2,24 @@
 //
 //     carwash saved counts, version 1
 //     program FINGERPRINT
+//     stopped washes 12
 //     path 1, count 505: start > check > soap > rinse > halt
 //     end, checksum CHECKSUM
 //
-// Testers keep these texts, so a change to this form, to a program's listing or to the way that
-// paths are numbered needs a new version.
+// The line for stopped washes is left out if there are none.
+//
+// Testers keep these texts, so a change to the form of these lines, to a program's listing or to
+// the way that paths are numbered needs a new version.
 
 import fnv
 
 import ./program { Program }
 
 const heading = "carwash saved counts, version 1"
+const stopped_words = "stopped washes "
 const end_words = "end, checksum "
 
-// Adding can't take a count above this.
+// Adding can't take a count, or the number of stopped washes, above this.
 const greatest_count = 1_000_000_000_000_000_000
 
 // Why a text was refused. `count_too_large` holds the number of the first such path.
@@ -25,6 +29,7 @@ pub type SavedCountsError =
   | damaged
   | other_program
   | count_too_large(Int)
+  | too_many_stopped
 
 SavedCountsError is Shown {
   fn text(self) -> Text {
@@ -34,6 +39,7 @@ SavedCountsError is Shown {
       :damaged => "the saved counts have been changed since they were saved"
       :other_program => "the counts were saved from a program with different instructions"
       :count_too_large(number) => "the text would take the count of path {number} above 10^18"
+      :too_many_stopped => "the text would take the number of stopped washes above 10^18"
     }
   }
 }
@@ -41,9 +47,13 @@ SavedCountsError is Shown {
 // What one path's line says.
 data Entry { number: Int, count: Int }
 
+// What a whole text says.
+data Contents { stopped: Int, entries: List<Entry> }
+
 // `describe` is given the number of each path that ran.
-pub fn write(program: Program, counts: [Int], describe: fn(Int) -> Text) -> Text {
+pub fn write(program: Program, counts: [Int], stopped: Int, describe: fn(Int) -> Text) -> Text {
   var lines: List<Text> = [heading, program_line(program)]
+  if stopped != 0 { lines.push("{stopped_words}{stopped}") }
   for number, count in counts {
     if count != 0 { lines.push(path_line(number, count, describe(number))) }
   }
@@ -52,16 +62,20 @@ pub fn write(program: Program, counts: [Int], describe: fn(Int) -> Text) -> Text
   lines.join("\n") + "\n"
 }
 
-pub fn add(text: Str, program: Program, edit counts: [Int]) fails SavedCountsError {
-  claim if fails { counts == old counts }
-  claim have_only_grown(old counts, counts)
+pub fn add(text: Str, program: Program, edit counts: [Int], edit stopped: Int)
+    fails SavedCountsError {
+  claim if fails { counts == old counts and stopped == old stopped }
+  claim have_only_grown(old counts, counts) and has_only_grown(old stopped, stopped)
 
-  entries = read_entries(text, program, counts.size)
+  Contents { stopped: more_stopped, entries } = read_contents(text, program, counts.size)
   if entries.first_where(entry => counts[entry.number] > greatest_count - entry.count)
       is some(over) {
     fail :count_too_large(over.number)
   }
 
+  if more_stopped > 0 and stopped > greatest_count - more_stopped { fail :too_many_stopped }
+
+  stopped += more_stopped
   for done, entry in entries {
     invariant every later in entries[done..] { counts[later.number] == (old counts)[later.number] }
 
@@ -71,9 +85,12 @@ pub fn add(text: Str, program: Program, edit counts: [Int]) fails SavedCountsErr
 
 // No count is lost, and each that changed is within the limit.
 pub spec fn have_only_grown(before: [Int], after: [Int]) -> Bool {
-  after.size == before.size and every number, count in before {
-    after[number] == count or count < after[number] <= 1_000_000_000_000_000_000
-  }
+  after.size == before.size
+    and every number, count in before { has_only_grown(count, after[number]) }
+}
+
+pub spec fn has_only_grown(before: Int, after: Int) -> Bool {
+  after == before or before < after <= 1_000_000_000_000_000_000
 }
 
 // Whether each is of a path that ran, and no path has two.
@@ -85,17 +102,25 @@ spec fn are_in_order(entries: [Entry], path_count: Int) -> Bool {
   }
 }
 
-fn read_entries(text: Str, program: Program, path_count: Int) -> List<Entry>
-    fails SavedCountsError {
-  claim if succeeds { are_in_order(result, path_count) }
+fn read_contents(text: Str, program: Program, path_count: Int) -> Contents fails SavedCountsError {
+  claim if succeeds {
+    result.stopped >= 0 and are_in_order(result.entries, path_count)
+  }
 
   lines = checked_lines(text)
   [_, saved_from, ..] = lines else fail :damaged
   if saved_from != program_line(program) { fail :other_program }
 
   // Anyone can work out a checksum, so even lines that match theirs aren't trusted.
+  var stopped = 0, path_lines = lines[2..]
+  if path_lines.first()?.strip_prefix(stopped_words) is some(number) {
+    stopped = number.to_int() else fail :damaged
+    if stopped <= 0 { fail :damaged }
+    path_lines = path_lines[1..]
+  }
+
   var entries = List<Entry>(), previous = -1
-  for line in lines[2..] {
+  for line in path_lines {
     invariant every earlier in entries { earlier.number <= previous }
 
     entry = read_entry(line) else fail :damaged
@@ -104,7 +129,7 @@ fn read_entries(text: Str, program: Program, path_count: Int) -> List<Entry>
     entries.push(entry)
   }
 
-  entries
+  Contents { stopped, entries }
 }
 
 // Returns the lines before the last, if they're all there and as they were written.

@@ -62,18 +62,26 @@ test "another program's counts are refused, even if only a constant differs" {
 // These counts are for the first of `soap_and_rinse`'s 16 paths.
 fn padded(counts: [Int]) -> List<Int> { counts + List.filled(16 - counts.size, 0) }
 
-fn text_of(counts: [Int]) -> Text { write(soap_and_rinse(), padded(counts), _ => "a path") }
+fn text_of(counts: [Int], stopped: Int = 0) -> Text {
+  write(soap_and_rinse(), padded(counts), stopped, _ => "a path")
+}
 
-// Returns the counts after adding the text to these. A text that's refused mustn't change them.
-fn after_adding(text: Str, counts: [Int] = []) -> List<Int> {
-  var sums = padded(counts)
-  add(text, soap_and_rinse(), edit sums) catch e {
-    if sums != padded(counts) { panic("a refused text changed the counts") }
+// Returns the counts and the stopped washes after adding the text to these. A text that's refused
+// mustn't change them.
+fn sums_after_adding(text: Str, counts: [Int], stopped: Int) -> (List<Int>, Int) {
+  var sums = padded(counts), all_stopped = stopped
+  add(text, soap_and_rinse(), edit sums, edit all_stopped) catch e {
+    if sums != padded(counts) or all_stopped != stopped {
+      panic("a refused text changed something")
+    }
+
     fail e
   }
 
-  sums
+  (sums, all_stopped)
 }
+
+fn after_adding(text: Str, counts: [Int] = []) -> List<Int> { sums_after_adding(text, counts, 0).0 }
 
 test "a count can reach 10^18 and no further, and a refusal keeps even the counts that fit" {
   limit = 10.pow(18)
@@ -87,14 +95,28 @@ test "a count can reach 10^18 and no further, and a refusal keeps even the count
   expect after_adding(text_of([1]), [1, limit + 1]) == padded([2, limit + 1])
 }
 
+test "the stopped washes have the same limit, and a refusal for either keeps both" {
+  limit = 10.pow(18)
+  expect sums_after_adding(text_of([1], stopped: 1), [1], limit - 1) == (padded([2]), limit)
+  expect sums_after_adding(text_of([], stopped: limit), [], 0) == (padded([]), limit)
+  expect sums_after_adding(text_of([1], stopped: 2), [1], limit - 1) fails :too_many_stopped
+  expect sums_after_adding(text_of([1], stopped: limit + 1), [], 0) fails :too_many_stopped
+  expect sums_after_adding(text_of([], stopped: Int.max_value()), [], limit) fails :too_many_stopped
+  expect sums_after_adding(text_of([1], stopped: 1), [limit], 0) fails :count_too_large(0)
+
+  // Washes took the number past the limit, and the text leaves it alone.
+  expect sums_after_adding(text_of([1]), [], limit + 1) == (padded([1]), limit + 1)
+}
+
 test "a text can be printed, or kept on Windows" {
-  text = text_of([3, 0, 5])
+  stopped = each(0, 7)
+  text = text_of([3, 0, 5], stopped)
   kept = each("{text}\n", text.replace("\n", "\r\n"), "\u{feff}{text}")
-  expect after_adding(kept) == padded([3, 0, 5])
+  expect sums_after_adding(kept, [], 0) == (padded([3, 0, 5]), stopped)
 }
 
 test "a text is refused if any one character is changed or lost" {
-  text = text_of([3, 0, 15])
+  text = text_of([3, 0, 15], stopped: each(0, 12))
   for at in 0..text.size {
     for other in ["", "0", "7", "x", " ", "\n"] {
       changed = "{text[..at]}{other}{text[at + 1..]}"
@@ -104,8 +126,8 @@ test "a text is refused if any one character is changed or lost" {
 }
 
 test "a text is refused if a line is lost or repeated, or another text follows it" {
-  text = text_of([3, 0, 15])
-  line = "path 2, count 15: a path\n"
+  (stopped, line) = each((0, "path 2, count 15: a path\n"), (12, "stopped washes 12\n"))
+  text = text_of([3, 0, 15], stopped)
   changed = each(text.replace(line, ""), text.replace(line, line.repeat(2)), text.repeat(2))
   expect after_adding(changed) fails :damaged
 }
@@ -130,10 +152,20 @@ test "a line that no profiler would write is refused, even with the right checks
     "path 2, count -2: negative",
     "path 2, count 9223372036854775808: not an Int",
     "path 2",
+    "stopped washes 3",
     "",
   )
 
   expect after_adding(forged([saved_from, first, line])) fails :damaged
+}
+
+test "so is a line for stopped washes that no profiler would write" {
+  (saved_from, line) = (program_line(soap_and_rinse()), "stopped washes 3")
+  expect sums_after_adding(forged([saved_from, line]), [], 0) == (padded([]), 3)
+  expect after_adding(forged([saved_from, line, line])) fails :damaged
+
+  number = each("0", "-1", "", "many", "9223372036854775808")
+  expect after_adding(forged([saved_from, "stopped washes {number}"])) fails :damaged
 }
 
 // Each wash has a reading for the soap, the wax and the dryer, and skips one unless that's 0.
@@ -272,6 +304,7 @@ test "a report warns of each stopped wash once, however it was run or handed on"
       }
 
       expect warned_of(rigs[rig]) == stopped[rig]
+      expect rigs[rig].report(most_gaps: 0).stopped == stopped[rig]
     }
   }
 }

@@ -18,18 +18,24 @@ const smallest_part = 2 * batch_size
 const most_paths_for_each_wash = 16
 const most_paths_to_copy = 1 << 22
 
-// What a part cost, and the count of each path that it ran.
-data Part { cost: Cost?, counts: List<(u32, Int)> }
+// The cost of the washes that halted, and how many others ran out of steps.
+pub data Outcome { cost: Cost = Cost { steps: 0, probes: 0 }, stopped: Int = 0 }
 
-// Runs the washes of consecutive seeds, and counts their paths. Returns their total cost, or none
-// if any of them ran out of steps.
+fn Outcome.plus(self, other: Outcome) -> Outcome {
+  Outcome { cost: @cost.plus(other.cost), stopped: @stopped + other.stopped }
+}
+
+// How a part's washes went, and the count of each path that it ran.
+data Part { outcome: Outcome, counts: List<(u32, Int)> }
+
+// Runs the washes of consecutive seeds, and counts their paths.
 pub fn run(
   program: Instrumented,
   first_seed: Int,
   washes: Size,
   step_limit: Int,
   edit counts: List<Int>,
-) -> Cost? {
+) -> Outcome {
   part_count = min(washes / max(smallest_part, counts.size / most_paths_for_each_wash), most_parts)
   if part_count < 2 or counts.size > most_paths_to_copy {
     return on_one_core(program, first_seed, washes, step_limit, edit counts)
@@ -40,28 +46,26 @@ pub fn run(
     start = part_start(part, part_count, washes)
     size = part_start(part + 1, part_count, washes) - start
     var own_counts = List.filled(path_count, 0)
-    cost = on_one_core(program, first_seed + start, size, step_limit, edit own_counts)
-    Part { cost, counts: without_zeros(own_counts) }
+    outcome = on_one_core(program, first_seed + start, size, step_limit, edit own_counts)
+    Part { outcome, counts: without_zeros(own_counts) }
   })
 
   add_parts(parts, edit counts)
 }
 
-// Adds the parts' counts to those that are already there, and returns their total cost.
-fn add_parts(parts: [Part], edit counts: [Int]) -> Cost? {
-  claim (result is none) == parts.any(part => part.cost is none)
-  claim if result is some(total) {
-    total.steps == parts.sum(part => part.cost?.steps else 0)
-      and total.probes == parts.sum(part => part.cost?.probes else 0)
-  }
+// Adds the parts' counts to those that are already there, and returns the sum of their outcomes.
+fn add_parts(parts: [Part], edit counts: [Int]) -> Outcome {
+  claim result.stopped == parts.sum(part => part.outcome.stopped)
+  claim result.cost.steps == parts.sum(part => part.outcome.cost.steps)
+    and result.cost.probes == parts.sum(part => part.outcome.cost.probes)
 
   claim every number, count in old counts {
     counts[number] == count + parts.sum(part => count_in(part.counts, number))
   }
 
-  var total: Cost? = Cost { steps: 0, probes: 0 }
+  var total = Outcome {}
   for part in parts {
-    total = sum(total, part.cost)
+    total = total.plus(part.outcome)
     add_counts(part.counts, edit counts)
   }
 
@@ -108,13 +112,13 @@ fn on_one_core(
   washes: Size,
   step_limit: Int,
   edit counts: List<Int>,
-) -> Cost? {
+) -> Outcome {
   stages =
     program.stages else return one_by_one(program, first_seed, washes, step_limit, edit counts)
 
   // Each batch that gives up is wasted, so they're tried only while most of them finish.
   var batch = Batch.new(stages), finished_less_wasted = 0
-  var total: Cost? = Cost { steps: 0, probes: 0 }
+  var total = Outcome {}
   for done in 0..washes by batch_size {
     (seed, size) = (first_seed + done, min(washes - done, batch_size))
     var cost: Cost? = none
@@ -123,7 +127,14 @@ fn on_one_core(
       finished_less_wasted += if cost is none { -1 } else { 1 }
     }
 
-    total = sum(total, cost else one_by_one(program, seed, size, step_limit, edit counts))
+    // A batch gives up before any of its washes would be stopped.
+    total = total.plus(
+      if cost is some(finished) {
+        Outcome { cost: finished }
+      } else {
+        one_by_one(program, seed, size, step_limit, edit counts)
+      }
+    )
   }
 
   total
@@ -135,14 +146,17 @@ fn one_by_one(
   washes: Size,
   step_limit: Int,
   edit counts: List<Int>,
-) -> Cost? {
-  var total: Cost? = Cost { steps: 0, probes: 0 }
+) -> Outcome {
+  var total = Outcome {}
   for wash in 0..washes {
     var bay = SimulatedBay.new(first_seed + wash)
-    total = sum(total, some(program.run(edit bay, edit counts, step_limit)) catch _ { none })
+    cost = program.run(edit bay, edit counts, step_limit) catch _ {
+      total.stopped += 1
+      continue
+    }
+
+    total.cost = total.cost.plus(cost)
   }
 
   total
 }
-
-fn sum(a: Cost?, b: Cost?) -> Cost? { (try a).plus(try b) }

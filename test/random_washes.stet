@@ -18,6 +18,7 @@ const constants: List<Int> = [-32_768, -1, 0, 0, 1, 1, 2, 5, 17, 50, 90, 180, 32
 fn check(name: Str, program: Program, first_seed: Int, calls: [Size], step_limit: Int) {
   reference = Reference.of(program)
   var profiler = Profiler.new(program), traced = Map<Path, Int>(), seed = first_seed
+  var stopped = 0
   for washes in calls {
     var apart = copy profiler, total: Cost? = Cost { steps: 0, probes: 0 }
     for wash in seed..seed + washes {
@@ -25,11 +26,13 @@ fn check(name: Str, program: Program, first_seed: Int, calls: [Size], step_limit
       cost = some(apart.run(edit bay, step_limit)) catch _ { none }
       steps = reference.trace(edit traced_bay, edit traced, step_limit)
       if cost?.steps != steps { panic("{name}: wash {wash} took the wrong number of steps") }
+      if steps is none { stopped += 1 }
       total = if total is some(a) and cost is some(b) { a.plus(b) } else { none }
     }
 
     cost = some(profiler.simulate(seed, washes, step_limit)) catch _ { none }
     if cost != total { panic("{name}: the cost is wrong") }
+    if profiler.report(0).stopped != stopped { panic("{name}: the stopped washes are miscounted") }
     for number, count in profiler.counts {
       if count != (traced.get(profiler.path(number)) else 0) {
         panic("{name}: path {number} is miscounted")
