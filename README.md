@@ -69,7 +69,7 @@ There are 16 registers, `:r0` to `:r15`, of 64 bits. Each run is one wash, and s
 | Call | What it does |
 |-|-|
 | `Profiler.new(program, path_limit)` | Numbers the paths and rewrites the program. It fails with `TooManyPaths` above the limit, which is 2^20 by default and can be up to 2^30. |
-| `run(edit bay, step_limit)` | Runs one wash and counts its paths. It returns how many `steps` the program took, and how many `probes` profiling added. `a.plus(b)` adds two such costs. |
+| `run(edit bay, step_limit)` | Runs one wash and counts its paths. It returns how many `steps` the program took, and how many `probes` profiling added. `a.plus(b)` adds two such costs. A wash that runs out of steps is *stopped*: the call fails with `OutOfSteps`, and reports warn of it. |
 | `simulate(first_seed, washes, step_limit)` | Does what `run` would on `SimulatedBay.new(seed)` for each of that many seeds, but side by side, and on all the cores if there are enough washes. It returns the total cost. If any wash runs out of steps, the rest still run, and then it fails with `OutOfSteps`. |
 | `path_count()`, `counts[number]` | Says how many paths there are, and how often one has run. |
 | `unexercised()` | Lists the numbers of the paths that never ran. |
@@ -77,7 +77,7 @@ There are 16 registers, `:r0` to `:r15`, of 64 bits. Each run is one wash, and s
 | `describe(number)` | Writes a path with the program's labels. `tick+2` is the block that starts two instructions after `tick`. Labels are used as they are, so an odd one, such as `2`, `tick+2` or one that contains ` > `, can make two paths read alike. Their numbers and `path` still differ. |
 | `waive(reason, marks)` | Strikes off the paths that have all of the marks, as long as none of them has run. It fails with a `WaiverError`, and changes nothing, if there are no marks, a name fits several blocks or none, or no path has them all. |
 | `report(most_gaps)` | Returns a `Report`, with at most 20 gaps by default. `"{report}"` is its text. |
-| `save_counts()`, `add_counts(text)` | Gives the counts as text, or adds those of such a text to its own. Adding can fail with a `SavedCountsError`, and then changes nothing. |
+| `save_counts()`, `add_counts(text)` | Gives the counts and the number of stopped washes as text, or adds those of such a text to its own. Adding can fail with a `SavedCountsError`, and then changes nothing. |
 | `tune()` | Moves the additions to the edges that the washes so far used least. Until then, it guesses from the program's shape. |
 | `listing()` | Shows the rewritten program. |
 
@@ -104,9 +104,15 @@ A *gap* is one mark, or two, that cover some open path and no path that ran. Eac
 | A report's field | What it has |
 |-|-|
 | `ran`, `waived`, `open` | How many paths are of each kind. |
+| `stopped` | How many washes ran out of steps, in this profiler's own runs and in each text that it has added. |
 | `waivers` | Each one's `reason`, `marks` and `verdict`, in the order given. That's `:holds(count)` with how many paths it covers, or `:disproved(path)` with the lowest-numbered of them that ran. |
 | `gaps` | Each one's `marks` in path order, the `path_count` that it accounts for, and the lowest-numbered of those as its `example`. |
 | `remaining` | The numbers of the open paths that no listed gap accounts for, in order. The text only says how many. |
+
+The path that a stopped wash was on isn't counted, so it closes no gap and disproves no waiver. If any were stopped, the line after the totals says so:
+
+    Paths: 1 ran, 0 waived, 2 open
+    !!! 505 WASHES STOPPED !!! They ran out of steps, and their last paths aren't counted, so they may have gone through a waiver or a gap.
 
 A path in a report has its `number` and its `description`. The code is in features.stet (which paths have a mark), marks.stet (names), gaps.stet and report.stet.
 
@@ -126,6 +132,8 @@ That file has a line for each path that ran, in order of number:
     path 1, count 505: start > check > soap > rinse > halt
     path 2, count 495: start > check > rinse > halt
     end, checksum 3445b24bba26820f
+
+If any washes were stopped, a line such as `stopped washes 505` follows the `program` line. A text without one adds none.
 
 The second day goes on from there, and reports on all 2,000 washes. Waivers aren't saved, so it gives its own.
 
@@ -150,6 +158,7 @@ The `program` line is a hash of the program's instructions, and the checksum is 
 | `:damaged` | A line has been changed, dropped or added. |
 | `:other_program` | It's from a program whose instructions differ, even by a constant. Labels, the path limit and tuning can differ. |
 | `:count_too_large(number)` | It would take that path's count above 10^18. |
+| `:too_many_stopped` | It would take the number of stopped washes above 10^18. |
 
 The demo's counts make 213 KB of text, and saving and adding them takes about 2 ms. The time grows with the text, and saving needs about twice its size in memory. If all 2^20 paths of 20 choices have run, that's 356 MB of text, in 1.8 s to save and 1 s to add.
 

@@ -1,4 +1,5 @@
 import ./helpers { ScriptedBay }
+import ./simulation { SimulatedBay }
 
 fn readme_program() -> Program {
   var code = Builder.new()
@@ -104,6 +105,97 @@ test "a count can be doubled 59 times, and the 60th would take it above 10^18" {
 
   expect washes.add_counts(washes.save_counts()) fails :count_too_large(2)
   expect washes.counts == [0, 0, 576_460_752_303_423_488]
+}
+
+// A limit of 3 steps stops each wash that soaps.
+fn stopped_at_the_soap(first_seed: Int, count: Size) -> Profiler {
+  var washes = Profiler.new(readme_program())
+  expect washes.simulate(first_seed, count, step_limit: 3) fails OutOfSteps { step_limit: 3 }
+  washes
+}
+
+test "stopped washes are counted alike singly and together, tuned or not, and close no gap" {
+  (count, rinsed, stopped) = each((1000, 495, 505), (100_000, 49_662, 50_338))
+  var together = stopped_at_the_soap(0, count), singly = Profiler.new(readme_program())
+  report = together.report()
+  expect together.counts == [0, 0, rinsed] and report.stopped == stopped
+  expect report.gaps.map(gap => (gap.marks, gap.path_count)) == [([Mark.of(:block("soap"))], 2)]
+  expect "{report}".lines()[1]
+    == "!!! {stopped.with_commas()} WASHES STOPPED !!! They ran out of steps, and their last paths "
+      + "aren't counted, so they may have gone through a waiver or a gap."
+
+  for seed in 0..count {
+    if seed == count / 2 { singly.tune() }
+    var bay = SimulatedBay.new(seed)
+    _ = singly.run(edit bay, step_limit: 3) catch _ {}
+  }
+
+  together.tune()
+  expect singly.report() == report and together.report() == report
+  expect singly.save_counts() == together.save_counts()
+}
+
+test "with a step more, no wash is stopped, and no text mentions any" {
+  var washes = Profiler.new(readme_program())
+  _ = washes.simulate(first_seed: 0, washes: 1000, step_limit: 4)
+  expect washes.report().stopped == 0
+  expect "{washes.report(most_gaps: 0)}" == "Paths: 2 ran, 0 waived, 1 open\n\n1 open path remains."
+  expect washes.save_counts() == readme_counts
+}
+
+// Testers keep texts like this one too.
+const counts_with_stopped = """
+  carwash saved counts, version 1
+  program 659d845ca2f2404b
+  stopped washes 505
+  path 2, count 495: start > check > rinse > halt
+  end, checksum b787597f78c90b4d
+
+  """
+
+test "stopped washes are saved, and count each time that their text is added" {
+  expect stopped_at_the_soap(0, 1000).save_counts() == counts_with_stopped
+
+  var washes = Profiler.new(readme_program())
+  washes.add_counts(counts_with_stopped)
+  expect washes.report().stopped == 505 and washes.save_counts() == counts_with_stopped
+
+  washes.add_counts(counts_with_stopped)
+  expect washes.report().stopped == 1010
+
+  expect washes.add_counts(counts_with_stopped.replace("505", "504")) fails :damaged
+  expect washes.report().stopped == 1010 and washes.counts == [0, 0, 990]
+}
+
+test "a campaign with stopped washes ends the same in two parts as in one" {
+  var parts = stopped_at_the_soap(1000, 99_000)
+  parts.add_counts(counts_with_stopped)
+  whole = stopped_at_the_soap(0, 100_000)
+  expect parts.report() == whole.report() and parts.save_counts() == whole.save_counts()
+}
+
+test "a text from before stopped washes were saved is accepted, and adds none" {
+  var washes = Profiler.new(readme_program())
+  washes.add_counts("""
+    carwash saved counts, version 1
+    program 659d845ca2f2404b
+    path 2, count 495: start > check > rinse > halt
+    end, checksum 45e40d0d8febc5ed
+
+    """)
+  expect washes.counts == [0, 0, 495] and washes.report().stopped == 0
+}
+
+test "a stopped wash can be doubled 59 times too" {
+  var washes = Profiler.new(readme_program()), bay = ScriptedBay {}
+  expect washes.run(edit bay, step_limit: 1) fails OutOfSteps { step_limit: 1 }
+  expect washes.counts == [0, 0, 0] and washes.report().stopped == 1
+
+  for _ in 0..59 { washes.add_counts(washes.save_counts()) }
+  expect washes.report().stopped == 576_460_752_303_423_488
+
+  expect washes.add_counts(washes.save_counts()) fails :too_many_stopped
+  expect washes.report().stopped == 576_460_752_303_423_488
 }
 
 test "the listing shows the rewritten program" {
