@@ -153,7 +153,7 @@ test "a report agrees with the plain version, however tangled the program" (seed
 // Some read like other parts, and some sort differently once " and " follows them.
 const odd_labels: List<Text> = [
   "", "a", "a a", "a and", "a and b", "a b", "a\tb", "a!", "a > b", "b", "B", "é", "start", "again",
-  "halt", "back to a",
+  "halt", "back to a", "a and a", "a and a and a", "a and c",
 ]
 
 // Each block has a label. Some blocks only lead to the next, so that they're on the same paths.

@@ -263,6 +263,36 @@ test "a tie goes by a gap's whole text, and not by its first mark's" {
   expect profiler.report().gap_counts() == [("a a and b", 1)]
 }
 
+test "pairs that tie and read alike are listed in the order of their blocks" {
+  // Four choices in a row. The blocks that they may skip are named "2", "2", "b+2" and "b+2".
+  var code = Builder.new()
+  for (name, next) in [("", "a"), ("2", "b"), ("", "c"), ("b+2", "done")] {
+    choose(edit code, next)
+    if name != "" { code.label(name) }
+    code.wait(1)
+    code.label(next)
+  }
+
+  code.halt()
+  var profiler = Profiler.new(code.build())
+  for readings in [
+    [0, 0, 1, 1],
+    [1, 1, 0, 0],
+    [0, 1, 1, 1],
+    [1, 0, 1, 1],
+    [1, 1, 0, 1],
+    [1, 1, 1, 0],
+  ] {
+    wash(edit profiler, copy readings[..])
+  }
+
+  // The first with the third, the second with the fourth, and then the other two pairs.
+  report = profiler.report()
+  expect report.gap_counts()
+    == [("2 and b+2", 4), ("2 and b+2", 3), ("2 and b+2", 1), ("2 and b+2", 1)]
+  expect report.gaps.map(gap => gap.example.number) == [0, 2, 6, 9]
+}
+
 test "twenty gaps are listed unless the caller asks for another number" {
   var code = Builder.new()
   for exit in 0..30 {
