@@ -1,0 +1,84 @@
+// Checks the gaps of large controllers, and that their reports stay fast.
+
+import carwash { Builder, Comparison, Gap, Profiler, Program, Report }
+
+// Each may skip a wait, and doubles the paths.
+fn add_choices(edit code: Builder, prefix: Str, count: Size) {
+  for choice in 0..count {
+    code.sense(:r1, :brush_load)
+    code.jump_if(:r1, :below, 17, "{prefix}{choice}")
+    code.wait(1)
+    code.label("{prefix}{choice}")
+  }
+}
+
+// Some choices, and then a chain of blocks with each list's labels. A wash takes just one chain.
+fn soap_or_wax(choices: Size, soap: [Text], wax: [Text]) -> Program {
+  var code = Builder.new()
+  add_choices(edit code, "after", choices)
+  code.sense(:r0, :dirt)
+  add_chain(edit code, soap, :below, "past_soap")
+  add_chain(edit code, wax, :at_least, "past_wax")
+  code.halt()
+  code.build()
+}
+
+fn add_chain(edit code: Builder, labels: [Text], skip_if: Comparison, end: Str) {
+  code.jump_if(:r0, skip_if, 50, end)
+  code.label(labels[0])
+  for label in labels[1..] {
+    code.jump(label)
+    code.label(label)
+    code.wait(1)
+  }
+
+  code.label(end)
+}
+
+// The name, and then the name with each step's number.
+fn numbered(name: Str, joint: Str, steps: Size) -> List<Text> {
+  List.filled_by(steps + 1, step => if step == 0 { "{name}" } else { "{name}{joint}{step}" })
+}
+
+fn timed_report(name: Str, program: Program, washes: Size, time_limit: Duration) -> Report {
+  var profiler = Profiler.new(program)
+  _ = profiler.simulate(0, washes)
+  start = Clock.monotonic()
+  report = profiler.report()
+  time = Clock.monotonic() - start
+  if time > time_limit { panic("{name}: the report took {time}") }
+  Console.print("{name}: a report in {time}")
+  report
+}
+
+fn marks_of(gap: Gap) -> Text { gap.marks.map(mark => "{mark}").join(" and ") }
+
+fn check_gap(gap: Gap, marks: Str, path_count: Int, example: Int) {
+  if marks_of(gap) != marks or gap.path_count != path_count or gap.example.number != example {
+    panic("{marks} is wrong: {marks_of(gap)}, {gap.path_count}, path {gap.example.number}")
+  }
+}
+
+fn check_totals(report: Report, ran: Int, open: Int, gaps: Size, remaining: Size) {
+  found = (report.ran, report.waived, report.open, report.gaps.size, report.remaining.size)
+  if found != (ran, 0, open, gaps, remaining) { panic("the totals are wrong: {found}") }
+}
+
+fn check_numbered_chains(joint: Str, first_gap: Str) {
+  alone = soap_or_wax(0, numbered("soap", joint, 3000), numbered("wax", joint, 3000))
+  small = timed_report("two chains, as in soap{joint}1", alone, 100_000, 1s)
+  check_totals(small, ran: 2, open: 2, gaps: 2, remaining: 0)
+  check_gap(small.gaps[0], first_gap, 1, example: 0)
+  check_gap(small.gaps[1], "0 > past_soap and past_soap > past_wax", 1, example: 3)
+
+  after_choices = soap_or_wax(18, numbered("soap", joint, 1500), numbered("wax", joint, 1500))
+  large = timed_report("18 choices before them", after_choices, 100_000, 2s)
+  check_totals(large, ran: 91_067, open: 957_509, gaps: 2, remaining: 433_221)
+  check_gap(large.gaps[0], first_gap, 262_144, example: 0)
+  check_gap(large.gaps[1], "after17 > past_soap and past_soap > past_wax", 262_144, example: 3)
+}
+
+fn main() {
+  check_numbered_chains("_", "soap and wax")
+  check_numbered_chains(" ", "soap 1 and wax")
+}
