@@ -1,5 +1,7 @@
 // Checks the gaps of large controllers, and that their reports stay fast.
 
+import random
+
 import carwash { Builder, Comparison, Gap, Profiler, Program, Report }
 
 // Each may skip a wait, and doubles the paths.
@@ -78,7 +80,37 @@ fn check_numbered_chains(joint: Str, first_gap: Str) {
   check_gap(large.gaps[1], "after17 > past_soap and past_soap > past_wax", 262_144, example: 3)
 }
 
+// What can follow a name in a report's text, and the bytes that sort on either side of those.
+const joints: List<Text> = [" ", " and ", " > ", "\t", "\n", "!", "+", "_", "a", "1", "é"]
+
+// Each label goes on from an earlier one, usually with this joint, so that many begin alike.
+fn drawn_labels(edit rng: random.Rng, name: Str, joint: Str) -> List<Text> {
+  stems = 1 + rng.below(4).pow(5)
+  var labels: List<Text> = [name]
+  for step in 1..3000 {
+    stem = labels[rng.below(min(step, stems))]
+    other = joints[rng.below(joints.size)]
+    labels.push(if rng.below(4) == 0 { "{stem}{other}{step}" } else { "{stem}{joint}{step}" })
+  }
+
+  rng.shuffle(edit labels)
+  labels
+}
+
+// A chain counts as one block whatever its labels are, and the tie goes to the first text.
+fn check_drawn_labels(seed: Int) {
+  var rng = random.new(seed)
+  joint = joints[seed % joints.size]
+  (soap, wax) = (drawn_labels(edit rng, "soap", joint), drawn_labels(edit rng, "wax", joint))
+  report = timed_report("labels {seed}", soap_or_wax(10, soap, wax), 10_000, 1s)
+
+  first_wax = wax.min() else panic("a chain has blocks")
+  first_text = soap.map(label => "{label} and {first_wax}").min() else panic("a chain has blocks")
+  check_gap(report.gaps[0], first_text, 1024, example: 0)
+}
+
 fn main() {
   check_numbered_chains("_", "soap and wax")
   check_numbered_chains(" ", "soap 1 and wax")
+  for seed in 0..4 * joints.size { check_drawn_labels(seed) }
 }
