@@ -21,32 +21,50 @@ pub fn choose(
 
   // A feature that never ran is a gap by itself, and leaves nothing for a pair with it to account
   // for. One that's on every path that ran has been tried with all the rest.
-  var singles = List<Candidate>(), halves = List<Feature>()
-  for feature in index.stretches().flat_map(stretch => contenders(names, stretch)) {
-    covered = index.paths_with(feature)
+  stretches = index.stretches().map(features => Stretch.of(names, features))
+  var singles = List<Candidate>(), halves = List<Size>()
+  for at, stretch in stretches {
+    covered = index.paths_with(stretch.best.feature)
     count = covered.count_shared(search.left)
     if count == 0 { continue }
     if not covered.has_any(ran) {
-      singles.push(Candidate.of(names, [feature], count, order: singles.size))
+      singles.push(Candidate.of([stretch.best.feature], stretch.best.text, count, order: at))
     } else if not covered.has_all(ran) {
-      halves.push(feature)
+      halves.push(at)
     }
   }
 
-  search.take_from(singles, features => index.paths_with(features[0]))
-  if not search.is_over() { search.take_pairs(names, halves) }
+  search.take_from(singles, single => index.paths_with(single.features[0]))
+  if not search.is_over() { search.take_pairs(stretches, halves) }
   take search.gaps
 }
 
-// A stretch's features always tie, so only a part whose text is first can be listed. Or one whose
-// text goes on from that with a space or a lower byte can, as "a a and b" is before "a and b".
-fn contenders(names: Names, stretch: [Feature]) -> List<Feature> {
-  if stretch.size == 1 { return copy stretch }
-  parts =
-    stretch.filter(feature => feature is :part(_)).map(part => (part, "{names.mark_of(part)}"))
-  first = parts.map(((_, text)) => text).min() else panic("two turns are never together")
-  bound = "{first}!"
-  parts.filter(((_, text)) => text < bound).map(((part, _)) => part)
+data Named { feature: Feature, text: Text }
+
+// A stretch's features are on the same paths, so it's searched as one, and only the rule for ties
+// tells them apart. `contenders` are those with fewest turns, and `best` is the one of them whose
+// text is first, which is listed alone or as the second of a pair.
+data Stretch { contenders: List<Named>, best: Named }
+
+fn Stretch.of(names: Names, features: [Feature]) -> Stretch {
+  contenders = features
+    .filter(feature => features.size == 1 or feature is :part(_))
+    .map(feature => Named { feature, text: "{names.mark_of(feature)}" })
+  best = contenders.min_by(named => named.text[..]) else panic("two turns are never together")
+  Stretch { best: copy best, contenders }
+}
+
+// The contenders that could be the first of a pair, each with the pair's text as far as the second.
+// That needn't be the best, as "a a and b" is before "a and b". The second only has a say between
+// two where one's text begins the other's, so there are very few.
+fn Stretch.openings(self) -> List<Named> {
+  var sorted = @contenders.map(named => Named { ..named, text: "{named.text}{marks.joint}" })
+  sorted.sort_by(named => named.text[..])
+
+  var kept = 1
+  while kept < sorted.size and sorted[kept].text.starts_with(sorted[kept - 1].text) { kept += 1 }
+  sorted.truncate(kept)
+  sorted
 }
 
 // `left` has the open paths that no gap so far accounts for.
@@ -61,34 +79,26 @@ type Search {
 
 fn Search.is_over(self) -> Bool { @gaps.size >= @most or @left.is_empty() }
 
-fn Search.take_pairs(edit self, names: Names, halves: [Feature]) {
+fn Search.take_pairs(edit self, stretches: [Stretch], halves: [Size]) {
   // Each set is used once for every other, so they're kept.
-  var sets = Map<Feature, BitSet>()
-  for feature in halves {
-    invariant every key, set in sets {
-      every number: Int { set.has(number) == @index.lists(key, number) }
-    }
+  sets = halves.map(half => @index.paths_with(stretches[half].best.feature))
+  var pairs = List<Candidate>(), sets_of = List<(Size, Size)>()
+  for first, set in sets {
+    (first_ran, first_left) = (both(set, @ran), both(set, @left))
+    if first_left.is_empty() { continue }
 
-    covered = @index.paths_with(feature)
-    if covered.has_any(@left) { sets[feature] = covered }
-  }
-
-  features = sets.keys()
-  var pairs = List<Candidate>()
-  for at, first in features {
-    (first_ran, first_left) = (both(sets[first], @ran), both(sets[first], @left))
-    for second in features[at + 1..] {
-      invariant every pair in pairs { never_ran(@index, @ran, pair.features) }
-
+    openings = stretches[halves[first]].openings()
+    for second in first + 1..sets.size {
       if sets[second].has_any(first_ran) { continue }
       count = sets[second].count_shared(first_left)
       if count > 0 {
-        pairs.push(Candidate.of(names, [first, second], count, order: pairs.size))
+        pairs.push(Candidate.pair(openings, stretches[halves[second]].best, count, pairs.size))
+        sets_of.push((first, second))
       }
     }
   }
 
-  @take_from(pairs, pair => both(sets[pair[0]], sets[pair[1]]))
+  @take_from(pairs, pair => both(sets[sets_of[pair.order].0], sets[sets_of[pair.order].1]))
 }
 
 // A candidate's count only falls as gaps are taken. So if the best one's is still right, no other
@@ -96,7 +106,7 @@ fn Search.take_pairs(edit self, names: Names, halves: [Feature]) {
 fn Search.take_from(
   edit self,
   take candidates: List<Candidate>,
-  covered_by: pure fn([Feature]) -> BitSet,
+  covered_by: pure fn(Candidate) -> BitSet,
 ) {
   proved require every candidate in candidates { never_ran(@index, @ran, candidate.features) }
 
@@ -104,7 +114,7 @@ fn Search.take_from(
   while not @is_over() and waiting.pop(goes_before) is some(best) {
     invariant every candidate in waiting.items() { never_ran(@index, @ran, candidate.features) }
 
-    covered = covered_by(best.features)
+    covered = covered_by(best)
     count = covered.count_shared(@left)
     if count == best.count {
       @left.remove_all(covered)
@@ -119,12 +129,16 @@ fn Search.take_from(
 // between two that read alike.
 data Candidate { features: List<Feature>, count: Int, turns: Int, text: Text, order: Size }
 
-fn Candidate.of(names: Names, take features: List<Feature>, count: Int, order: Size) -> Candidate {
+fn Candidate.of(take features: List<Feature>, text: Str, count: Int, order: Size) -> Candidate {
   claim result.features == old features
 
   turns = features.count(feature => feature is :turn(_, _))
-  text = marks.joined(features.map(feature => names.mark_of(feature)))
   Candidate { features, count, turns, text, order }
+}
+
+fn Candidate.pair(openings: [Named], second: Named, count: Int, order: Size) -> Candidate {
+  first = openings.min_by(opening => opening.text + second.text) else panic("there's an opening")
+  Candidate.of([first.feature, second.feature], first.text + second.text, count, order)
 }
 
 fn goes_before(a: Candidate, b: Candidate) -> Bool {

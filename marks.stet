@@ -41,7 +41,10 @@ pub Mark is Shown {
   }
 }
 
-pub fn joined(marks: [Mark]) -> Text { marks.map(mark => "{mark}").join(" and ") }
+// What's written between the marks of a gap or a waiver.
+pub const joint = " and "
+
+pub fn joined(marks: [Mark]) -> Text { marks.map(mark => "{mark}").join(joint) }
 
 // Why a waiver was refused.
 pub type WaiverError = no_marks | unknown_block(Text) | ambiguous_block(Text) | covers_no_path

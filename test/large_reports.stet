@@ -81,7 +81,7 @@ fn check_numbered_chains(joint: Str, first_gap: Str) {
 }
 
 // What can follow a name in a report's text, and the bytes that sort on either side of those.
-const joints: List<Text> = [" ", " and ", " > ", "\t", "\n", "!", "+", "_", "a", "1", "é"]
+const joints: List<Text> = [" ", " and ", " > ", "\t", "\n", "!", "+", "_", "a", "1a", "é"]
 
 // Each label goes on from an earlier one, usually with this joint, so that many begin alike.
 fn drawn_labels(edit rng: random.Rng, name: Str, joint: Str) -> List<Text> {
