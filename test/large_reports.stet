@@ -14,6 +14,41 @@ fn add_choices(edit code: Builder, prefix: Str, count: Size) {
   }
 }
 
+fn add_polling_loop(edit code: Builder, label: Str) {
+  code.label(label)
+  code.wait(1)
+  code.sense(:r1, :water_pressure)
+  code.jump_if(:r1, :below, 90, label)
+}
+
+// Runs only while r0 has its number, and then goes back to an earlier label for the next state.
+fn add_state(edit code: Builder, label: Str, number: Int, choices: Size, back_to: Str) {
+  code.label(label)
+  code.jump_if(:r0, :differs_from, number, "past_{label}")
+  add_choices(edit code, "{label}_", choices)
+  code.add(:r0, 1)
+  code.jump(back_to)
+  code.label("past_{label}")
+}
+
+fn polling_loops(count: Size) -> Program {
+  var code = Builder.new()
+  for at in 0..count { add_polling_loop(edit code, "poll{at}") }
+  code.label("done")
+  code.halt()
+  code.build()
+}
+
+fn state_machine(states: Size) -> Program {
+  var code = Builder.new()
+  for state in 0..states {
+    add_state(edit code, "state{state}", state, 2, back_to: "state0")
+  }
+
+  code.halt()
+  code.build()
+}
+
 // Some choices, and then a chain of blocks with each list's labels. A wash takes just one chain.
 fn soap_or_wax(choices: Size, soap: [Text], wax: [Text]) -> Program {
   var code = Builder.new()
@@ -66,6 +101,26 @@ fn check_totals(report: Report, ran: Int, open: Int, gaps: Size, remaining: Size
   if found != (ran, 0, open, gaps, remaining) { panic("the totals are wrong: {found}") }
 }
 
+fn check_state_machine() {
+  report = timed_report("1,000 states", state_machine(1000), 100, 3s)
+  check_totals(report, ran: 4001, open: 4001, gaps: 2, remaining: 0)
+  check_gap(report.gaps[0], "start and state1", 3997, example: 4)
+  check_gap(report.gaps[1], "again and state0+1", 4, example: 4001)
+}
+
+fn check_polling_loops() {
+  small = timed_report("400 polling loops", polling_loops(400), 10_000, 5s)
+  check_totals(small, ran: 6015, open: 74_986, gaps: 20, remaining: 3714)
+  check_gap(small.gaps[0], "poll191 and poll207", 37_442, example: 0)
+  check_gap(small.gaps[19], "poll180 and poll197", 170, example: 52_993)
+
+  large = timed_report("1,400 polling loops", polling_loops(1400), 10_000, 60s)
+  check_totals(large, ran: 21_253, open: 962_248, gaps: 20, remaining: 48_081)
+  check_gap(large.gaps[0], "poll711 and poll725", 481_988, example: 0)
+  check_gap(large.gaps[1], "poll353 and poll367", 127_090, example: 676)
+  check_gap(large.gaps[19], "poll1161 and poll1178", 2115, example: 943_208)
+}
+
 fn check_numbered_chains(joint: Str, first_gap: Str) {
   alone = soap_or_wax(0, numbered("soap", joint, 3000), numbered("wax", joint, 3000))
   small = timed_report("two chains, as in soap{joint}1", alone, 100_000, 1s)
@@ -110,6 +165,8 @@ fn check_drawn_labels(seed: Int) {
 }
 
 fn main() {
+  check_state_machine()
+  check_polling_loops()
   check_numbered_chains("_", "soap and wax")
   check_numbered_chains(" ", "soap 1 and wax")
   for seed in 0..4 * joints.size { check_drawn_labels(seed) }
