@@ -121,6 +121,32 @@ fn check_polling_loops() {
   check_gap(large.gaps[19], "poll1161 and poll1178", 2115, example: 943_208)
 }
 
+// Polling loops and states in any mix. A state goes back to the one before it, or far back, so the
+// loops follow, nest in and cross one another. Washes take each branch both ways.
+fn drawn_controller(edit rng: random.Rng, size: Size) -> Program {
+  (polls_in_four, reach) = (rng.below(4), 1 + rng.below(10).pow(3))
+  var code = Builder.new(), states = 0
+  for at in 0..size {
+    if rng.below(4) < polls_in_four {
+      add_polling_loop(edit code, "at{at}")
+    } else {
+      back_to = "at{max(at - rng.below(reach), 0)}"
+      add_state(edit code, "at{at}", states, choices: rng.below(2), back_to)
+      states += 1
+    }
+  }
+
+  code.halt()
+  code.build()
+}
+
+// No shape of controller makes a report slow, though it has to search all the pairs of its marks.
+fn check_drawn_controller(seed: Int) {
+  var rng = random.new(seed)
+  report = timed_report("controller {seed}", drawn_controller(edit rng, 1000), 100, 10s)
+  if not report.gaps.any(gap => gap.marks.size == 2) { panic("controller {seed} has no pairs") }
+}
+
 fn check_numbered_chains(joint: Str, first_gap: Str) {
   alone = soap_or_wax(0, numbered("soap", joint, 3000), numbered("wax", joint, 3000))
   small = timed_report("two chains, as in soap{joint}1", alone, 100_000, 1s)
@@ -167,6 +193,8 @@ fn check_drawn_labels(seed: Int) {
 fn main() {
   check_state_machine()
   check_polling_loops()
+  for seed in 0..8 { check_drawn_controller(seed) }
+
   check_numbered_chains("_", "soap and wax")
   check_numbered_chains(" ", "soap 1 and wax")
   for seed in 0..4 * joints.size { check_drawn_labels(seed) }
