@@ -114,7 +114,7 @@ The path that a stopped wash was on isn't counted, so it closes no gap and dispr
     Paths: 1 ran, 0 waived, 2 open
     !!! 505 WASHES STOPPED !!! They ran out of steps, and their last paths aren't counted, so they may have gone through a waiver or a gap.
 
-A path in a report has its `number` and its `description`. The code is in features.stet (which paths have a mark), marks.stet (names), gaps.stet and report.stet.
+A path in a report has its `number` and its `description`. The code is in features.stet (which paths have a mark), marks.stet (names), diagram.stet (which have two), gaps.stet and report.stet.
 
 ## Carrying counts over
 A campaign can last for days and use several rigs. Each part saves its counts, and the texts can be added up in any order. With `import io`, and the `code` from the example at the top, the first day is:
@@ -215,7 +215,7 @@ Both are proved for the plain interpreter, an instruction at a time. A profiler'
 These take the counts as they are: a path "ran" if its count isn't 0. A wash that runs out of steps doesn't count the path that it was on, so that path closes no gap and disproves no waiver.
 - `unexercised` lists exactly the paths that never ran, in order.
 - A report counts every path exactly once, as ran, waived or open.
-- A listed gap covers no path that ran. Its count and its example are those of the open paths that it covers and no earlier gap does, and the other open paths are in `remaining`, in order. That any gaps are found, and that the best come first, is only tested.
+- A listed gap covers no path that ran, though for a gap of two marks that's because it's checked on every call (see below). Its count and its example are those of the open paths that it covers and no earlier gap does, and the other open paths are in `remaining`, in order. That any gaps are found, and that the best come first, is only tested.
 - A waiver is shown as holding exactly when no path that it covers ran, and otherwise with the lowest-numbered that did. How many paths it's said to cover is only tested.
 - `waive` succeeds exactly when it has marks, each name fits one block (or is from a gap), and some path has all the marks. It changes only the list of waivers, and nothing if it fails. Which reason it gives for a refusal is only tested, and so is that washes ignore waivers.
 - `tune` changes no count, number or report.
@@ -238,6 +238,8 @@ What's proved of a report is its fields. Its text is only tested.
 
 ### Checked on every call
 `Profiler.new` checks the blocks that it finds against the code, and would panic if they were wrong (flow_check.stet). Each block has to run straight, overlap no other, be reachable, and have an exit for each place that its last instruction can go. Forward edges can't form a cycle. The check is proved to imply all that the proofs above assume of the blocks. That it passes for every program is only tested.
+
+`report` checks each gap of two marks against the paths that ran before it lists it, and would panic if the gap covered one (gaps.stet). That its search never proposes such a gap is only tested.
 
 ### Only tested
 reference.stet is a slow version that shares no logic with the profiler. The random programs have nested, tangled and endless loops, every instruction and register, and constants at the ends of a word's range.

@@ -69,6 +69,31 @@ fn Index.count_with(self, feature: Feature) -> Int {
   @edges_with[feature].sum(edge => @starts[edge.node].value.size * (edge.end - edge.first))
 }
 
+// Some paths that have the same feature next. They're those from `first` up to `end`, in order of
+// number, of all that go on from one place.
+pub data Share { next: Feature, first: Int, end: Int }
+
+// How all the paths divide among the beginnings.
+pub fn Index.beginnings(self) -> List<Share> {
+  Beginning.all.filter_map(beginning => {
+    next = Feature.part(:beginning(beginning))
+    edges = try @edges_with.get(next)
+    Share { next, first: edges[0].first, end: edges[edges.size - 1].end }
+  })
+}
+
+// How the paths that go on from a feature divide among the features that can be next.
+pub fn Index.shares_after(self, feature: Feature) -> List<Share> {
+  if feature is :part(:ending(_)) { return [] }
+
+  edges = @edges_with[feature]
+  edges.map(edge => Share {
+    next: if feature is :part(_) { :turn(edge.from, edge.to) } else { :part(edge.to) },
+    first: edge.first - edges[0].first,
+    end: edge.end - edges[0].first,
+  })
+}
+
 // The numbers of the paths that have all of these features.
 pub fn Index.covered_by(self, features: [Feature]) -> BitSet {
   claim every number: Int { result.has(number) == @covers(features, number) }

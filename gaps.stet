@@ -3,6 +3,7 @@
 
 import bitset { BitSet }
 
+import ./diagram { Diagram, Outline }
 import ./features { Feature, Index }
 import ./marks { Names }
 
@@ -21,7 +22,8 @@ pub fn choose(
 
   // A feature that never ran is a gap by itself, and leaves nothing for a pair with it to account
   // for. One that's on every path that ran has been tried with all the rest.
-  stretches = index.stretches().map(features => Stretch.of(names, features))
+  features = index.stretches()
+  stretches = features.map(stretch => Stretch.of(names, stretch))
   var singles = List<Candidate>(), halves = List<Size>()
   for at, stretch in stretches {
     covered = index.paths_with(stretch.best.feature)
@@ -34,8 +36,11 @@ pub fn choose(
     }
   }
 
-  search.take_from(singles, single => index.paths_with(single.features[0]))
-  if not search.is_over() { search.take_pairs(stretches, halves) }
+  search.take_singles(singles)
+  if not search.is_over() {
+    search.take_pairs(Outline.of(index, features), stretches, halves)
+  }
+
   take search.gaps
 }
 
@@ -79,42 +84,16 @@ type Search {
 
 fn Search.is_over(self) -> Bool { @gaps.size >= @most or @left.is_empty() }
 
-fn Search.take_pairs(edit self, stretches: [Stretch], halves: [Size]) {
-  // Each set is used once for every other, so they're kept.
-  sets = halves.map(half => @index.paths_with(stretches[half].best.feature))
-  var pairs = List<Candidate>(), sets_of = List<(Size, Size)>()
-  for first, set in sets {
-    (first_ran, first_left) = (both(set, @ran), both(set, @left))
-    if first_left.is_empty() { continue }
-
-    openings = stretches[halves[first]].openings()
-    for second in first + 1..sets.size {
-      if sets[second].has_any(first_ran) { continue }
-      count = sets[second].count_shared(first_left)
-      if count > 0 {
-        pairs.push(Candidate.pair(openings, stretches[halves[second]].best, count, pairs.size))
-        sets_of.push((first, second))
-      }
-    }
-  }
-
-  @take_from(pairs, pair => both(sets[sets_of[pair.order].0], sets[sets_of[pair.order].1]))
-}
-
 // A candidate's count only falls as gaps are taken. So if the best one's is still right, no other
 // needs to be counted again.
-fn Search.take_from(
-  edit self,
-  take candidates: List<Candidate>,
-  covered_by: pure fn(Candidate) -> BitSet,
-) {
-  proved require every candidate in candidates { never_ran(@index, @ran, candidate.features) }
+fn Search.take_singles(edit self, take singles: List<Candidate>) {
+  proved require every single in singles { never_ran(@index, @ran, single.features) }
 
-  var waiting = Heap.of(candidates, goes_before)
+  var waiting = Heap.of(singles, goes_before)
   while not @is_over() and waiting.pop(goes_before) is some(best) {
-    invariant every candidate in waiting.items() { never_ran(@index, @ran, candidate.features) }
+    invariant every single in waiting.items() { never_ran(@index, @ran, single.features) }
 
-    covered = covered_by(best)
+    covered = @index.paths_with(best.features[0])
     count = covered.count_shared(@left)
     if count == best.count {
       @left.remove_all(covered)
@@ -123,6 +102,78 @@ fn Search.take_from(
       waiting.push(Candidate { ..best, count }, goes_before)
     }
   }
+}
+
+// There can be millions of pairs, so only each row's best is a candidate. That only gets worse as
+// gaps are taken, so again just the row that's in front is counted afresh.
+fn Search.take_pairs(edit self, outline: Outline, stretches: [Stretch], halves: [Size]) {
+  var unsettled = Diagram.of(outline, @left_or_ran())
+  rows = rows_of(stretches, halves, unsettled, tried: Diagram.of(outline, @ran))
+
+  var waiting = Heap<Candidate>()
+  for order, row in rows {
+    if row.best_pair(stretches, unsettled, order) is some(pair) { waiting.push(pair, goes_before) }
+  }
+
+  while not @is_over() and waiting.pop(goes_before) is some(front) {
+    best = rows[front.order].best_pair(stretches, unsettled, front.order) else continue
+    if best == front {
+      @take_pair(best.features)
+      unsettled = Diagram.of(outline, @left_or_ran())
+    }
+
+    waiting.push(best, goes_before)
+  }
+}
+
+// A gap covers no path that ran, so its count is the same among these as among those that are left.
+// But only waivers and gaps make holes in them, which keeps their diagram small.
+fn Search.left_or_ran(self) -> BitSet {
+  var paths = copy @left
+  paths.add_all(@ran)
+  paths
+}
+
+fn Search.take_pair(edit self, features: [Feature]) {
+  // Nothing is proved of a diagram, so its answer is checked against the index.
+  covered = @index.covered_by(features)
+  if covered.has_any(@ran) { panic("a gap covers a path that ran") }
+  @left.remove_all(covered)
+  @gaps.push(features)
+}
+
+// The pairs that begin with one stretch. Its partners are the later ones that it never ran with.
+data Row { stretch: Size, openings: List<Named>, partners: BitSet }
+
+fn rows_of(stretches: [Stretch], halves: [Size], unsettled: Diagram, tried: Diagram) -> List<Row> {
+  var rows = List<Row>()
+  for firsts in halves.chunks(diagram.most_firsts) {
+    ran_after = tried.firsts_before(firsts)
+    for bit, stretch in firsts {
+      var partners = BitSet.new()
+      for shared in unsettled.shared_with(stretch) {
+        if ((ran_after[shared.stretch] >> bit) & 1) == 0 { partners.add(shared.stretch) }
+      }
+
+      if partners.is_empty() { continue }
+      rows.push(Row { stretch, openings: stretches[stretch].openings(), partners })
+    }
+  }
+
+  rows
+}
+
+// Whichever opening it has, the same partner is best. Of two that read alike, that's the earlier.
+fn Row.best_pair(self, stretches: [Stretch], unsettled: Diagram, order: Size) -> Candidate? {
+  gaps = unsettled.shared_with(@stretch).filter(shared => @partners.has(shared.stretch))
+  partner = try gaps.min_by(shared => {
+    named = stretches[shared.stretch].best
+    (-shared.count, named.feature is :turn(_, _), named.text[..])
+  })
+
+  second = stretches[partner.stretch].best
+  first = @openings.min_by(opening => opening.text + second.text) else panic("a row has an opening")
+  Candidate.of([first.feature, second.feature], first.text + second.text, partner.count, order)
 }
 
 // `count` is how many paths it would account for, when it was last counted. `order` only decides
@@ -134,11 +185,6 @@ fn Candidate.of(take features: List<Feature>, text: Str, count: Int, order: Size
 
   turns = features.count(feature => feature is :turn(_, _))
   Candidate { features, count, turns, text, order }
-}
-
-fn Candidate.pair(openings: [Named], second: Named, count: Int, order: Size) -> Candidate {
-  first = openings.min_by(opening => opening.text + second.text) else panic("there's an opening")
-  Candidate.of([first.feature, second.feature], first.text + second.text, count, order)
 }
 
 fn goes_before(a: Candidate, b: Candidate) -> Bool {
