@@ -1,18 +1,23 @@
+import ./bay { Actuator, Sensor }
 import ./helpers { ScriptedBay }
 import ./simulation { SimulatedBay }
 
-fn readme_program() -> Program {
+fn readme_program(
+  sensor: Sensor = :dirt,
+  comparison: Comparison = :below,
+  rinse_with: Actuator = :water,
+) -> Program {
   var code = Builder.new()
   code.label("check")
-  code.sense(:r0, :dirt)
-  code.jump_if(:r0, :below, 50, "rinse")
+  code.sense(:r0, sensor)
+  code.jump_if(:r0, comparison, 50, "rinse")
   code.label("soap")
   code.drive(:soap, 80)
   code.jump_if(:r0, :at_most, 100, "rinse")
   code.label("sensor_fault")
   code.drive(:alarm, 100)
   code.label("rinse")
-  code.drive(:water, 70)
+  code.drive(rinse_with, 70)
   code.halt()
   code.build()
 }
@@ -95,6 +100,28 @@ test "a text that isn't saved counts, or is cut short anywhere, is refused and c
   }
 
   expect washes.counts == [0, 505, 495]
+}
+
+test "versions of the README's example accept their own counts, and refuse one another's" {
+  versions = match each(0..3) {
+    0 => Comparison.all.map(comparison => readme_program(comparison: comparison))
+    1 => Sensor.all.map(sensor => readme_program(sensor))
+    else => Actuator.all.map(actuator => readme_program(rinse_with: actuator))
+  }
+
+  for giver, saved_from in versions {
+    var first_day = Profiler.new(saved_from)
+    _ = first_day.simulate(first_seed: 0, washes: 10)
+    for taker, program in versions {
+      var washes = Profiler.new(program)
+      if taker == giver {
+        washes.add_counts(first_day.save_counts())
+        expect washes.counts == first_day.counts
+      } else {
+        expect washes.add_counts(first_day.save_counts()) fails :other_program
+      }
+    }
+  }
 }
 
 test "a count can be doubled 59 times, and the 60th would take it above 10^18" {

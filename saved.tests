@@ -1,9 +1,11 @@
 import random
 
-import ./helpers { ScriptedBay, choose, programs_of_both_kinds, random_bay, soap_and_rinse }
+import ./bay { Actuator, Sensor }
+import ./bytecode { Address, Comparison, Instruction, Operand, Register }
+import ./helpers { ScriptedBay, choose, programs_of_both_kinds, random_bay, soap_and_rinse, words }
 import ./marks { Mark, joined }
 import ./profiler { Profiler }
-import ./program { Builder }
+import ./program { Builder, Value }
 import ./report { Report }
 import ./simulation { SimulatedBay }
 
@@ -58,6 +60,125 @@ test "another program's counts are refused, even if only a constant differs" {
   expect washes.add_counts(other.save_counts()) fails :other_program
   expect washes.counts == [0, 0]
 }
+
+// Lets the builder take a value that may be of either kind.
+data Given { value: Operand }
+
+Given is Value {
+  fn operand(self) -> Operand { @value }
+}
+
+// The program that has these instructions, and then a halt.
+fn program_of(instructions: [Instruction]) -> Program {
+  var code = Builder.new()
+  for address, instruction in instructions {
+    code.label("at{address}")
+
+    // A new kind of instruction needs a case here, and a place in `every_instruction`.
+    match instruction {
+      :set(register, value) => code.set(register, Given { value })
+      :add(register, value) => code.add(register, Given { value })
+      :subtract(register, value) => code.subtract(register, Given { value })
+      :multiply(register, value) => code.multiply(register, Given { value })
+      :sense(register, sensor) => code.sense(register, sensor)
+      :drive(actuator, value) => code.drive(actuator, Given { value })
+      :wait(value) => code.wait(Given { value })
+      :jump(to) => code.jump("at{to}")
+      :jump_if(register, comparison, value, to) => {
+        code.jump_if(register, comparison, Given { value }, "at{to}")
+      }
+      :halt => code.halt()
+      :path_add(_, _) | :path_count(_) | :path_restart(_, _, _) => panic("a probe can't be built")
+    }
+  }
+
+  code.label("at{instructions.size}")
+  code.halt()
+  code.build()
+}
+
+// Each instruction that can be made with these values and targets.
+fn every_instruction(values: [Operand], targets: [Address]) -> List<Instruction> {
+  var all: List<Instruction> = [:halt]
+  for target in targets { all.push(:jump(target)) }
+  for register in Register.all {
+    for sensor in Sensor.all { all.push(:sense(register, sensor)) }
+  }
+
+  for value in values {
+    all.push(:wait(value))
+    for actuator in Actuator.all { all.push(:drive(actuator, value)) }
+    for register in Register.all {
+      all.extend([:set(register, value), :add(register, value)])
+      all.extend([:subtract(register, value), :multiply(register, value)])
+      for comparison in Comparison.all {
+        for target in targets { all.push(:jump_if(register, comparison, value, target)) }
+      }
+    }
+  }
+
+  all
+}
+
+// The registers, and constants that a lost sign, digit or high bit would mix up with another value.
+fn every_kind_of_value() -> List<Operand> {
+  constants = Set.of(words + [-2, 10, 11, 12, 1 << 8, 1 << 16, 1 << 32]).keys()
+  Register.all.map(register => Operand.register(register))
+    + constants.map(constant => Operand.constant(constant))
+}
+
+// Comparing their program lines tries every two of them. In a block that's never reached, they all
+// leave the paths alike, so the line is all that could refuse a text.
+test "no two programs that differ in any part of one instruction share saved counts" {
+  set_time_limit(120s)
+  before: Instruction = each(:wait(:constant(1)), :halt)
+  var saved_from = Map<Text, Instruction>()
+  for instruction in every_instruction(every_kind_of_value(), targets: [0, 2]) {
+    line = program_line(program_of([before, instruction]))
+    expect saved_from.put(line, instruction) == none
+  }
+}
+
+test "a text is refused once an instruction is changed, added, dropped or moved, wherever it is" (
+  seed: u32,
+) {
+  var rng = random.new(seed)
+  values = every_kind_of_value()
+  for size in [2, 5, 12, 300] {
+    all = every_instruction([values[rng.below(values.size)]], [Address(rng.below(size))])
+    (jumps, others) = (all.filter(is_jump), all.filter(instruction => not is_jump(instruction)))
+
+    // It has only a few jumps, to keep its paths within the limit.
+    original = List.filled_by(size, _ => {
+      if rng.below(size) < 2 {
+        jumps[rng.below(jumps.size)]
+      } else {
+        others[rng.below(others.size)]
+      }
+    })
+
+    text = Profiler.new(program_of(original)).save_counts()
+    for at in [0, rng.below(size), size - 1] {
+      var edited = copy original
+      match rng.below(5) {
+        0 => edited[at] = all[rng.below(all.size)]
+        1 => edited.insert(at, all[rng.below(all.size)])
+        2 => _ = edited.remove(at)
+        3 => edited.swap(at, rng.below(size))
+        else => for edit instruction in edited { instruction.retarget(_ => Address(at)) }
+      }
+
+      var washes = Profiler.new(program_of(edited))
+      if edited == original {
+        expect washes.add_counts(text) succeeds
+      } else {
+        expect washes.add_counts(text) fails :other_program
+      }
+    }
+  }
+}
+
+fn is_jump(instruction: Instruction) -> Bool { instruction.target() is not none }
 
 // These counts are for the first of `soap_and_rinse`'s 16 paths.
 fn padded(counts: [Int]) -> List<Int> { counts + List.filled(16 - counts.size, 0) }
