@@ -135,6 +135,8 @@ fn Search.left_or_ran(self) -> BitSet {
 }
 
 fn Search.take_pair(edit self, features: [Feature]) {
+  proved require @gaps.size < @most
+
   // Nothing is proved of a diagram, so its answer is checked against the index.
   covered = @index.covered_by(features)
   if covered.has_any(@ran) { panic("a gap covers a path that ran") }
