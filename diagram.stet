@@ -40,14 +40,13 @@ data Node { routes_to: u32, ways_on: u32 }
 data Layer { first: Size, end: Size, arcs: List<Arc> }
 data Arc { from: u32, to: u32 }
 
-// One route from a node to a stretch. The paths that take it are numbered from `first` up to `end`,
-// and the set has `count` of them.
-data Arrival { from: u32, first: Size, end: Size, count: u32 }
+// One route from a node to a stretch. The paths that take it are numbered from `first` up to `end`.
+data Arrival { from: u32, first: Size, end: Size }
 
 pub fn Diagram.of(outline: Outline, paths: BitSet) -> Diagram {
   from outline
 
-  var nodes: List<Node> = [Node { routes_to: 1, ways_on: u32(paths.count()) }]
+  var nodes: List<Node> = [Node { routes_to: 1, ways_on: 0 }]
   var waiting = List.filled(outline.links.size, List<Arrival>())
   follow(outline.beginnings, paths, from: 0, first: 0, edit waiting)
 
@@ -65,7 +64,7 @@ pub fn Diagram.of(outline: Outline, paths: BitSet) -> Diagram {
 
       node = node_for.get_or_insert(ways_on, u32(nodes.size))
       if node == nodes.size {
-        nodes.push(Node { routes_to: 0, ways_on: arrival.count })
+        nodes.push(Node { routes_to: 0, ways_on: if links.is_empty() { 1 } else { 0 } })
         follow(links, paths, from: node, arrival.first, edit waiting)
       }
 
@@ -76,6 +75,11 @@ pub fn Diagram.of(outline: Outline, paths: BitSet) -> Diagram {
     layers.push(Layer { first, end: nodes.size, arcs })
   }
 
+  // Only the endings have their one way on so far.
+  for _, layer in reverse layers {
+    for arc in layer.arcs { nodes[arc.from].ways_on += nodes[arc.to].ways_on }
+  }
+
   Diagram { outline, nodes, layers }
 }
 
@@ -83,9 +87,8 @@ pub fn Diagram.of(outline: Outline, paths: BitSet) -> Diagram {
 fn follow(links: [Link], paths: BitSet, from: u32, first: Size, edit waiting: [List<Arrival>]) {
   for link in links {
     (start, end) = (first + link.first, first + link.end)
-    count = u32(paths.count_in(start, end))
-    if count > 0 {
-      waiting[link.stretch].push(Arrival { from, first: start, end, count })
+    if paths.first_from(start) is some(number) and number < end {
+      waiting[link.stretch].push(Arrival { from, first: start, end })
     }
   }
 }
