@@ -178,23 +178,31 @@ bench/campaign.stet does a tester's campaign twenty times: it makes a profiler f
 - `describe` joins two pieces of text that the profiler wrote when it was made (legend.stet).
 
 ### What makes a report slow
-Waivers and reports cost the washes nothing, since each report is worked out afresh from the counts. It makes a set of paths for each mark, and then, if gaps of one mark don't fill the list, compares the sets of every two marks that have run. So it's slow where there are **many paths, and many branches that have been taken both ways**: the time grows with the paths times the square of those branches, and the memory with the paths times the branches. Blocks in a chain, with no way in or out between them, count as one. A lower `most_gaps` saves the comparing only if gaps of one mark fill it, as they always do with 0.
+Waivers and reports cost the washes nothing, since each report is worked out afresh from the counts. Blocks in a chain, with no way in or out between them, count as one, whatever they're called. Three things take time:
+- **Many paths.** A report makes a set of paths for each mark, one at a time, and goes through the open paths for each gap that it lists. So the time grows with the paths times the branches, and the memory mostly with the paths.
+- **Thousands of branches that have been taken both ways.** If gaps of one mark don't fill the list, it makes a pass over a graph of the paths for each mark that has run. That time grows with the square of those branches.
+- **A high `most_gaps`.** Each gap of two marks has the graph made again, and some of those passes repeated. With 0, nothing is searched.
 
 | Program | Paths | A report takes |
 |-|-|-|
 | The demo, after 100,000 washes | 15,191 | under 0.01 s |
-| 20 choices in a row, after 100,000 washes | 2^20 | 0.15 to 0.3 s, and 35 MB |
-| 24 choices, likewise | 2^24 | 4 s, and 500 MB |
-| 26 choices, likewise | 2^26 | 40 s, and 2 GB |
-| 1,023 nested loops, after one wash | 2^20 | 0.3 s |
-| 300 nested loops that have all gone around | 90,601 | 2.4 s |
-| 1,023 nested loops that have all gone around | 2^20 | over 100 s, and over 1 GB |
+| 20 choices in a row, after 100,000 washes | 2^20 | 0.1 s, and 35 MB |
+| 24 choices, likewise | 2^24 | 2 to 3 s, and 420 MB |
+| 26 choices, likewise | 2^26 | 20 s, and 1.6 GB |
+| 18 choices and two chains of 1,500 blocks, likewise | 2^20 | 0.1 s, and 36 MB |
+| 1,400 polling loops in a row, after 10,000 washes | 983,501 | 1 s, and 36 MB |
+| The same, listing all 2,711 of its gaps | 983,501 | 22 s, and 42 MB |
+| A state machine of 1,000 states with two choices each, after 100 washes | 8,002 | 0.2 s |
+| The same with 8,000 states | 64,002 | 13 s, and 80 MB |
+| 1,023 nested loops, after one wash | 2^20 | 0.2 s |
+| 300 nested loops that have all gone around | 90,601 | 0.1 s |
+| 1,023 nested loops that have all gone around | 2^20 | 2 s, and 75 MB |
 | A chain of a million blocks | 1 | 2 s, and 600 MB |
 
 Each call of `waive` takes time that grows with the paths and the blocks too, which is about 0.02 s for 20 choices.
 
 ## What's proved, and what's tested
-The paths' numbers and descriptions, the rewritten program and a report's accounting are proved. **The counts that a profiler ends up with are only tested,** whether they come from `run`, `simulate` or a saved text. So are the choice of a report's gaps, and that profiling is cheap.
+The paths' numbers and descriptions, the rewritten program and a report's accounting are proved. **The counts that a profiler ends up with are only tested,** whether they come from `run`, `simulate` or a saved text. So are how many stopped washes `simulate` or a text adds, the choice of a report's gaps, and that profiling is cheap.
 
 ### Proved
 These hold for every program, before and after `tune`. They don't rule out a panic, or a call that never returns. They also start from the blocks and loops that the profiler found, and finding those is partly checked on every call and partly only tested (see below). The longer lemmas are in proofs/.
@@ -219,12 +227,13 @@ These take the counts as they are: a path "ran" if its count isn't 0. A wash tha
 - A waiver is shown as holding exactly when no path that it covers ran, and otherwise with the lowest-numbered that did. How many paths it's said to cover is only tested.
 - `waive` succeeds exactly when it has marks, each name fits one block (or is from a gap), and some path has all the marks. It changes only the list of waivers, and nothing if it fails. Which reason it gives for a refusal is only tested, and so is that washes ignore waivers.
 - `tune` changes no count, number or report.
+- A report's `stopped` is the number that the profiler keeps, which starts at 0. `run` adds 1 to it exactly when it fails with `OutOfSteps`, and `simulate` changes it exactly when it fails. That `simulate` adds the right amount is only tested, and so is that either fails for just the washes that run out of steps.
 
-What's proved of a report is its fields. Its text is only tested.
+What's proved of a report is its fields. Its text is only tested, and that includes the warning of stopped washes.
 
 **Saved counts** (saved.stet and profiler.stet)
 - `save_counts` changes nothing.
-- `add_counts` changes only the counts, and nothing if it fails. It never lowers a count, or takes one above 10^18. That it accepts a saved text, adds the right amounts and refuses a bad text is only tested.
+- `add_counts` changes only the counts and the number of stopped washes, and nothing if it fails. It never lowers any of them, or takes one above 10^18. That it accepts a saved text, adds the right amounts and refuses a bad text is only tested.
 
 **The builder and the simulated bay** (program.stet and simulation.stet)
 - `build` fails exactly for the faults that "The machine" lists, and names one that the program has. Otherwise it keeps each instruction, points each jump at its label, and leaves no way to run outside the program. That each builder call records the right instruction or label is only tested.
@@ -234,7 +243,7 @@ What's proved of a report is its fields. Its text is only tested.
 - `run` packs a path's number and a wash's cost into one word, and they don't disturb each other while the cost fits (tally.stet). That it always fits is only tested.
 - The range that `run` tests in place of a comparison holds just the values that satisfy it, and a comparison's opposite holds just when it doesn't (machine.stet and translate.stet).
 - From the same random bits, `simulate` draws the same whole number as a `SimulatedBay`, or else notes that it may not have (dice.stet). That it has the same bits, and reruns the washes that are in doubt, is only tested.
-- Adding up the results of `simulate`'s cores loses no count, and the total has run out of steps if any core's has (washes.stet).
+- Adding up the results of `simulate`'s cores loses no count and no stopped wash (washes.stet).
 
 ### Checked on every call
 `Profiler.new` checks the blocks that it finds against the code, and would panic if they were wrong (flow_check.stet). Each block has to run straight, overlap no other, be reachable, and have an exit for each place that its last instruction can go. Forward edges can't form a cycle. The check is proved to imply all that the proofs above assume of the blocks. That it passes for every program is only tested.
@@ -245,9 +254,11 @@ What's proved of a report is its fields. Its text is only tested.
 reference.stet is a slow version that shares no logic with the profiler. The random programs have nested, tangled and endless loops, every instruction and register, and constants at the ends of a word's range.
 - Blocks are cut only at a jump's target and after a jump or a halt, reachable or not, and loops are cut where NOTES.md says: the paths are compared with the reference's.
 - `run` gives the calls, the steps and the counts that the reference and the plain interpreter do.
-- `simulate` gives the counts, the cost and the failure that `run` does, and its side-by-side bays behave as `SimulatedBay` does. test/processors.sh compares `simulate` with the reference on random programs, with the machine's widest vectors, without AVX-512 and with no vectors, each with 1, 2, 3 and 16 cores allowed. It only tries the kind of processor that it runs on. No test checks that `simulate` is faster than `run`, so time bench/campaign.stet after a change.
+- `simulate` gives the counts, the cost, the stopped washes and the failure that `run` does, and its side-by-side bays behave as `SimulatedBay` does. test/processors.sh compares `simulate` with the reference on random programs, with the machine's widest vectors, without AVX-512 and with no vectors, each with 1, 2, 3 and 16 cores allowed. It only tries the kind of processor that it runs on. No test checks that `simulate` is faster than `run`, so time bench/campaign.stet after a change.
 - The tree's edges have no additions, `tune` moves them off busy edges, and `describe` has its pieces for ordinary programs.
-- Reports agree with reference_report.tests, a slow version that looks at one whole path at a time, on tangled programs and odd labels. It checks that each gap is the best that's left, and that none is missed. test/full_size.stet and test/large_programs.stet check that reports stay fast.
-- A saved text is accepted, and adds just the counts that were saved, so a campaign in parts ends as it does in one go. That's tried on random programs, and on the demo's 100,000 washes in test/carried_over.stet. The text's form, that tuning doesn't change it, and which texts are refused and why, are only tested too.
+- Reports agree with reference_report.tests, a slow version that looks at one whole path at a time, on tangled programs and odd labels. It checks that each gap is the best that's left, and that none is missed. test/full_size.stet, test/large_programs.stet and test/large_reports.stet check that reports stay fast, the last on drawn loops and labels too. No test checks their memory.
+- A report warns of as many stopped washes as ran out of steps without a profiler, through any mix of `run`, `simulate`, `tune` and saved texts.
+- A saved text is accepted, and adds just the counts and the stopped washes that were saved, so a campaign in parts ends as it does in one go. That's tried on random programs, and on the demo's 100,000 washes in test/carried_over.stet. The text's form, that tuning doesn't change it, and which texts are refused and why, are only tested too.
+- A text is refused after any edit to the program. Every kind of instruction is tried with every register, sensor, piece of equipment and comparison, and with a sample of constants and targets, and no two give the same `program` line. Drawn programs are also edited at any place.
 - Each instruction does what "The machine" says.
 - test/full_size.stet compares the calls and the counts over the demo's 100,000 washes, with `run` and `simulate`, and checks that profiling adds under 15%.
