@@ -259,6 +259,6 @@ reference.stet is a slow version that shares no logic with the profiler. The ran
 - Reports agree with reference_report.tests, a slow version that looks at one whole path at a time, on tangled programs and odd labels. It checks that each gap is the best that's left, and that none is missed. test/full_size.stet, test/large_programs.stet and test/large_reports.stet check that reports stay fast, the last on drawn loops and labels too. No test checks their memory.
 - A report warns of as many stopped washes as ran out of steps without a profiler, through any mix of `run`, `simulate`, `tune` and saved texts.
 - A saved text is accepted, and adds just the counts and the stopped washes that were saved, so a campaign in parts ends as it does in one go. That's tried on random programs, and on the demo's 100,000 washes in test/carried_over.stet. The text's form, that tuning doesn't change it, and which texts are refused and why, are only tested too.
-- A text is refused after any edit to the program. Every kind of instruction is tried with every register, sensor, piece of equipment and comparison, and with a sample of constants and targets, and no two give the same `program` line. Drawn programs are also edited at any place.
+- A text is refused after any edit to the program's instructions. Every kind of instruction is tried with every register, sensor, piece of equipment and comparison, and with a sample of constants and targets, and no two give the same `program` line. Drawn programs are also edited at any place.
 - Each instruction does what "The machine" says.
 - test/full_size.stet compares the calls and the counts over the demo's 100,000 washes, with `run` and `simulate`, and checks that profiling adds under 15%.
