@@ -1,32 +1,6 @@
 import ./bay { Actuator, Sensor }
-import ./helpers { ScriptedBay }
+import ./helpers { ScriptedBay, readme_counts, readme_example, readme_program }
 import ./simulation { SimulatedBay }
-
-fn readme_program(
-  sensor: Sensor = :dirt,
-  comparison: Comparison = :below,
-  rinse_with: Actuator = :water,
-) -> Program {
-  var code = Builder.new()
-  code.label("check")
-  code.sense(:r0, sensor)
-  code.jump_if(:r0, comparison, 50, "rinse")
-  code.label("soap")
-  code.drive(:soap, 80)
-  code.jump_if(:r0, :at_most, 100, "rinse")
-  code.label("sensor_fault")
-  code.drive(:alarm, 100)
-  code.label("rinse")
-  code.drive(rinse_with, 70)
-  code.halt()
-  code.build()
-}
-
-fn readme_example() -> Profiler {
-  var washes = Profiler.new(readme_program())
-  _ = washes.simulate(first_seed: 0, washes: 1000, step_limit: 10_000)
-  washes
-}
 
 test "the README's example finds the route that no wash takes" {
   washes = readme_example()
@@ -53,15 +27,33 @@ test "the README's waiver holds until a sensor reads above 100" {
   })
 }
 
-// Testers keep texts like this one, so it has to stay readable.
-const readme_counts = """
-  carwash saved counts, version 1
-  program 659d845ca2f2404b
-  path 1, count 505: start > check > soap > rinse > halt
-  path 2, count 495: start > check > rinse > halt
-  end, checksum 3445b24bba26820f
+test "the README's second day goes on from the first, and has the first example's report" {
+  var washes = Profiler.new(readme_program())
+  washes.add_counts(readme_example().save_counts())
+  _ = washes.simulate(first_seed: 1000, washes: 1000, step_limit: 10_000)
+  expect washes.save_counts() == """
+    carwash saved counts, version 1
+    program 659d845ca2f2404b
+    path 1, count 1024: start > check > soap > rinse > halt
+    path 2, count 976: start > check > rinse > halt
+    end, checksum 4332ebe461ef88a4
 
-  """
+    """
+
+  var first_day = readme_example()
+  first_day.waive("dirt never reads above 100", [Mark.of(:block("sensor_fault"))])
+  washes.waive("dirt never reads above 100", [Mark.of(:block("sensor_fault"))])
+  expect "{washes.report()}" == "{first_day.report()}"
+  expect "{washes.report()}" == """
+    Paths: 2 ran, 1 waived, 0 open
+
+    Waivers:
+      sensor_fault: dirt never reads above 100
+        holds, and covers 1 path
+
+    0 open paths remain.
+    """
+}
 
 test "the README's example saves a line for each path that ran, however it's tuned or waived" {
   var washes = readme_example()

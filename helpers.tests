@@ -3,9 +3,10 @@
 import random
 
 import ./bay { Actuator, Bay, Sensor }
-import ./bytecode { Instruction, Register }
+import ./bytecode { Comparison, Instruction, Register }
 import ./paths { Paths }
 import ./placement
+import ./profiler { Profiler }
 import ./program { Builder, Program }
 import ./random_programs { random_program, varied_program }
 import ./rewrite
@@ -26,6 +27,12 @@ pub ScriptedBay is Bay {
 
   fn drive(edit self, actuator: Actuator, level: Int) { @events.push(:drove(actuator, level)) }
   fn wait(edit self, seconds: Int) { @events.push(:waited(seconds)) }
+}
+
+// Runs one wash whose sensors give these readings.
+pub fn wash(edit profiler: Profiler, readings: List<Int>) {
+  var bay = ScriptedBay { readings }
+  _ = profiler.run(edit bay)
 }
 
 const least = Int.min_value()
@@ -148,3 +155,41 @@ pub fn namesakes() -> Program {
   code.halt()
   code.build()
 }
+
+// The controller in README.md, unless the caller changes it.
+pub fn readme_program(
+  sensor: Sensor = :dirt,
+  comparison: Comparison = :below,
+  rinse_with: Actuator = :water,
+) -> Program {
+  var code = Builder.new()
+  code.label("check")
+  code.sense(:r0, sensor)
+  code.jump_if(:r0, comparison, 50, "rinse")
+  code.label("soap")
+  code.drive(:soap, 80)
+  code.jump_if(:r0, :at_most, 100, "rinse")
+  code.label("sensor_fault")
+  code.drive(:alarm, 100)
+  code.label("rinse")
+  code.drive(rinse_with, 70)
+  code.halt()
+  code.build()
+}
+
+// That controller after the README's 1,000 washes.
+pub fn readme_example() -> Profiler {
+  var washes = Profiler.new(readme_program())
+  _ = washes.simulate(first_seed: 0, washes: 1000, step_limit: 10_000)
+  washes
+}
+
+// What those washes save. Testers keep texts like this one, so it has to stay readable.
+pub const readme_counts = """
+  carwash saved counts, version 1
+  program 659d845ca2f2404b
+  path 1, count 505: start > check > soap > rinse > halt
+  path 2, count 495: start > check > rinse > halt
+  end, checksum 3445b24bba26820f
+
+  """

@@ -43,6 +43,22 @@ test "a run that's stopped counts only the paths that it finished" {
   expect profiler.counts == [1, 2]
 }
 
+test "code that's never reached is on no path, but stays in the listing" {
+  var code = Builder.new()
+  code.halt()
+  code.label("unused")
+  code.drive(:alarm, 100)
+  code.halt()
+
+  var profiler = Profiler.new(code.build()), bay = ScriptedBay {}
+  expect profiler.path_count() == 1 and profiler.describe(0) == "start > 0 > halt"
+  expect profiler.listing() == "0: path_count 0\n1: halt\n2: drive alarm, 100\n3: halt\n"
+
+  // The limit is only tested at jumps.
+  expect profiler.run(edit bay, step_limit: 0) succeeds
+  expect profiler.counts == [1] and profiler.report().stopped == 0
+}
+
 // Each choice doubles the paths.
 fn choices_in_a_row(count: Size) -> Program {
   var code = Builder.new()

@@ -1,6 +1,8 @@
 import random
 
-import ./helpers { ScriptedBay, choose, namesakes, programs_of_both_kinds, random_bay }
+import ./helpers {
+  ScriptedBay, choose, namesakes, programs_of_both_kinds, random_bay, readme_program, wash,
+}
 import ./profiler { Profiler }
 import ./program { Builder }
 
@@ -25,11 +27,6 @@ fn three_choices() -> Profiler {
   code.label("done")
   code.halt()
   Profiler.new(code.build())
-}
-
-fn wash(edit profiler: Profiler, readings: List<Int>) {
-  var bay = ScriptedBay { readings }
-  _ = profiler.run(edit bay)
 }
 
 // Runs a wash of `three_choices` that skips all but these.
@@ -163,6 +160,52 @@ test "a disproved waiver still comes first when a wash was stopped" {
 test "the text leaves out the lists that are empty" {
   expect "{never_dried().report(most_gaps: 0)}"
     == "Paths: 3 ran, 0 waived, 5 open\n\n5 open paths remain."
+}
+
+test "once every path has run, the text has just the totals and that none remain" {
+  var profiler = Profiler.new(readme_program())
+  for dirt in [10, 50, 101] { wash(edit profiler, [dirt]) }
+  expect "{profiler.report()}" == "Paths: 3 ran, 0 waived, 0 open\n\n0 open paths remain."
+}
+
+test "waivers and marks that repeat are shown as they were given, and each is disproved" {
+  var profiler = Profiler.new(readme_program())
+  for _ in 0..2 { profiler.waive("no fault", [block("sensor_fault")]) }
+  profiler.waive("no soap", [block("soap"), block("soap")])
+  wash(edit profiler, [10])
+  expect "{profiler.report()}" == """
+    Paths: 1 ran, 2 waived, 0 open
+
+    Waivers:
+      sensor_fault: no fault
+        holds, and covers 1 path
+      sensor_fault: no fault
+        holds, and covers 1 path
+      soap and soap: no soap
+        holds, and covers 2 paths
+
+    0 open paths remain.
+    """
+
+  wash(edit profiler, [101])
+  expect "{profiler.report()}" == """
+    !!! 3 WAIVERS DISPROVED !!!
+    Paths: 2 ran, 0 waived, 1 open
+
+    Waivers:
+      sensor_fault: no fault
+    !!! DISPROVED by path 0: start > check > soap > sensor_fault > rinse > halt
+      sensor_fault: no fault
+    !!! DISPROVED by path 0: start > check > soap > sensor_fault > rinse > halt
+      soap and soap: no soap
+    !!! DISPROVED by path 0: start > check > soap > sensor_fault > rinse > halt
+
+    Gaps:
+      soap > rinse: 1 path
+        such as path 1: start > check > soap > rinse > halt
+
+    0 open paths remain.
+    """
 }
 
 test "a waiver that's refused says why, and leaves the report as it was" {

@@ -2,7 +2,11 @@ import random
 
 import ./bay { Actuator, Sensor }
 import ./bytecode { Address, Comparison, Instruction, Operand, Register }
-import ./helpers { ScriptedBay, choose, programs_of_both_kinds, random_bay, soap_and_rinse, words }
+import ./helpers {
+  ScriptedBay, choose, programs_of_both_kinds, random_bay, readme_counts, readme_program,
+  soap_and_rinse, wash, words,
+}
+import ./machine { OutOfSteps }
 import ./marks { Mark, joined }
 import ./profiler { Profiler }
 import ./program { Builder, Value }
@@ -227,6 +231,23 @@ test "the stopped washes have the same limit, and a refusal for either keeps bot
 
   // Washes took the number past the limit, and the text leaves it alone.
   expect sums_after_adding(text_of([1]), [], limit + 1) == (padded([1]), limit + 1)
+}
+
+test "a text that's over both limits is refused for its path" {
+  var washes = Profiler.new(readme_program()), bay = ScriptedBay { readings: [10] }
+  wash(edit washes, [10])
+  expect washes.run(edit bay, step_limit: 1) fails OutOfSteps { step_limit: 1 }
+  for _ in 0..59 { washes.add_counts(washes.save_counts()) }
+
+  expect washes.add_counts(washes.save_counts()) fails :count_too_large(2)
+  expect washes.counts == [0, 0, 576_460_752_303_423_488]
+  expect washes.report().stopped == 576_460_752_303_423_488
+}
+
+test "a text of another version isn't taken for saved counts" {
+  var washes = Profiler.new(readme_program())
+  expect washes.add_counts(readme_counts.replace("version 1", "version 2")) fails :not_saved_counts
+  expect washes.counts == [0, 0, 0]
 }
 
 test "a text can be printed, or kept on Windows" {
