@@ -1,9 +1,8 @@
 import random
 
 import ./bytecode { Register }
-import ./helpers { doubtful_dirt, doubtful_seed, rare_seed, uses_every_register }
+import ./helpers { doubtful_dirt, doubtful_seed, paths_of, rare_seed, uses_every_register }
 import ./instrumented { Instrumented }
-import ./paths { Paths }
 import ./placement
 import ./program { Builder, Program }
 import ./random_programs { halting_program, varied_program }
@@ -14,7 +13,7 @@ type Outcome = agreed | gave_up | differed
 // Runs the washes in a batch, and with the plain interpreter. A batch that gives up has to count
 // nothing. The batch has been used before, so anything that it wrongly keeps will show.
 fn outcome_of(program: Program, first_seed: Int, washes: BatchSize, step_limit: Int) -> Outcome {
-  paths = Paths.of(program.code, 1 << 30) catch _ { panic("the program is too large") }
+  paths = paths_of(program)
   var edges = placement.forward_edges(paths), rng = random.new(first_seed)
   rng.shuffle(edit edges)
   instrumented = Instrumented.of(program, paths, edges)

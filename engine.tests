@@ -1,8 +1,7 @@
 import random
 
 import ./bytecode { Comparison, Register }
-import ./helpers { ScriptedBay, choose, uses_every_register, with_any_tree, words }
-import ./paths { Paths }
+import ./helpers { ScriptedBay, choose, paths_of, uses_every_register, with_any_tree, words }
 import ./program { Builder, Program }
 import ./random_programs { varied_program }
 import ./translate { translate }
@@ -12,7 +11,7 @@ const most = Int.max_value()
 
 // Runs the program with both interpreters, under each of the limits.
 fn agrees(edit rng: random.Rng, program: Program, readings: [Int], step_limits: [Int]) -> Bool {
-  paths = Paths.of(program.code, 1 << 30) catch _ { panic("the program is too large") }
+  paths = paths_of(program)
   code = with_any_tree(edit rng, program, paths)
   translation = translate(code)
   var counts = List.filled(paths.count(), 0), plain_counts = List.filled(paths.count(), 0)

@@ -86,6 +86,26 @@ pub fn soap_and_rinse() -> Program {
   code.build()
 }
 
+// Each `ask_` block may skip the block after it.
+pub fn three_choices() -> Profiler {
+  var code = Builder.new()
+  for (extra, next) in [("soap", "ask_wax"), ("wax", "ask_dry"), ("dry", "done")] {
+    code.label("ask_{extra}")
+    choose(edit code, next)
+    code.label(extra)
+    code.wait(1)
+  }
+
+  code.label("done")
+  code.halt()
+  Profiler.new(code.build())
+}
+
+// Runs a wash of `three_choices` that skips all but these.
+pub fn wash_with(edit profiler: Profiler, extras: [Str]) {
+  wash(edit profiler, ["soap", "wax", "dry"].map(extra => Int(not extras.has(extra))))
+}
+
 // For each size, a program that's mostly jumps, and one with every kind of instruction.
 pub fn programs_of_both_kinds(edit rng: random.Rng, sizes: [Size]) -> List<Program> {
   var programs = List<Program>()
@@ -127,12 +147,22 @@ pub fn uses_every_register() -> Program {
   code.build()
 }
 
+// Numbers a program's paths, under the highest limit.
+pub fn paths_of(program: Program) -> Paths {
+  Paths.of(program.code, 1 << 30) catch _ { panic("the program is too large") }
+}
+
+// Rewrites the program around the spanning tree that prefers the earliest of these edges.
+pub fn with_tree(program: Program, paths: Paths, edges: [placement.Edge]) -> List<Instruction> {
+  probes = placement.place_probes(paths, placement.spanning_tree(edges)).probes
+  rewrite.rewrite(program.code, paths.blocks, probes).code
+}
+
 // Rewrites the program around a spanning tree that's chosen at random.
 pub fn with_any_tree(edit rng: random.Rng, program: Program, paths: Paths) -> List<Instruction> {
   var edges = placement.forward_edges(paths)
   rng.shuffle(edit edges)
-  probes = placement.place_probes(paths, placement.spanning_tree(edges)).probes
-  rewrite.rewrite(program.code, paths.blocks, probes).code
+  with_tree(program, paths, edges)
 }
 
 // The first seed whose dirt a lane gets wrong, and what it should be.

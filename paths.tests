@@ -1,16 +1,14 @@
 import random
 
-import ./helpers { choose, programs_of_both_kinds, soap_and_rinse }
+import ./helpers { choose, paths_of, programs_of_both_kinds, soap_and_rinse }
 import ./program { Builder }
 import ./random_programs { random_program }
 import ./reference { Reference }
 
-const any_size = 1 << 30
-
 fn Paths.all(self) -> List<Path> { List.filled_by(@count(), number => @decode(number)) }
 
 test "a loop's back edge ends one path and starts another" {
-  paths = Paths.of(soap_and_rinse().code, any_size)
+  paths = paths_of(soap_and_rinse())
 
   // There are four ways through the body, two ways to begin and two ways to end.
   expect paths.count() == 16
@@ -25,7 +23,7 @@ test "two back edges to one header start the same paths" {
   choose(edit code, "top")
   code.jump("top")
 
-  expect Paths.of(code.build().code, any_size).all() == [
+  expect paths_of(code.build()).all() == [
     Path { beginning: :start, blocks: [0, 2], ending: :back_edge(0) },
     Path { beginning: :start, blocks: [0], ending: :back_edge(0) },
     Path { beginning: :after_back_edge, blocks: [0, 2], ending: :back_edge(0) },
@@ -43,14 +41,14 @@ test "a route that the program doesn't have has no number" {
     Path { beginning: :after_back_edge, blocks: [3, 6, 8], ending: :halt },
   )
 
-  expect Paths.of(soap_and_rinse().code, any_size).encode(path) is none
+  expect paths_of(soap_and_rinse()).encode(path) is none
 }
 
 test "every path has its own number, which decodes back to it" (seed: u32) {
   var rng = random.new(seed)
   for program in programs_of_both_kinds(edit rng, [1, 2, 3, 5, 8, 13, 21, 34]) {
     expected = Reference.of(program).all_paths()
-    paths = Paths.of(program.code, any_size)
+    paths = paths_of(program)
 
     expect paths.count() == expected.size
     expect Set.of(paths.all()) == Set.of(expected)

@@ -1,11 +1,9 @@
 import random
 
 import ./flow { Exit }
-import ./helpers { soap_and_rinse }
+import ./helpers { paths_of, soap_and_rinse }
 import ./paths { Path }
 import ./random_programs { random_program }
-
-const any_size = 1 << 30
 
 test "the tree takes the busiest edges that don't close a cycle" {
   a = Edge { source: 2, choice: 0, target: 1 }
@@ -16,7 +14,7 @@ test "the tree takes the busiest edges that don't close a cycle" {
 }
 
 test "two choices in a row need two additions" {
-  paths = Paths.of(soap_and_rinse().code, any_size)
+  paths = paths_of(soap_and_rinse())
   probes = place_probes(paths, spanning_tree(forward_edges(paths))).probes
   expect probes.sum(exits => exits.count(probe => probe is some(:path_add(_, _)))) == 2
 }
@@ -62,7 +60,7 @@ fn starting_values(paths: Paths, probes: [List<Instruction?>], path: Path) -> Li
 test "with any tree, its edges have no probes and each path counts its own number" (seed: u32) {
   var rng = random.new(seed)
   for size in [3, 8, 21, 34] {
-    paths = Paths.of(random_program(edit rng, size).code, any_size)
+    paths = paths_of(random_program(edit rng, size))
     var edges = forward_edges(paths)
     rng.shuffle(edit edges)
     tree = spanning_tree(edges)

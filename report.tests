@@ -1,7 +1,8 @@
 import random
 
 import ./helpers {
-  ScriptedBay, choose, namesakes, programs_of_both_kinds, random_bay, readme_program, wash,
+  ScriptedBay, choose, namesakes, programs_of_both_kinds, random_bay, readme_program, three_choices,
+  wash, wash_with,
 }
 import ./profiler { Profiler }
 import ./program { Builder }
@@ -12,26 +13,6 @@ fn Report.verdicts(self) -> List<Verdict> { @waivers.map(waiver => waiver.verdic
 
 fn Report.gap_counts(self) -> List<(Text, Int)> {
   @gaps.map(gap => (marks.joined(gap.marks), gap.path_count))
-}
-
-// Each `ask_` block may skip the block after it.
-fn three_choices() -> Profiler {
-  var code = Builder.new()
-  for (extra, next) in [("soap", "ask_wax"), ("wax", "ask_dry"), ("dry", "done")] {
-    code.label("ask_{extra}")
-    choose(edit code, next)
-    code.label(extra)
-    code.wait(1)
-  }
-
-  code.label("done")
-  code.halt()
-  Profiler.new(code.build())
-}
-
-// Runs a wash of `three_choices` that skips all but these.
-fn wash_with(edit profiler: Profiler, extras: [Str]) {
-  wash(edit profiler, ["soap", "wax", "dry"].map(extra => Int(not extras.has(extra))))
 }
 
 fn never_dried() -> Profiler {

@@ -1,24 +1,15 @@
 import random
 
-import ./helpers { choose, programs_of_both_kinds, random_bay, soap_and_rinse }
+import ./helpers {
+  choose, paths_of, programs_of_both_kinds, random_bay, soap_and_rinse, with_any_tree, with_tree,
+}
 import ./machine
-import ./paths { Paths }
 import ./placement
 import ./program { Builder, Program }
 
-const any_size = 1 << 30
-
-fn with_probes(paths: Paths, program: Program, edges: [placement.Edge]) -> List<Instruction> {
-  rewrite(
-    program.code,
-    paths.blocks,
-    placement.place_probes(paths, placement.spanning_tree(edges)).probes,
-  ).code
-}
-
 fn rewritten_listing(program: Program) -> Text {
-  paths = Paths.of(program.code, any_size)
-  bytecode.listing(with_probes(paths, program, placement.forward_edges(paths)))
+  paths = paths_of(program)
+  bytecode.listing(with_tree(program, paths, placement.forward_edges(paths)))
 }
 
 test "a jump's probe is a detour, and a halt's comes just before it" {
@@ -60,10 +51,8 @@ test "a jump to the next instruction meets the same probe whether or not it's ta
 test "with any tree, the rewritten program drives the bay as the original does" (seed: u32) {
   var rng = random.new(seed)
   for program in programs_of_both_kinds(edit rng, [1, 2, 3, 5, 8, 13, 21, 34]) {
-    paths = Paths.of(program.code, any_size)
-    var edges = placement.forward_edges(paths)
-    rng.shuffle(edit edges)
-    rewritten = with_probes(paths, program, edges)
+    paths = paths_of(program)
+    rewritten = with_any_tree(edit rng, program, paths)
 
     step_limit = rng.below(200)
     var plain_bay = random_bay(edit rng)

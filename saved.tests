@@ -4,7 +4,7 @@ import ./bay { Actuator, Sensor }
 import ./bytecode { Address, Comparison, Instruction, Operand, Register }
 import ./helpers {
   ScriptedBay, choose, programs_of_both_kinds, random_bay, readme_counts, readme_program,
-  soap_and_rinse, wash, words,
+  soap_and_rinse, three_choices, wash, wash_with, words,
 }
 import ./machine { OutOfSteps }
 import ./marks { Mark, joined }
@@ -310,31 +310,12 @@ test "so is a line for stopped washes that no profiler would write" {
   expect after_adding(forged([saved_from, "stopped washes {number}"])) fails :damaged
 }
 
-// Each wash has a reading for the soap, the wax and the dryer, and skips one unless that's 0.
-fn three_choices(washes: [[Int; 3]]) -> Profiler {
-  var code = Builder.new()
-  for (name, next) in [("soap", "ask_wax"), ("wax", "ask_dry"), ("dry", "done")] {
-    code.label("ask_{name}")
-    choose(edit code, next)
-    code.label(name)
-    code.wait(1)
-  }
-
-  code.label("done")
-  code.halt()
-
-  var rig = Profiler.new(code.build())
-  for readings in washes {
-    var bay = ScriptedBay { readings: copy readings[..] }
-    _ = rig.run(edit bay)
-  }
-
-  rig
-}
-
 fn two_rigs_added() -> Profiler {
-  first = three_choices([[1, 1, 1], [1, 1, 1], [0, 1, 1]])
-  var second = three_choices([[1, 1, 1], [1, 0, 1]])
+  var first = three_choices(), second = three_choices()
+  for _ in 0..2 { wash_with(edit first, []) }
+  wash_with(edit first, ["soap"])
+  wash_with(edit second, [])
+  wash_with(edit second, ["wax"])
   second.add_counts(first.save_counts())
   second
 }
@@ -359,12 +340,14 @@ test "added counts can disprove a waiver, and waivers aren't saved" {
   rig.waive("the dryer is out of order", [Mark.of(:block("dry"))])
   expect rig.report() is Report { ran: 3, waived: 4, open: 1, .. }
 
-  rig.add_counts(three_choices([[1, 1, 0]]).save_counts())
+  var dried = three_choices()
+  wash_with(edit dried, ["dry"])
+  rig.add_counts(dried.save_counts())
   expect rig.report() is Report { ran: 4, waived: 0, open: 4, .. }
   expect rig.report().waivers[0].verdict is :disproved(path)
     and path.description == "start > ask_soap > ask_wax > ask_dry > dry > done > halt"
 
-  var fresh = three_choices([])
+  var fresh = three_choices()
   fresh.add_counts(rig.save_counts())
   expect fresh.report() is Report { ran: 4, waived: 0, open: 4, waivers: [], .. }
 }
