@@ -1,5 +1,6 @@
 import ./bay { Actuator, Sensor }
 import ./helpers { ScriptedBay, readme_counts, readme_example, readme_program }
+import ./testing/sample_programs { choices_in_a_row }
 import ./simulation { SimulatedBay }
 
 test "the README's example finds the route that no wash takes" {
@@ -274,23 +275,14 @@ test "a controller that runs the conveyor and waits long enough never finds a ve
 }
 
 // The share of instructions that profiling adds over 100,000 washes, to the nearest percent.
-fn percent_added(code: Builder) -> Int {
-  var washes = Profiler.new(code.build())
+fn percent_added(controller: Program) -> Int {
+  var washes = Profiler.new(controller)
   Cost { steps, probes } = washes.simulate(first_seed: 0, washes: 100_000)
   (100 * probes + steps / 2) / steps
 }
 
 test "very short blocks and tight polling loops pay what the README says" {
-  var choices = Builder.new()
-  for choice in 0..20 {
-    choices.sense(:r0, :brush_load)
-    choices.jump_if(:r0, :below, 17, "after{choice}")
-    choices.wait(1)
-    choices.label("after{choice}")
-  }
-
-  choices.halt()
-  expect percent_added(choices) == 22
+  expect percent_added(choices_in_a_row(20)) == 22
 
   waits = each(true, false)
   var polling = Builder.new()
@@ -299,5 +291,5 @@ test "very short blocks and tight polling loops pay what the README says" {
   polling.sense(:r0, :brush_load)
   polling.jump_if(:r0, :below, 33, "poll")
   polling.halt()
-  expect percent_added(polling) == if waits { 33 } else { 49 }
+  expect percent_added(polling.build()) == if waits { 33 } else { 49 }
 }

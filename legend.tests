@@ -1,18 +1,9 @@
-import ./helpers { choose }
-import ./program { Builder }
+import ./helpers { paths_of }
+import ./testing/sample_programs { choices_in_a_row }
 
-// Each choice doubles the paths.
-fn legend_of_choices(count: Size, label: Str) -> Legend {
-  var code = Builder.new()
-  for choice in 0..count {
-    choose(edit code, "{label}{choice}")
-    code.wait(1)
-    code.label("{label}{choice}")
-  }
-
-  code.halt()
-  program = code.build()
-  Legend.of(program, Paths.of(program.code, 1 << 30))
+fn legend_of_choices(count: Size, prefix: Str) -> Legend {
+  program = choices_in_a_row(count, prefix)
+  Legend.of(program, paths_of(program))
 }
 
 test "a few pieces describe many paths" {

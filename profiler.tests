@@ -7,6 +7,7 @@ import ./helpers {
 import ./program { Builder }
 import ./random_programs { varied_program }
 import ./reference { Reference }
+import ./testing/sample_programs { choices_in_a_row }
 import ./simulation { SimulatedBay }
 
 test "a wash counts a path for each time around its loop, and counts add up over washes" {
@@ -57,19 +58,6 @@ test "code that's never reached is on no path, but stays in the listing" {
   // The limit is only tested at jumps.
   expect profiler.run(edit bay, step_limit: 0) succeeds
   expect profiler.counts == [1] and profiler.report().stopped == 0
-}
-
-// Each choice doubles the paths.
-fn choices_in_a_row(count: Size) -> Program {
-  var code = Builder.new()
-  for choice in 0..count {
-    choose(edit code, "after{choice}")
-    code.wait(1)
-    code.label("after{choice}")
-  }
-
-  code.halt()
-  code.build()
 }
 
 test "the default limit allows 2^20 paths, and a caller can change it" {

@@ -3,19 +3,7 @@
 import carwash { Builder, Comparison, Profiler, Program, Report }
 import carwash/simulation { SimulatedBay }
 
-// Each choice doubles the paths.
-fn choices_in_a_row(count: Size) -> Program {
-  var code = Builder.new()
-  for choice in 0..count {
-    code.sense(:r0, :brush_load)
-    code.jump_if(:r0, :below, 17, "after{choice}")
-    code.wait(1)
-    code.label("after{choice}")
-  }
-
-  code.halt()
-  code.build()
-}
+import ../testing/sample_programs { choices_in_a_row }
 
 // Every choice is by the same reading, so only one more path than there are choices can run.
 fn choices_by_dirt(count: Size) -> Program {

@@ -4,15 +4,7 @@ import random
 
 import carwash { Builder, Comparison, Gap, Profiler, Program, Report }
 
-// Each may skip a wait, and doubles the paths.
-fn add_choices(edit code: Builder, prefix: Str, count: Size) {
-  for choice in 0..count {
-    code.sense(:r1, :brush_load)
-    code.jump_if(:r1, :below, 17, "{prefix}{choice}")
-    code.wait(1)
-    code.label("{prefix}{choice}")
-  }
-}
+import ../testing/sample_programs { add_choices }
 
 fn add_polling_loop(edit code: Builder, label: Str) {
   code.label(label)
