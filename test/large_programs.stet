@@ -1,66 +1,10 @@
-// Profiles programs that are far longer, or have far more paths, than a real controller.
+// Profiles programs that are far longer, or have far more paths, than a real controller. Their
+// reports are timed in large_reports.stet.
 
-import carwash { Builder, Comparison, Profiler, Program, Report }
+import carwash { Profiler, Program }
 import carwash/simulation { SimulatedBay }
 
-import ../testing/sample_programs { choices_in_a_row }
-
-// Every choice is by the same reading, so only one more path than there are choices can run.
-fn choices_by_dirt(count: Size) -> Program {
-  var code = Builder.new()
-  code.sense(:r0, :dirt)
-  for choice in 0..count {
-    code.jump_if(:r0, :below, 3 + 4 * choice, "after{choice}")
-    code.wait(1)
-    code.label("after{choice}")
-  }
-
-  code.halt()
-  code.build()
-}
-
-// A wash takes one chain of jumps or the other, though there's a path through both.
-fn two_chains(length: Size) -> Program {
-  var code = Builder.new()
-  code.sense(:r0, :dirt)
-  for (name, comparison) in [("a", Comparison.below), ("b", :at_least)] {
-    code.jump_if(:r0, comparison, 50, "{name}{length}")
-    for link in 1..=length {
-      code.jump("{name}{link}")
-      code.label("{name}{link}")
-    }
-  }
-
-  code.halt()
-  code.build()
-}
-
-// One path, which jumps from the end of the code to its beginning a block at a time.
-fn long_chain(length: Size) -> Program {
-  var code = Builder.new()
-  code.jump("link{length}")
-  code.label("link0")
-  code.halt()
-  for link in 1..=length {
-    code.label("link{link}")
-    code.jump("link{link - 1}")
-  }
-
-  code.build()
-}
-
-// A path can begin at any header and end at any back edge.
-fn nested_loops(depth: Size) -> Program {
-  var code = Builder.new()
-  for level in 0..depth {
-    code.label("header{level}")
-    code.wait(1)
-  }
-
-  for level in reverse 0..depth { code.jump_if(:r0, :equals, 1, "header{level}") }
-  code.halt()
-  code.build()
-}
+import ../testing/sample_programs { choices_in_a_row, long_chain, nested_loops }
 
 fn profile_one_wash(name: Str, program: Program, path_count: Int) {
   start = Clock.monotonic()
@@ -88,29 +32,6 @@ fn simulate_both_ways(name: Str, program: Program, washes: Size) {
   }
 }
 
-// Its last gap has to be accepted as a waiver, and hold.
-fn report_on(name: Str, program: Program, washes: Size, time_limit: Duration) -> Report {
-  var profiler = Profiler.new(program)
-  _ = profiler.simulate(0, washes)
-  start = Clock.monotonic()
-  report = profiler.report()
-  time = Clock.monotonic() - start
-  if time > time_limit { panic("{name}: the report took {time}") }
-
-  accounted = report.gaps.sum(gap => gap.path_count) + report.remaining.size
-  if report.open != profiler.unexercised().size or accounted != report.open {
-    panic("{name}: the report's totals are wrong")
-  }
-
-  if report.gaps.last() is some(gap) {
-    profiler.waive("a gap", gap.marks)
-    if profiler.report(0).waived < gap.path_count { panic("{name}: a gap's waiver doesn't hold") }
-  }
-
-  Console.print("{name}: a report in {time}")
-  report
-}
-
 fn carry_over(name: Str, program: Program, washes: Size) {
   var first_day = Profiler.new(program), second_day = copy first_day
   _ = first_day.simulate(0, washes)
@@ -134,14 +55,4 @@ fn main() {
 
   carry_over("20 choices", choices_in_a_row(20), 200_000)
   carry_over("a million blocks", long_chain(1_000_000), 1)
-
-  gap_counts = [
-    report_on("20 choices", choices_in_a_row(20), 100_000, 5s).gaps.size,
-    report_on("20 choices by dirt", choices_by_dirt(20), 100_000, 5s).gaps.size,
-    report_on("two chains", two_chains(3000), 100, 5s).gaps.size,
-    report_on("1,023 nested loops", nested_loops(1023), 1, 30s).gaps.size,
-    report_on("a million blocks", long_chain(1_000_000), 0, 60s).gaps.size,
-  ]
-
-  if gap_counts != [0, 20, 2, 20, 1] { panic("the reports have {gap_counts} gaps") }
 }

@@ -4,7 +4,21 @@ import random
 
 import carwash { Builder, Comparison, Gap, Profiler, Program, Report }
 
-import ../testing/sample_programs { add_choices }
+import ../testing/sample_programs { add_choices, choices_in_a_row, long_chain, nested_loops }
+
+// Every choice is by the same reading, so only one more path than there are choices can run.
+fn choices_by_dirt(count: Size) -> Program {
+  var code = Builder.new()
+  code.sense(:r0, :dirt)
+  for choice in 0..count {
+    code.jump_if(:r0, :below, 3 + 4 * choice, "after{choice}")
+    code.wait(1)
+    code.label("after{choice}")
+  }
+
+  code.halt()
+  code.build()
+}
 
 fn add_polling_loop(edit code: Builder, label: Str) {
   code.label(label)
@@ -69,6 +83,7 @@ fn numbered(name: Str, joint: Str, steps: Size) -> List<Text> {
   List.filled_by(steps + 1, step => if step == 0 { "{name}" } else { "{name}{joint}{step}" })
 }
 
+// Its totals have to add up, and its last gap has to be accepted as a waiver, and hold.
 fn timed_report(name: Str, program: Program, washes: Size, time_limit: Duration) -> Report {
   var profiler = Profiler.new(program)
   _ = profiler.simulate(0, washes)
@@ -76,6 +91,17 @@ fn timed_report(name: Str, program: Program, washes: Size, time_limit: Duration)
   report = profiler.report()
   time = Clock.monotonic() - start
   if time > time_limit { panic("{name}: the report took {time}") }
+
+  accounted = report.gaps.sum(gap => gap.path_count) + report.remaining.size
+  if report.open != profiler.unexercised().size or accounted != report.open {
+    panic("{name}: the report's totals are wrong")
+  }
+
+  if report.gaps.last() is some(gap) {
+    profiler.waive("a gap", gap.marks)
+    if profiler.report(0).waived < gap.path_count { panic("{name}: a gap's waiver doesn't hold") }
+  }
+
   Console.print("{name}: a report in {time}")
   report
 }
@@ -91,6 +117,19 @@ fn check_gap(gap: Gap, marks: Str, path_count: Int, example: Int) {
 fn check_totals(report: Report, ran: Int, open: Int, gaps: Size, remaining: Size) {
   found = (report.ran, report.waived, report.open, report.gaps.size, report.remaining.size)
   if found != (ran, 0, open, gaps, remaining) { panic("the totals are wrong: {found}") }
+}
+
+fn check_simple_shapes() {
+  two_chains = soap_or_wax(0, numbered("soap", "", 3000), numbered("wax", "", 3000))
+  gap_counts = [
+    timed_report("20 choices", choices_in_a_row(20), 100_000, 5s).gaps.size,
+    timed_report("20 choices by dirt", choices_by_dirt(20), 100_000, 5s).gaps.size,
+    timed_report("two chains", two_chains, 100, 5s).gaps.size,
+    timed_report("1,023 nested loops", nested_loops(1023), 1, 30s).gaps.size,
+    timed_report("a million blocks", long_chain(1_000_000), 0, 60s).gaps.size,
+  ]
+
+  if gap_counts != [0, 20, 2, 20, 1] { panic("the reports have {gap_counts} gaps") }
 }
 
 fn check_state_machine() {
@@ -183,6 +222,7 @@ fn check_drawn_labels(seed: Int) {
 }
 
 fn main() {
+  check_simple_shapes()
   check_state_machine()
   check_polling_loops()
   for seed in 0..8 { check_drawn_controller(seed) }
