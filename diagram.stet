@@ -6,29 +6,7 @@
 
 import bitset { BitSet }
 
-import ./features { Feature, Index, Share }
-
-// How the stretches lead to one another. Each is given by its position, and leads to later ones.
-pub type Outline { beginnings: List<Link>, links: List<List<Link>> }
-
-// Of the paths that go on from a stretch, those from `first` up to `end` go on to this one.
-data Link { stretch: Size, first: Size, end: Size }
-
-pub fn Outline.of(index: Index, stretches: [List<Feature>]) -> Outline {
-  var begun_by = Map<Feature, Size>()
-  for stretch, features in stretches { begun_by[features[0]] = stretch }
-
-  Outline {
-    beginnings: links_for(index.beginnings(), begun_by),
-    links: stretches.map(features => {
-      links_for(index.shares_after(features[features.size - 1]), begun_by)
-    }),
-  }
-}
-
-fn links_for(shares: [Share], begun_by: Map<Feature, Size>) -> List<Link> {
-  shares.map(share => Link { stretch: begun_by[share.next], first: share.first, end: share.end })
-}
+import ./features { Link, Outline, StretchId }
 
 // The first node is the entry, which comes before the beginnings. Each stretch has a layer.
 pub type Diagram { outline: read Outline, nodes: List<Node>, layers: List<Layer> }
@@ -88,7 +66,7 @@ fn follow(links: [Link], paths: BitSet, from: u32, first: Size, edit waiting: [L
   for link in links {
     (start, end) = (first + link.first, first + link.end)
     if paths.first_from(start) is some(number) and number < end {
-      waiting[link.stretch].push(Arrival { from, first: start, end })
+      waiting[link.to].push(Arrival { from, first: start, end })
     }
   }
 }
@@ -105,17 +83,17 @@ fn bits_between(words: [u64], first: Size, end: Size) -> List<u64> {
   bits
 }
 
-// How many of the set's paths have a stretch.
-pub data Shared { stretch: Size, count: Int }
+// How many of the set's paths have some stretch, and then this later one.
+pub data Overlap { later: StretchId, count: Int }
 
-// Counts the set's paths that have this stretch and a later one, for each that has any, in order.
-pub fn Diagram.shared_with(self, first: Size) -> List<Shared> {
+// Returns an overlap for each later stretch that has any of this one's paths, in order.
+pub fn Diagram.overlaps_of(self, first: StretchId) -> List<Overlap> {
   // How many of the routes to each node come through the first stretch.
   var routes = List.filled(@nodes.size, u32(0))
   for node in @layers[first].first..@layers[first].end { routes[node] = @nodes[node].routes_to }
 
-  var shared = List<Shared>(), waiting = BitSet.new(), next = first
-  for link in @outline.links[first] { waiting.add(link.stretch) }
+  var overlaps = List<Overlap>(), waiting = BitSet.new(), next = first
+  for link in @outline.links[first] { waiting.add(link.to) }
   while waiting.first_from(next) is some(stretch) {
     next = stretch + 1
     layer = @layers[stretch]
@@ -126,20 +104,33 @@ pub fn Diagram.shared_with(self, first: Size) -> List<Shared> {
     }
 
     if count == 0 { continue }
-    shared.push(Shared { stretch, count })
-    for link in @outline.links[stretch] { waiting.add(link.stretch) }
+    overlaps.push(Overlap { later: stretch, count })
+    for link in @outline.links[stretch] { waiting.add(link.to) }
   }
 
-  shared
+  overlaps
 }
 
-// `firsts_before` can look for this many stretches at once.
-pub const most_firsts = 64
+// The stretches that come after a given one, on some path of the set.
+pub type Followers { words: [u64], bit: Size }
+
+pub fn Followers.has(self, stretch: StretchId) -> Bool { (@words[stretch] >> @bit) & 1 != 0 }
+
+// One pass over the graph finds the followers of this many stretches, with a bit for each.
+const firsts_in_a_pass = 64
+
+// Visits each of these stretches in turn, with its followers.
+pub fn Diagram.each_with_followers(self, firsts: [StretchId], visit: fn(StretchId, Followers)) {
+  for some_firsts in firsts.chunks(firsts_in_a_pass) {
+    words = @firsts_before(some_firsts)
+    for bit, first in some_firsts { visit(first, Followers { words, bit }) }
+  }
+}
 
 // A word for each stretch, whose bit n is set if some path of the set has `firsts[n]` and then that
 // stretch.
-pub fn Diagram.firsts_before(self, firsts: [Size]) -> List<u64> {
-  require firsts.size <= most_firsts
+fn Diagram.firsts_before(self, firsts: [StretchId]) -> List<u64> {
+  require firsts.size <= firsts_in_a_pass
 
   // Which of the firsts are on a route to each node, or are its own stretch.
   var passed = List.filled(@nodes.size, u64(0))

@@ -1,6 +1,6 @@
 import random
 
-import ./gaps
+import ./features { Index }
 import ./helpers { choose, programs_of_both_kinds }
 import ./paths { Paths }
 import ./program { Builder, Program }
@@ -19,19 +19,28 @@ fn check_diagram(edit rng: random.Rng, program: Program) {
   }
 
   diagram = Diagram.of(outline, set)
-  sets = stretches.map(stretch => gaps.both(index.paths_with(stretch[0]), set))
-  firsts = List.filled_by(most_firsts, _ => Size(rng.below(stretches.size)))
-  words = diagram.firsts_before(firsts)
-  for bit, first in firsts {
-    var expected = List<Shared>()
-    for stretch, with_stretch in sets {
-      count = if stretch > first { sets[first].count_shared(with_stretch) } else { 0 }
-      if count > 0 { expected.push(Shared { stretch, count }) }
-      expect ((words[stretch] >> bit) & 1) == if count > 0 { 1 } else { 0 }
+  sets = stretches.map(stretch => {
+    var with_stretch = index.paths_with(stretch.first())
+    with_stretch.retain_all(set)
+    with_stretch
+  })
+
+  // These take one full pass, and some of another.
+  firsts = List.filled_by(firsts_in_a_pass + 6, _ => StretchId(rng.below(stretches.size)))
+  var visited = List<StretchId>()
+  diagram.each_with_followers(firsts, (first, followers) => {
+    visited.push(first)
+    var expected = List<Overlap>()
+    for later, with_later in sets {
+      count = if later > first { sets[first].count_shared(with_later) } else { 0 }
+      if count > 0 { expected.push(Overlap { later, count }) }
+      expect followers.has(later) == (count > 0)
     }
 
-    expect diagram.shared_with(first) == expected
-  }
+    expect diagram.overlaps_of(first) == expected
+  })
+
+  expect visited == firsts
 }
 
 // Each choice skips ahead, or now and then goes back, so there are hundreds of paths.

@@ -4,7 +4,7 @@
 // The paths that reach a block by one route have consecutive numbers. So the paths that take an
 // edge are a run of numbers for each route to it, and none of them has to be decoded.
 
-part proofs/features
+part stretches, proofs/features
 
 import bitset { BitSet }
 
@@ -40,58 +40,6 @@ pub fn Index.of(paths: Paths) -> Index {
   index = Index { path_count: paths.count(), starts, edges_with: by_feature(edges) }
   proof index_is_exact(paths, edges, index)
   index
-}
-
-// Every feature that some path has, in the order that any path has them. They're in stretches, such
-// as a chain of jumps, whose features are all on the same paths.
-pub fn Index.stretches(self) -> List<List<Feature>> {
-  var stretches = List<List<Feature>>(), last: Feature? = none
-  for feature, _ in @edges_with {
-    if not (last is some(before) and @go_together(before, feature)) { stretches.push([]) }
-    stretches[stretches.size - 1].push(feature)
-    last = feature
-  }
-
-  stretches
-}
-
-// A path that has a turn has both its parts. So if a part is on no more paths, it's on the same.
-fn Index.go_together(self, before: Feature, after: Feature) -> Bool {
-  meet = match (before, after) {
-    (:part(place), :turn(end, _)) | (:turn(_, end), :part(place)) => place == end
-    else => false
-  }
-
-  meet and @count_with(before) == @count_with(after)
-}
-
-fn Index.count_with(self, feature: Feature) -> Int {
-  @edges_with[feature].sum(edge => @starts[edge.node].value.size * (edge.end - edge.first))
-}
-
-// Some paths that have the same feature next. They're those from `first` up to `end`, in order of
-// number, of all that go on from one place.
-pub data Share { next: Feature, first: Int, end: Int }
-
-// How all the paths divide among the beginnings.
-pub fn Index.beginnings(self) -> List<Share> {
-  Beginning.all.filter_map(beginning => {
-    next = Feature.part(:beginning(beginning))
-    edges = try @edges_with.get(next)
-    Share { next, first: edges[0].first, end: edges[edges.size - 1].end }
-  })
-}
-
-// How the paths that go on from a feature divide among the features that can be next.
-pub fn Index.shares_after(self, feature: Feature) -> List<Share> {
-  if feature is :part(:ending(_)) { return [] }
-
-  edges = @edges_with[feature]
-  edges.map(edge => Share {
-    next: if feature is :part(_) { :turn(edge.from, edge.to) } else { :part(edge.to) },
-    first: edge.first - edges[0].first,
-    end: edge.end - edges[0].first,
-  })
 }
 
 // The numbers of the paths that have all of these features.

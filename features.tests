@@ -32,10 +32,10 @@ test "the index has each path under just the features that it has, in their orde
     index = Index.of(paths)
     var found = List.filled(paths.count(), List<Feature>())
     for stretch in index.stretches() {
-      numbers = index.paths_with(stretch[0]).list()
+      numbers = index.paths_with(stretch.first()).list()
       expect not numbers.is_empty()
-      expect stretch.all(feature => index.paths_with(feature).list() == numbers)
-      for number in numbers { found[number].extend(stretch) }
+      expect stretch.features.all(feature => index.paths_with(feature).list() == numbers)
+      for number in numbers { found[number].extend(stretch.features) }
     }
 
     for number, features in found { expect features == features_along(paths.decode(number)) }

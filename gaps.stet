@@ -3,8 +3,8 @@
 
 import bitset { BitSet }
 
-import ./diagram { Diagram, Outline }
-import ./features { Feature, Index }
+import ./diagram { Diagram }
+import ./features { Feature, Index, Outline, Stretch, StretchId }
 import ./marks { Names }
 
 // Returns each gap's features, in path order.
@@ -22,23 +22,23 @@ pub fn choose(
 
   // A feature that never ran is a gap by itself, and leaves nothing for a pair with it to account
   // for. One that's on every path that ran has been tried with all the rest.
-  features = index.stretches()
-  stretches = features.map(stretch => Stretch.of(names, stretch))
-  var singles = List<Candidate>(), halves = List<Size>()
-  for at, stretch in stretches {
-    covered = index.paths_with(stretch.best.feature)
+  stretches = index.stretches()
+  wordings = stretches.map(stretch => Wording.of(names, stretch))
+  var singles = List<Candidate>(), halves = List<StretchId>()
+  for id, wording in wordings {
+    covered = index.paths_with(wording.best.feature)
     count = covered.count_shared(search.left)
     if count == 0 { continue }
     if not covered.has_any(ran) {
-      singles.push(Candidate.of([stretch.best.feature], stretch.best.text, count, order: at))
+      singles.push(Candidate.of([wording.best.feature], wording.best.text, count, order: id))
     } else if not covered.has_all(ran) {
-      halves.push(at)
+      halves.push(id)
     }
   }
 
   search.take_singles(singles)
   if not search.is_over() {
-    search.take_pairs(Outline.of(index, features), stretches, halves)
+    search.take_pairs(Outline.of(index, stretches), wordings, halves)
   }
 
   take search.gaps
@@ -49,20 +49,20 @@ data Named { feature: Feature, text: Text }
 // A stretch's features are on the same paths, so it's searched as one, and only the rule for ties
 // tells them apart. `contenders` are those with fewest turns, and `best` is the one of them whose
 // text is first, which is listed alone or as the second of a pair.
-data Stretch { contenders: List<Named>, best: Named }
+data Wording { contenders: List<Named>, best: Named }
 
-fn Stretch.of(names: Names, features: [Feature]) -> Stretch {
-  contenders = features
-    .filter(feature => features.size == 1 or feature is :part(_))
+fn Wording.of(names: Names, stretch: Stretch) -> Wording {
+  contenders = stretch.features
+    .filter(feature => stretch.features.size == 1 or feature is :part(_))
     .map(feature => Named { feature, text: "{names.mark_of(feature)}" })
   best = contenders.min_by(named => named.text[..]) else panic("two turns are never together")
-  Stretch { best: copy best, contenders }
+  Wording { best: copy best, contenders }
 }
 
 // The contenders that could be the first of a pair, each with the pair's text as far as the second.
 // That needn't be the best, as "a a and b" is before "a and b". The second only has a say between
 // two where one's text begins the other's, so there are very few.
-fn Stretch.openings(self) -> List<Named> {
+fn Wording.openings(self) -> List<Named> {
   var sorted = @contenders.map(named => Named { ..named, text: "{named.text}{marks.joint}" })
   sorted.sort_by(named => named.text[..])
 
@@ -106,17 +106,17 @@ fn Search.take_singles(edit self, take singles: List<Candidate>) {
 
 // There can be millions of pairs, so only each row's best is a candidate. That only gets worse as
 // gaps are taken, so again just the row that's in front is counted afresh.
-fn Search.take_pairs(edit self, outline: Outline, stretches: [Stretch], halves: [Size]) {
+fn Search.take_pairs(edit self, outline: Outline, wordings: [Wording], halves: [StretchId]) {
   var unsettled = Diagram.of(outline, @left_or_ran())
-  rows = rows_of(stretches, halves, unsettled, tried: Diagram.of(outline, @ran))
+  rows = rows_of(wordings, halves, unsettled, tried: Diagram.of(outline, @ran))
 
   var waiting = Heap<Candidate>()
   for order, row in rows {
-    if row.best_pair(stretches, unsettled, order) is some(pair) { waiting.push(pair, goes_before) }
+    if row.best_pair(wordings, unsettled, order) is some(pair) { waiting.push(pair, goes_before) }
   }
 
   while not @is_over() and waiting.pop(goes_before) is some(front) {
-    best = rows[front.order].best_pair(stretches, unsettled, front.order) else continue
+    best = rows[front.order].best_pair(wordings, unsettled, front.order) else continue
     if best == front {
       @take_pair(best.features)
       unsettled = Diagram.of(outline, @left_or_ran())
@@ -145,35 +145,38 @@ fn Search.take_pair(edit self, features: [Feature]) {
 }
 
 // The pairs that begin with one stretch. Its partners are the later ones that it never ran with.
-data Row { stretch: Size, openings: List<Named>, partners: BitSet }
+data Row { stretch: StretchId, openings: List<Named>, partners: BitSet }
 
-fn rows_of(stretches: [Stretch], halves: [Size], unsettled: Diagram, tried: Diagram) -> List<Row> {
+fn rows_of(
+  wordings: [Wording],
+  halves: [StretchId],
+  unsettled: Diagram,
+  tried: Diagram,
+) -> List<Row> {
   var rows = List<Row>()
-  for firsts in halves.chunks(diagram.most_firsts) {
-    ran_after = tried.firsts_before(firsts)
-    for bit, stretch in firsts {
-      var partners = BitSet.new()
-      for shared in unsettled.shared_with(stretch) {
-        if ((ran_after[shared.stretch] >> bit) & 1) == 0 { partners.add(shared.stretch) }
-      }
-
-      if partners.is_empty() { continue }
-      rows.push(Row { stretch, openings: stretches[stretch].openings(), partners })
+  tried.each_with_followers(halves, (stretch, ran_with) => {
+    var partners = BitSet.new()
+    for overlap in unsettled.overlaps_of(stretch) {
+      if not ran_with.has(overlap.later) { partners.add(overlap.later) }
     }
-  }
+
+    if not partners.is_empty() {
+      rows.push(Row { stretch, openings: wordings[stretch].openings(), partners })
+    }
+  })
 
   rows
 }
 
 // Whichever opening it has, the same partner is best. Of two that read alike, that's the earlier.
-fn Row.best_pair(self, stretches: [Stretch], unsettled: Diagram, order: Size) -> Candidate? {
-  gaps = unsettled.shared_with(@stretch).filter(shared => @partners.has(shared.stretch))
-  partner = try gaps.min_by(shared => {
-    named = stretches[shared.stretch].best
-    (-shared.count, named.feature is :turn(_, _), named.text[..])
+fn Row.best_pair(self, wordings: [Wording], unsettled: Diagram, order: Size) -> Candidate? {
+  gaps = unsettled.overlaps_of(@stretch).filter(overlap => @partners.has(overlap.later))
+  partner = try gaps.min_by(overlap => {
+    named = wordings[overlap.later].best
+    (-overlap.count, named.feature is :turn(_, _), named.text[..])
   })
 
-  second = stretches[partner.stretch].best
+  second = wordings[partner.later].best
   first = @openings.min_by(opening => opening.text + second.text) else panic("a row has an opening")
   Candidate.of([first.feature, second.feature], first.text + second.text, partner.count, order)
 }
@@ -191,12 +194,6 @@ fn Candidate.of(take features: List<Feature>, text: Str, count: Int, order: Size
 
 fn goes_before(a: Candidate, b: Candidate) -> Bool {
   (b.count, a.turns, a.text[..], a.order) < (a.count, b.turns, b.text[..], b.order)
-}
-
-pub fn both(take a: BitSet, b: BitSet) -> BitSet {
-  var shared = a
-  shared.retain_all(b)
-  shared
 }
 
 pub spec fn never_ran(index: Index, ran: BitSet, features: [Feature]) -> Bool {

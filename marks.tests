@@ -47,7 +47,8 @@ test "a name that fits several blocks is refused" {
 test "every feature has a mark that leads back to it, even if its names fit several blocks" {
   program = each(soap_and_rinse(), namesakes())
   names = names_in(program)
-  for feature in Index.of(Paths.of(program.code, 100)).stretches().flat_map(stretch => stretch) {
+  stretches = Index.of(Paths.of(program.code, 100)).stretches()
+  for feature in stretches.flat_map(stretch => stretch.features) {
     expect names.feature_of(names.mark_of(feature)) == feature
   }
 }

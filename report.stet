@@ -215,9 +215,9 @@ fn Reporter.judge(self, waiver: Waiver, edit waived: BitSet) -> Verdict {
 
   proof covering(@program, @paths, @index, waiver.marks, waiver.features)
   covered = @index.covered_by(waiver.features)
-  if gaps.both(covered, @ran).first_from(0) is some(number) {
-    return :disproved(@described(number))
-  }
+  var disproofs = copy covered
+  disproofs.retain_all(@ran)
+  if disproofs.first_from(0) is some(number) { return :disproved(@described(number)) }
 
   waived.add_all(covered)
   :holds(covered.count())
