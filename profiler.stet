@@ -12,6 +12,7 @@ import ./numbering { PathLimit, TooManyPaths }
 import ./paths { Path, Paths, every_number_has_a_path, graph_of_code, total_paths }
 import ./program { Program }
 import ./report { Report, Waiver, is_acceptable, is_untried }
+import ./results { Results }
 import ./saved { SavedCountsError }
 import ./traffic
 
@@ -28,7 +29,7 @@ pub type Profiler {
   // How often each path has run, by its number.
   pub readonly counts: List<Int>,
 
-  // How many washes have run out of steps. The path that each was on has no count for it.
+  // How many washes have run out of steps. Other modules get it with the counts, from `results`.
   stopped: Int = 0,
 }
   // Its parts are all made from the one program, even after `tune`.
@@ -53,6 +54,8 @@ pub fn Profiler.new(program: Program, path_limit: PathLimit = default_path_limit
   counts = List.filled(paths.count(), 0)
   Profiler { program, paths, legend, instrumented, counts }
 }
+
+fn Profiler.results(self) -> Results { Results { counts: @counts, stopped: @stopped } }
 
 // Moves the probes to the edges that the washes so far have used least, which helps where the guess
 // that `new` made was wrong. The paths keep their numbers and their counts.
@@ -175,17 +178,26 @@ pub fn Profiler.report(self, most_gaps: Size = 20) -> Report {
 // The counts as text, with a line for each path that ran, and one for any stopped washes. It has no
 // waivers.
 pub fn Profiler.save_counts(self) -> Text {
-  saved.write(@program, @counts, @stopped, number => @describe(number))
+  saved.write(@program, @results(), number => @describe(number))
 }
 
-// Adds the counts in a text from `save_counts`, which has to be of a program with the same
-// instructions. One that's added twice counts twice, and one that's refused changes nothing.
+// Adds the counts and the stopped washes in a text from `save_counts`, which has to be of a program
+// with the same instructions. One that's added twice counts twice, and one that's refused changes
+// nothing.
 pub fn Profiler.add_counts(edit self, text: Str) fails SavedCountsError {
   claim identical(self, Profiler { ..old self, counts: @counts, stopped: @stopped })
   claim if fails { identical(self, old self) }
   claim saved.have_only_grown(old @counts, @counts) and saved.has_only_grown(old @stopped, @stopped)
 
-  saved.add(text, @program, edit @counts, edit @stopped)
+  contents = saved.read_to_add(text, @program, @results())
+  @stopped += contents.stopped
+  for done, entry in contents.entries {
+    invariant every later in contents.entries[done..] {
+      @counts[later.number] == (old @counts)[later.number]
+    }
+
+    @counts[entry.number] += entry.count
+  }
 }
 
 // The rewritten program, with one line for each instruction.

@@ -1,4 +1,4 @@
-// Writes a profiler's counts as text that a tester can keep, and adds such a text's counts back.
+// Writes a profiler's results as text that a tester can keep, and reads such a text back.
 //
 //     carwash saved counts, version 1
 //     program FINGERPRINT
@@ -8,12 +8,15 @@
 //
 // The line for stopped washes is left out if there are none.
 //
-// Testers keep these texts, so a change to the form of these lines, to a program's listing or to
-// the way that paths are numbered needs a new version.
+// Testers keep these texts, so an old one has to keep its meaning. Changing the form of a line, a
+// program's listing or the way that paths are numbered needs a new version. Adding a kind of line
+// doesn't, if a text without it means what it did, since a profiler refuses a line that it doesn't
+// know as damaged. That's why a text with stopped washes is version 1 too.
 
 import fnv
 
 import ./program { Program }
+import ./results { Results }
 
 const heading = "carwash saved counts, version 1"
 const stopped_words = "stopped washes "
@@ -45,16 +48,16 @@ SavedCountsError is Shown {
 }
 
 // What one path's line says.
-data Entry { number: Int, count: Int }
+pub data Entry { number: Int, count: Int }
 
 // What a whole text says.
-data Contents { stopped: Int, entries: List<Entry> }
+pub data Contents { stopped: Int, entries: List<Entry> }
 
 // `describe` is given the number of each path that ran.
-pub fn write(program: Program, counts: [Int], stopped: Int, describe: fn(Int) -> Text) -> Text {
+pub fn write(program: Program, results: Results, describe: fn(Int) -> Text) -> Text {
   var lines: List<Text> = [heading, program_line(program)]
-  if stopped != 0 { lines.push("{stopped_words}{stopped}") }
-  for number, count in counts {
+  if results.stopped != 0 { lines.push("{stopped_words}{results.stopped}") }
+  for number, count in results.counts {
     if count != 0 { lines.push(path_line(number, count, describe(number))) }
   }
 
@@ -62,25 +65,31 @@ pub fn write(program: Program, counts: [Int], stopped: Int, describe: fn(Int) ->
   lines.join("\n") + "\n"
 }
 
-pub fn add(text: Str, program: Program, edit counts: [Int], edit stopped: Int)
+// Returns what a text says, if all of that can be added to these results.
+pub fn read_to_add(text: Str, program: Program, results: Results) -> Contents
     fails SavedCountsError {
-  claim if fails { counts == old counts and stopped == old stopped }
-  claim have_only_grown(old counts, counts) and has_only_grown(old stopped, stopped)
+  claim if succeeds { result.can_be_added_to(results) }
 
-  Contents { stopped: more_stopped, entries } = read_contents(text, program, counts.size)
-  if entries.first_where(entry => counts[entry.number] > greatest_count - entry.count)
-      is some(over) {
-    fail :count_too_large(over.number)
+  contents = read_contents(text, program, results.counts.size)
+  for entry in contents.entries {
+    if results.counts[entry.number] > greatest_count - entry.count {
+      fail :count_too_large(entry.number)
+    }
   }
 
-  if more_stopped > 0 and stopped > greatest_count - more_stopped { fail :too_many_stopped }
-
-  stopped += more_stopped
-  for done, entry in entries {
-    invariant every later in entries[done..] { counts[later.number] == (old counts)[later.number] }
-
-    counts[entry.number] += entry.count
+  if contents.stopped > 0 and results.stopped > greatest_count - contents.stopped {
+    fail :too_many_stopped
   }
+
+  contents
+}
+
+pub spec fn Contents.can_be_added_to(self, results: Results) -> Bool {
+  are_in_order(@entries, results.counts.size)
+    and has_only_grown(results.stopped, results.stopped + @stopped)
+    and every entry in @entries {
+      has_only_grown(results.counts[entry.number], results.counts[entry.number] + entry.count)
+    }
 }
 
 // No count is lost, and each that changed is within the limit.

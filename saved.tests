@@ -8,7 +8,7 @@ import ./helpers {
 }
 import ./machine { OutOfSteps }
 import ./marks { Mark, joined }
-import ./profiler { Profiler }
+import ./profiler { Profiler, profiler_with }
 import ./program { Builder, Value }
 import ./report { Report }
 import ./simulation { SimulatedBay }
@@ -188,22 +188,23 @@ fn is_jump(instruction: Instruction) -> Bool { instruction.target() is not none 
 fn padded(counts: [Int]) -> List<Int> { counts + List.filled(16 - counts.size, 0) }
 
 fn text_of(counts: [Int], stopped: Int = 0) -> Text {
-  write(soap_and_rinse(), padded(counts), stopped, _ => "a path")
+  write(soap_and_rinse(), Results { counts: padded(counts), stopped }, _ => "a path")
 }
 
 // Returns the counts and the stopped washes after adding the text to these. A text that's refused
 // mustn't change them.
 fn sums_after_adding(text: Str, counts: [Int], stopped: Int) -> (List<Int>, Int) {
-  var sums = padded(counts), all_stopped = stopped
-  add(text, soap_and_rinse(), edit sums, edit all_stopped) catch e {
-    if sums != padded(counts) or all_stopped != stopped {
-      panic("a refused text changed something")
-    }
-
+  var washes = profiler_with(soap_and_rinse(), Results { counts: padded(counts), stopped })
+  washes.add_counts(text) catch e {
+    if results_of(washes) != (padded(counts), stopped) { panic("a refused text changed something") }
     fail e
   }
 
-  (sums, all_stopped)
+  results_of(washes)
+}
+
+fn results_of(washes: Profiler) -> (List<Int>, Int) {
+  (washes.counts, washes.report(most_gaps: 0).stopped)
 }
 
 fn after_adding(text: Str, counts: [Int] = []) -> List<Int> { sums_after_adding(text, counts, 0).0 }
