@@ -11,7 +11,7 @@ import ./marks { Mark, WaiverError }
 import ./numbering { PathLimit, TooManyPaths }
 import ./paths { Path, Paths, every_number_has_a_path, graph_of_code, total_paths }
 import ./program { Program }
-import ./report { Report, Waiver, is_acceptable, is_untried }
+import ./report { Report, Reporter, Waiver, is_acceptable, is_true_of, is_untried }
 import ./results { Results }
 import ./saved { SavedCountsError }
 import ./traffic
@@ -159,7 +159,7 @@ pub fn Profiler.waive(edit self, reason: Str, marks: [Mark]) fails WaiverError {
 
 // Says how many paths ran, are waived and are open, and lists the gaps behind the open ones.
 pub fn Profiler.report(self, most_gaps: Size = 20) -> Report {
-  claim result.is_true_of(@program, @paths, @counts, @waivers) and result.gaps.size <= most_gaps
+  claim is_true_of(result, @program, @paths, @counts, @waivers) and result.gaps.size <= most_gaps
   claim result.stopped == @stopped
 
   // No path is lost or counted twice.
@@ -172,7 +172,7 @@ pub fn Profiler.report(self, most_gaps: Size = 20) -> Report {
     (waiver.verdict is :holds(_)) == is_untried(@program, @paths, @counts, waiver.marks)
   }
 
-  Report.of(@program, @paths, @legend, @counts, @stopped, @waivers, most_gaps)
+  Reporter.of(@program, @paths, @legend, @results()).report(@waivers, most_gaps)
 }
 
 // The counts as text, with a line for each path that ran, and one for any stopped washes. It has no

@@ -9,7 +9,8 @@ import ./marks { Mark, Part, WaiverError }
 import ./paths { Path, Paths }
 import ./program { Builder, Program }
 import ./random_programs { random_program }
-import ./report { DescribedPath, Report, Waiver }
+import ./report { DescribedPath, Report, Reporter, Waiver }
+import ./results { Results }
 
 // A part, or two for a turn.
 type PlainMark = List<Part>
@@ -135,7 +136,8 @@ fn check_report(edit rng: random.Rng, program: Program) {
   }
 
   most_gaps = if rng.below(3) == 0 { rng.below(4) } else { 1000 }
-  report = Report.of(program, paths, Legend.of(program, paths), counts, 0, waivers, most_gaps)
+  (legend, results) = (Legend.of(program, paths), Results { counts, stopped: 0 })
+  report = Reporter.of(program, paths, legend, results).report(waivers, most_gaps)
   check_gaps(report, all, check_waivers(report, all, given), most_gaps)
 }
 

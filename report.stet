@@ -11,6 +11,7 @@ import ./legend { Legend }
 import ./marks { Mark, Names, WaiverError, covers, meaning }
 import ./paths { Paths }
 import ./program { Program }
+import ./results { Results }
 
 // Whether it holds isn't kept, since any wash can change that.
 pub type Waiver {
@@ -114,45 +115,33 @@ fn waiver_text(waiver: JudgedWaiver) -> Text {
 
 fn path_text(path: DescribedPath) -> Text { "path {path.number}: {path.description}" }
 
-internal fn Report.of(
-  program: Program,
-  paths: Paths,
-  legend: Legend,
-  counts: [Int],
-  stopped: Int,
-  waivers: [Waiver],
-  most_gaps: Size,
-) -> Report {
-  proved require legend.is_for(program, paths) and counts.size == paths.count()
-  proved require every waiver in waivers { waiver.is_for(program, paths) }
-  claim result.is_true_of(program, paths, counts, waivers) and result.gaps.size <= most_gaps
-  claim result.stopped == stopped
+// Makes the reports on a program's results.
+pub type Reporter {
+  program: read Program,
+  paths: read Paths,
+  legend: read Legend,
+  results: Results,
+  index: Index,
+  names: Names,
+  ran: BitSet,
+}
+  claim @legend.is_for(@program, @paths) and @results.counts.size == @paths.count()
+  claim @index.is_for(@paths) and @names.is_for(@program, @paths)
+  claim every number: Int { @ran.has(number) == has_run(@results.counts, number) }
 
-  reporter = Reporter {
+pub fn Reporter.of(program: Program, paths: Paths, legend: Legend, results: Results) -> Reporter {
+  proved require legend.is_for(program, paths) and results.counts.size == paths.count()
+  claim result.is_for(program, paths, results)
+
+  Reporter {
     program,
     paths,
     legend,
-    counts,
+    results,
     index: Index.of(paths),
     names: Names.of(program, paths),
-    ran: paths_that_ran(counts),
+    ran: paths_that_ran(results.counts),
   }
-
-  var waived = BitSet.new(), judged = List<JudgedWaiver>()
-  for done, waiver in waivers {
-    invariant are_judged(program, paths, counts, waivers[..done], judged)
-    invariant every number: Int {
-      waived.has(number) == is_waived(program, paths, counts, waivers[..done], number)
-    }
-
-    verdict = reporter.judge(waiver, edit waived)
-    judged.push(JudgedWaiver { reason: waiver.reason, marks: waiver.marks, verdict })
-  }
-
-  var report = sorted_out(counts, stopped, waived)
-  report.waivers = judged
-  report.gaps = reporter.list_gaps(edit report.remaining, most_gaps)
-  report
 }
 
 fn paths_that_ran(counts: [Int]) -> BitSet {
@@ -166,51 +155,71 @@ fn paths_that_ran(counts: [Int]) -> BitSet {
   ran
 }
 
-// A report that has just the totals, with every open path remaining.
-fn sorted_out(counts: [Int], stopped: Int, waived: BitSet) -> Report {
+pub fn Reporter.report(self, waivers: [Waiver], most_gaps: Size) -> Report {
+  proved require every waiver in waivers { waiver.is_for(@program, @paths) }
+  claim is_true_of(result, @program, @paths, @results.counts, waivers)
+    and result.gaps.size <= most_gaps
+  claim result.stopped == @results.stopped
+
+  var waived = BitSet.new(), judged = List<JudgedWaiver>()
+  for done, waiver in waivers {
+    invariant are_judged(@program, @paths, @results.counts, waivers[..done], judged)
+    invariant every number: Int {
+      waived.has(number) == is_waived(@program, @paths, @results.counts, waivers[..done], number)
+    }
+
+    verdict = @judge(waiver, edit waived)
+    judged.push(JudgedWaiver { reason: waiver.reason, marks: waiver.marks, verdict })
+  }
+
+  sorted = sorted_out(@results.counts, waived)
+  open = sorted.open.size
+  var remaining = take sorted.open
+  listed = @list_gaps(edit remaining, most_gaps)
+  Report {
+    ran: sorted.ran,
+    waived: sorted.waived,
+    open,
+    stopped: @results.stopped,
+    waivers: judged,
+    gaps: listed,
+    remaining,
+  }
+}
+
+// How many paths ran and are waived, and the numbers of the rest.
+data SortedPaths { ran: Int = 0, waived: Int = 0, open: List<Int> = [] }
+
+fn sorted_out(counts: [Int], waived: BitSet) -> SortedPaths {
   spec numbers = range_list(0, counts.size)
 
-  claim result.ran == counts.count(count => count != 0) and result.stopped == stopped
-  claim result.remaining
+  claim result.ran == counts.count(count => count != 0)
+  claim result.open
     == numbers.filter(number => not has_run(counts, number) and not waived.has(number))
-  claim result.open == result.remaining.size
-    and result.ran + result.waived + result.open == counts.size
+  claim result.ran + result.waived + result.open.size == counts.size
 
-  var report = Report { ran: 0, waived: 0, open: 0, stopped, waivers: [], gaps: [], remaining: [] }
+  var sorted = SortedPaths {}
   for number, count in counts {
     if count != 0 {
-      report.ran += 1
+      sorted.ran += 1
     } else if waived.has(number) {
-      report.waived += 1
+      sorted.waived += 1
     } else {
-      report.open += 1
-      report.remaining.push(number)
+      sorted.open.push(number)
     }
   }
 
-  report
+  sorted
 }
-
-type Reporter {
-  program: read Program,
-  paths: read Paths,
-  legend: read Legend,
-  counts: [Int],
-  index: Index,
-  names: Names,
-  ran: BitSet,
-}
-  claim @legend.is_for(@program, @paths) and @counts.size == @paths.count()
-  claim @index.is_for(@paths) and @names.is_for(@program, @paths)
-  claim every number: Int { @ran.has(number) == has_run(@counts, number) }
 
 // If the waiver holds, its paths are added to `waived`.
 fn Reporter.judge(self, waiver: Waiver, edit waived: BitSet) -> Verdict {
   proved require waiver.is_for(@program, @paths)
-  claim is_verdict_on(@program, @paths, @counts, waiver.marks, result)
+  claim is_verdict_on(@program, @paths, @results.counts, waiver.marks, result)
   claim every number: Int {
     waived.has(number)
-      == ((old waived).has(number) or waives(@program, @paths, @counts, waiver.marks, number))
+      == ((old waived).has(number)
+        or waives(@program, @paths, @results.counts, waiver.marks, number))
   }
 
   proof covering(@program, @paths, @index, waiver.marks, waiver.features)
@@ -226,7 +235,7 @@ fn Reporter.judge(self, waiver: Waiver, edit waived: BitSet) -> Verdict {
 // Takes the paths that the gaps account for out of those that remain.
 fn Reporter.list_gaps(self, edit remaining: List<Int>, most: Size) -> List<Gap> {
   claim result.size <= most
-    and every gap in result { is_untried(@program, @paths, @counts, gap.marks) }
+    and every gap in result { is_untried(@program, @paths, @results.counts, gap.marks) }
   claim account_for(@program, @paths, result, old remaining, remaining)
 
   var open = BitSet.new(), listed = List<Gap>()
@@ -243,7 +252,7 @@ fn Reporter.list_gaps(self, edit remaining: List<Int>, most: Size) -> List<Gap> 
 
 fn Reporter.account(self, features: [Feature], edit remaining: List<Int>) -> Gap {
   proved require gaps.never_ran(@index, @ran, features)
-  claim is_untried(@program, @paths, @counts, result.marks)
+  claim is_untried(@program, @paths, @results.counts, result.marks)
   claim result.accounts_for(@program, @paths, old remaining)
   claim remaining == not_covered(@program, @paths, result.marks, old remaining)
 
@@ -263,8 +272,8 @@ fn Reporter.described(self, number: Int) -> DescribedPath {
 
 // The claims above are written in terms of these definitions.
 
-internal spec fn Report.is_true_of(
-  self,
+pub spec fn is_true_of(
+  report: Report,
   program: Program,
   paths: Paths,
   counts: [Int],
@@ -274,12 +283,16 @@ internal spec fn Report.is_true_of(
     not has_run(counts, number) and not is_waived(program, paths, counts, waivers, number)
   })
 
-  @ran == counts.count(count => count != 0)
-    and @open == open.size
-    and @ran + @waived + @open == counts.size
-    and are_judged(program, paths, counts, waivers, @waivers)
-    and (every gap in @gaps { is_untried(program, paths, counts, gap.marks) })
-    and account_for(program, paths, @gaps, open, @remaining)
+  report.ran == counts.count(count => count != 0)
+    and report.open == open.size
+    and report.ran + report.waived + report.open == counts.size
+    and are_judged(program, paths, counts, waivers, report.waivers)
+    and (every gap in report.gaps { is_untried(program, paths, counts, gap.marks) })
+    and account_for(program, paths, report.gaps, open, report.remaining)
+}
+
+pub spec fn Reporter.is_for(self, program: Program, paths: Paths, results: Results) -> Bool {
+  identical(@program, program) and identical(@paths, paths) and @results == results
 }
 
 pub spec fn is_acceptable(program: Program, paths: Paths, marks: [Mark]) -> Bool {
