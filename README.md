@@ -173,7 +173,7 @@ bench/campaign.stet does a tester's campaign twenty times: it makes a profiler f
 | `run`, for each wash (`--one-by-one`) | 1.6 s | 1.7 MB |
 
 - `run` works with any bay. It translates the rewritten program into traces, where several instructions make one op and the probes' additions are summed ahead of time (translate.stet, ops.stet, tally.stet and engine.stet). The cost that it returns still counts the rewritten program's instructions.
-- `simulate` runs batches of 512 washes in the 16-bit lanes of vectors (washes.stet, batch.stet, group.stet and bays.stet). It gives the same answers at the speed of `run`, on each core, where a batch can't be used: if a constant or a result is outside -32,768 to 32,767, a wash comes near its step limit, a few washes go on far longer than the rest, or the program has over 4,096 blocks. A program with over 2^22 paths stays on one core.
+- `simulate` runs batches of 512 washes in the 16-bit lanes of vectors (many_washes.stet, batch.stet, group.stet and lane_bays.stet). It gives the same answers at the speed of `run`, on each core, where a batch can't be used: if a constant or a result is outside -32,768 to 32,767, a wash comes near its step limit, a few washes go on far longer than the rest, or the program has over 4,096 blocks. A program with over 2^22 paths stays on one core.
 - A batch gains where its washes share paths. If nearly every wash takes a long path of its own, `simulate` can be slower than `run`. On one core it took twice as long for 100 noisy loops in a row, and 70 times as long for 16 noisy choices followed by 3,000 bare jumps, which cost `run` nothing.
 - `describe` joins two pieces of text that the profiler wrote when it was made (legend.stet).
 
@@ -243,7 +243,7 @@ What's proved of a report is its fields. Its text is only tested, and that inclu
 - `run` packs a path's number and a wash's cost into one word, and they don't disturb each other while the cost fits (tally.stet). That it always fits is only tested.
 - The range that `run` tests in place of a comparison holds just the values that satisfy it, and a comparison's opposite holds just when it doesn't (machine.stet and translate.stet).
 - From the same random bits, `simulate` draws the same whole number as a `SimulatedBay`, or else notes that it may not have (dice.stet). That it has the same bits, and reruns the washes that are in doubt, is only tested.
-- Adding up the results of `simulate`'s cores loses no count and no stopped wash (washes.stet).
+- Adding up the results of `simulate`'s cores loses no count and no stopped wash (many_washes.stet).
 
 ### Checked on every call
 `Profiler.new` checks the blocks that it finds against the code, and would panic if they were wrong (flow_check.stet). Each block has to run straight, overlap no other, be reachable, and have an exit for each place that its last instruction can go. Forward edges can't form a cycle. The check is proved to imply all that the proofs above assume of the blocks. That it passes for every program is only tested.

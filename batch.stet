@@ -13,7 +13,7 @@ import ./crowd { Crowd, both, either, is_empty, most_groups, nobody, size_of, wi
 import ./group { Group, execute }
 import ./lanes { lane_count }
 import ./machine { Cost }
-import ./routes { Stage }
+import ./stages { Destination, Stage }
 
 pub const batch_size = most_groups * lane_count
 
@@ -177,7 +177,7 @@ simd fn Batch.run_pass(edit self, stages: [Stage]) -> Int {
   effort
 }
 
-inline fn Batch.send(edit self, to: routes.Destination, crowd: Crowd) {
+inline fn Batch.send(edit self, to: Destination, crowd: Crowd) {
   match to {
     :forward(block) => @arrived[block] = either(@arrived[block], crowd)
     :back(_, _) if is_empty(crowd) => {}

@@ -1,15 +1,15 @@
 // The machines of the washes that share a vector, and what each instruction does to them.
 
-import ./bays { Bays }
+import ./lane_bays { LaneBays }
 import ./bytecode { Instruction, Operand, Register }
 import ./crowd { Crowd, both, nobody, without }
 import ./lanes { Lane, Mask, Row, assign, lane_count, lanes_where, row_of, zeros }
 
-pub type Group { registers: [Row; Register.all.size], bays: Bays }
+pub type Group { registers: [Row; Register.all.size], bays: LaneBays }
 
 // It has no washes until `admit`.
 pub fn Group.new() -> Group {
-  Group { registers: [zeros; Register.all.size], bays: Bays.new() }
+  Group { registers: [zeros; Register.all.size], bays: LaneBays.new() }
 }
 
 // Starts a new wash in each lane, with consecutive seeds.

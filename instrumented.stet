@@ -8,7 +8,7 @@ import ./paths { Paths }
 import ./placement { Edge, Placement }
 import ./program { Program }
 import ./rewrite { Rewritten, is_rewrite_of, rewrite }
-import ./routes { Stage }
+import ./stages { Stage, stages_of }
 import ./translate { translate }
 
 pub type Instrumented {
@@ -27,7 +27,7 @@ pub fn Instrumented.of(program: Program, paths: Paths, busiest_first: [Edge]) ->
   placed = placement.place_probes(paths, placement.spanning_tree(busiest_first))
   rewritten = rewrite(program.code, paths.blocks, placed.probes)
   translation = translate(rewritten.code)
-  stages = routes.stages_of(program.code, paths.blocks, placed.probes)
+  stages = stages_of(program.code, paths.blocks, placed.probes)
   Instrumented { placement: proof_only(placed), rewritten, translation, stages }
 }
 

@@ -105,7 +105,7 @@ fn add_ending(edit text: Text, program: Program, ending: Ending) {
   }
 }
 
-type Part = head | tail
+type PieceKind = head | tail
 type OutOfRoom {}
 
 type Writer {
@@ -144,15 +144,15 @@ pub fn Legend.of(program: Program, paths: Paths) -> Legend {
 }
 
 // Stores the heads or the tails that go on from the route through this block, in order of number.
-fn Writer.walk(edit self, part: Part, block: Size, edit route: Text) fails OutOfRoom {
+fn Writer.walk(edit self, kind: PieceKind, block: Size, edit route: Text) fails OutOfRoom {
   proved require @is_sound() and block < @paths.blocks.size
   claim if succeeds {
-    @has_added(old self, part, (old route).bytes, block, @paths.paths_from(block))
+    @has_added(old self, kind, (old route).bytes, block, @paths.paths_from(block))
       and (old route).bytes.is_prefix_of(route.bytes)
   }
 
   if route.size > longest_piece { fail OutOfRoom {} }
-  if part is :head and @paths.count_from(block) <= @few {
+  if kind is :head and @paths.count_from(block) <= @few {
     // allow(may-not-terminate): a tail has no tails, and each block makes the route longer.
     first_tail = @tails_from(block)
     return @add_head(route, first_tail, @paths.count_from(block))
@@ -164,7 +164,7 @@ fn Writer.walk(edit self, part: Part, block: Size, edit route: Text) fails OutOf
   for choice, exit in @paths.blocks[block].exits {
     invariant @has_added(
       old self,
-      part,
+      kind,
       (old route).bytes,
       block,
       @paths.paths_before(block, choice),
@@ -175,16 +175,16 @@ fn Writer.walk(edit self, part: Part, block: Size, edit route: Text) fails OutOf
     route.truncate(size)
     if exit is :forward(next) {
       proof exit_has_its_share(@paths, block, choice)
-      @walk(part, next, edit route)
+      @walk(kind, next, edit route)
     } else if @paths.ending_of(exit) is some(ending) {
       add_ending(edit route, @program, ending)
-      match part {
+      match kind {
         :head => @add_head(route, first_tail: 0, path_count: 1)
         :tail => @add_tail(route)
       }
     }
 
-    proof adding_an_exit(old self, before, self, part, (old route).bytes, block, choice)
+    proof adding_an_exit(old self, before, self, kind, (old route).bytes, block, choice)
   }
 }
 

@@ -3,10 +3,10 @@
 
 import ./bay { Bay }
 import ./bytecode
-import ./washes as simulated
 import ./instrumented { Instrumented }
 import ./legend { Legend }
 import ./machine { Cost, OutOfSteps }
+import ./many_washes
 import ./marks { Mark, WaiverError }
 import ./numbering { PathLimit, TooManyPaths }
 import ./paths { Path, Paths, every_number_has_a_path, graph_of_code, total_paths }
@@ -91,7 +91,7 @@ pub fn Profiler.simulate(
   require washes == 0 or first_seed <= Int.max_value() - (washes - 1)
   claim fails == (@stopped != old @stopped)
 
-  outcome = simulated.run(@instrumented, first_seed, washes, step_limit, edit @counts)
+  outcome = many_washes.run(@instrumented, first_seed, washes, step_limit, edit @counts)
   @stopped += outcome.stopped
   if outcome.stopped != 0 { fail OutOfSteps { step_limit } }
   outcome.cost

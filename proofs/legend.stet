@@ -63,12 +63,12 @@ spec fn head_for(heads: [Head], number: Int) -> Int {
 }
 
 // A walk for heads writes whole descriptions, by number, and one for tails writes tails, by index.
-spec fn Writer.count(self, part: Part) -> Int {
-  if part is :head { @next_number } else { @legend.tails.size }
+spec fn Writer.count(self, kind: PieceKind) -> Int {
+  if kind is :head { @next_number } else { @legend.tails.size }
 }
 
-spec fn Writer.words(self, part: Part, index: Int) -> [u8] {
-  if part is :head { @legend.joined(index) } else { @legend.tail_words(index) }
+spec fn Writer.words(self, kind: PieceKind, index: Int) -> [u8] {
+  if kind is :head { @legend.joined(index) } else { @legend.tail_words(index) }
 }
 
 spec fn Writer.is_sound(self) -> Bool {
@@ -86,12 +86,12 @@ spec fn Writer.has_tails(self, block: Size, first: Int) -> Bool {
 }
 
 // Whether it's still sound, and all that had been written reads the same.
-spec fn Writer.keeps(self, before: Writer, part: Part) -> Bool {
+spec fn Writer.keeps(self, before: Writer, kind: PieceKind) -> Bool {
   @is_sound()
     and identical(@program, before.program)
     and identical(@paths, before.paths)
     and @legend.tails.size >= before.legend.tails.size
-    and (if part is :head {
+    and (if kind is :head {
       @next_number >= before.next_number
     } else {
       @next_number == before.next_number
@@ -108,38 +108,38 @@ spec fn Writer.keeps(self, before: Writer, part: Part) -> Bool {
 spec fn Writer.has_added(
   self,
   before: Writer,
-  part: Part,
+  kind: PieceKind,
   route: [u8],
   block: Size,
   count: Int,
 ) -> Bool {
-  first = before.count(part)
-  @keeps(before, part) and @count(part) == first + count and every index in first..first + count {
-    @words(part, index) == route + words_from(@program, @paths, block, index - first)
+  first = before.count(kind)
+  @keeps(before, kind) and @count(kind) == first + count and every index in first..first + count {
+    @words(kind, index) == route + words_from(@program, @paths, block, index - first)
   }
 }
 
 spec fn Writer.has_added_exit(
   self,
   before: Writer,
-  part: Part,
+  kind: PieceKind,
   route: [u8],
   exit: flow.Exit,
 ) -> Bool {
   if exit is :forward(next) {
-    return @has_added(before, part, route, next, @paths.paths_from(next))
+    return @has_added(before, kind, route, next, @paths.paths_from(next))
   }
 
-  @keeps(before, part)
-    and @count(part) == before.count(part) + 1
-    and @words(part, before.count(part)) == route + ending_words(@program, @paths.ending_by(exit))
+  @keeps(before, kind)
+    and @count(kind) == before.count(kind) + 1
+    and @words(kind, before.count(kind)) == route + ending_words(@program, @paths.ending_by(exit))
 }
 
 proof fn adding_an_exit(
   start: Writer,
   before: Writer,
   after: Writer,
-  part: Part,
+  kind: PieceKind,
   route: [u8],
   block: Size,
   choice: Size,
@@ -148,15 +148,15 @@ proof fn adding_an_exit(
 
   require block < start.paths.blocks.size, choice < start.paths.blocks[block].exits.size
   require start.is_sound(),
-    before.has_added(start, part, route, block, start.paths.paths_before(block, choice))
+    before.has_added(start, kind, route, block, start.paths.paths_before(block, choice))
   require after.has_added_exit(
     before,
-    part,
+    kind,
     route + block_words(start.program, start.paths.blocks[block].start),
     start.paths.blocks[block].exits[choice],
   )
 
-  claim after.has_added(start, part, route, block, paths.paths_before(block, choice + 1))
+  claim after.has_added(start, kind, route, block, paths.paths_before(block, choice + 1))
 
   exit_has_its_share(paths, block, choice)
 }

@@ -11,10 +11,10 @@ import ./simulation { SimulatedBay }
 // Fewer washes than this don't repay the start of a batch.
 const smallest_batch = 24
 
-// Each core needs counters of its own while it runs a part. So a part has to have enough washes to
-// repay making and reading those, and a program with very many paths stays on one core.
-const most_parts = 16
-const smallest_part = 2 * batch_size
+// Each core needs counters of its own while it runs a portion. So a portion has to have enough
+// washes to repay making and reading those, and a program with very many paths stays on one core.
+const most_portions = 16
+const smallest_portion = 2 * batch_size
 const most_paths_for_each_wash = 16
 const most_paths_to_copy = 1 << 22
 
@@ -25,8 +25,8 @@ fn Outcome.plus(self, other: Outcome) -> Outcome {
   Outcome { cost: @cost.plus(other.cost), stopped: @stopped + other.stopped }
 }
 
-// How a part's washes went, and the count of each path that it ran.
-data Part { outcome: Outcome, counts: List<(u32, Int)> }
+// How a portion's washes went, and the count of each path that it ran.
+data Portion { outcome: Outcome, counts: List<(u32, Int)> }
 
 // Runs the washes of consecutive seeds, and counts their paths.
 pub fn run(
@@ -36,37 +36,38 @@ pub fn run(
   step_limit: Int,
   edit counts: List<Int>,
 ) -> Outcome {
-  part_count = min(washes / max(smallest_part, counts.size / most_paths_for_each_wash), most_parts)
-  if part_count < 2 or counts.size > most_paths_to_copy {
+  portion_count =
+    min(washes / max(smallest_portion, counts.size / most_paths_for_each_wash), most_portions)
+  if portion_count < 2 or counts.size > most_paths_to_copy {
     return on_one_core(program, first_seed, washes, step_limit, edit counts)
   }
 
   path_count = counts.size
-  parts = parallel.filled_by(part_count, part => {
-    start = part_start(part, part_count, washes)
-    size = part_start(part + 1, part_count, washes) - start
+  portions = parallel.filled_by(portion_count, portion => {
+    start = portion_start(portion, portion_count, washes)
+    size = portion_start(portion + 1, portion_count, washes) - start
     var own_counts = List.filled(path_count, 0)
     outcome = on_one_core(program, first_seed + start, size, step_limit, edit own_counts)
-    Part { outcome, counts: without_zeros(own_counts) }
+    Portion { outcome, counts: without_zeros(own_counts) }
   })
 
-  add_parts(parts, edit counts)
+  add_portions(portions, edit counts)
 }
 
-// Adds the parts' counts to those that are already there, and returns the sum of their outcomes.
-fn add_parts(parts: [Part], edit counts: [Int]) -> Outcome {
-  claim result.stopped == parts.sum(part => part.outcome.stopped)
-  claim result.cost.steps == parts.sum(part => part.outcome.cost.steps)
-    and result.cost.probes == parts.sum(part => part.outcome.cost.probes)
+// Adds the portions' counts to those that are already there, and returns the sum of their outcomes.
+fn add_portions(portions: [Portion], edit counts: [Int]) -> Outcome {
+  claim result.stopped == portions.sum(portion => portion.outcome.stopped)
+  claim result.cost.steps == portions.sum(portion => portion.outcome.cost.steps)
+    and result.cost.probes == portions.sum(portion => portion.outcome.cost.probes)
 
   claim every number, count in old counts {
-    counts[number] == count + parts.sum(part => count_in(part.counts, number))
+    counts[number] == count + portions.sum(portion => count_in(portion.counts, number))
   }
 
   var total = Outcome {}
-  for part in parts {
-    total = total.plus(part.outcome)
-    add_counts(part.counts, edit counts)
+  for portion in portions {
+    total = total.plus(portion.outcome)
+    add_counts(portion.counts, edit counts)
   }
 
   total
@@ -82,13 +83,13 @@ spec fn count_in(found: [(u32, Int)], number: Int) -> Int {
   found.sum(entry => if entry.0 == number { entry.1 } else { 0 })
 }
 
-// Shares the batches out evenly, so that only the last part has one that isn't full.
-fn part_start(part: Int, part_count: Int, washes: Size) -> Size {
-  // Each part ends where the next one starts, so between them they have every wash once.
-  claim if part == 0 { result == 0 }
-  claim if part == part_count { result == washes }
+// Shares the batches out evenly, so that only the last portion has one that isn't full.
+fn portion_start(portion: Int, portion_count: Int, washes: Size) -> Size {
+  // Each portion ends where the next one starts, so between them they have every wash once.
+  claim if portion == 0 { result == 0 }
+  claim if portion == portion_count { result == washes }
 
-  min(washes.ceil_div(batch_size) * part / part_count * batch_size, washes)
+  min(washes.ceil_div(batch_size) * portion / portion_count * batch_size, washes)
 }
 
 fn without_zeros(counts: [Int]) -> List<(u32, Int)> {

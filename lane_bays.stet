@@ -9,7 +9,7 @@ import ./simulation { full_power, latest_arrival, settling_time, tunnel_length }
 // The clock stops at the settling time, so it never gets to this.
 const not_today = i16.max_value()
 
-pub type Bays {
+pub type LaneBays {
   dice: Dice = Dice.new(),
   package: Row = zeros,
   height: Row = zeros,
@@ -27,10 +27,10 @@ pub type Bays {
 }
 
 // They have no visits until `admit`.
-pub fn Bays.new() -> Bays { Bays {} }
+pub fn LaneBays.new() -> LaneBays { LaneBays {} }
 
 // Starts a new visit in each lane, with consecutive seeds.
-pub simd fn Bays.admit(edit self, first_seed: Int) {
+pub simd fn LaneBays.admit(edit self, first_seed: Int) {
   @dice.seed(first_seed)
   large = @dice.chance(every_lane, 0.3)
   @package = @dice.below(every_lane, 3)
@@ -49,12 +49,12 @@ pub simd fn Bays.admit(edit self, first_seed: Int) {
   for edit level in @levels { level = zeros }
 }
 
-inline fn Bays.between(edit self, mask: Mask, low: i16, high: i16) -> Row {
+inline fn LaneBays.between(edit self, mask: Mask, low: i16, high: i16) -> Row {
   numbers = @dice.below(mask, u8(high - low + 1))
   row_of(lane => low + numbers[lane])
 }
 
-inline fn Bays.below_or(edit self, mask: Mask, limit: u8, otherwise: i16) -> Row {
+inline fn LaneBays.below_or(edit self, mask: Mask, limit: u8, otherwise: i16) -> Row {
   var row: Row = [otherwise; lane_count]
   assign(edit row, mask, @dice.below(mask, limit))
   row
@@ -65,7 +65,7 @@ inline fn ones_in(mask: Mask) -> Row {
 }
 
 // Carries on in this lane with the visit that's in one of another's lanes.
-pub inline fn Bays.copy_lane(edit self, to: Lane, other: Bays, from: Lane) {
+pub inline fn LaneBays.copy_lane(edit self, to: Lane, other: LaneBays, from: Lane) {
   @dice.copy_lane(to, other.dice, from)
   @package[to] = other.package[from]
   @height[to] = other.height[from]
@@ -83,10 +83,10 @@ pub inline fn Bays.copy_lane(edit self, to: Lane, other: Bays, from: Lane) {
 }
 
 // False if a random number may have been wrong, and so anything that came of it.
-pub fn Bays.is_sure(self) -> Bool { @dice.is_sure() }
+pub fn LaneBays.is_sure(self) -> Bool { @dice.is_sure() }
 
 // Only the readings of the mask's lanes mean anything.
-pub inline fn Bays.sense(edit self, mask: Mask, sensor: Sensor) -> Row {
+pub inline fn LaneBays.sense(edit self, mask: Mask, sensor: Sensor) -> Row {
   match sensor {
     :package => @package
     :height => @height
@@ -110,13 +110,15 @@ pub inline fn Bays.sense(edit self, mask: Mask, sensor: Sensor) -> Row {
   }
 }
 
-inline fn Bays.level(self, actuator: Actuator, lane: Lane) -> i16 { @levels[Int(actuator)][lane] }
+inline fn LaneBays.level(self, actuator: Actuator, lane: Lane) -> i16 {
+  @levels[Int(actuator)][lane]
+}
 
-pub inline fn Bays.drive(edit self, mask: Mask, actuator: Actuator, levels: Row) {
+pub inline fn LaneBays.drive(edit self, mask: Mask, actuator: Actuator, levels: Row) {
   assign(edit @levels[Int(actuator)], mask, row_of(lane => levels[lane].clamp(0, full_power)))
 }
 
-pub inline fn Bays.wait(edit self, mask: Mask, seconds: Row) {
+pub inline fn LaneBays.wait(edit self, mask: Mask, seconds: Row) {
   end = row_of(lane => @now[lane] + seconds[lane].clamp(0, settling_time))
   carried_for = row_of(lane => max(end[lane] - max(@now[lane], @ready_at[lane]), 0))
   moved = row_of(lane => {

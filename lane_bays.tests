@@ -7,7 +7,7 @@ const amounts: List<i16> = [-32_768, -1, 0, 1, 5, 17, 60, 100, 101, 700, 3601, 3
 
 test "each lane is the bay of its seed, whatever the other lanes do" (seed: Int) {
   first_seed = min(seed, Int.max_value() - lane_count)
-  var rng = random.new(seed), bays = Bays.new()
+  var rng = random.new(seed), bays = LaneBays.new()
   bays.admit(first_seed)
   var plain = List.filled_by(lane_count, lane => SimulatedBay.new(first_seed + lane))
 
@@ -29,7 +29,7 @@ test "each lane is the bay of its seed, whatever the other lanes do" (seed: Int)
 }
 
 test "the rare mishaps come at the same second, in bays that are used again" {
-  var bays = Bays.new(), emergencies = 0
+  var bays = LaneBays.new(), emergencies = 0
   for first_seed in 0..640 by lane_count {
     bays.admit(first_seed)
     var plain = List.filled_by(lane_count, lane => SimulatedBay.new(first_seed + lane))
@@ -54,7 +54,7 @@ test "the rare mishaps come at the same second, in bays that are used again" {
 }
 
 test "a number that comes out wrong leaves the bays unsure" {
-  var bays = Bays.new(), plain = SimulatedBay.new(doubtful_seed)
+  var bays = LaneBays.new(), plain = SimulatedBay.new(doubtful_seed)
   bays.admit(doubtful_seed)
   expect plain.sense(:dirt) == doubtful_dirt
   expect bays.sense(every_lane, :dirt)[0] != doubtful_dirt and not bays.is_sure()
@@ -65,7 +65,7 @@ test "a number that comes out wrong leaves the bays unsure" {
 }
 
 test "a visit stays settled for longer than a lane could count" {
-  var bays = Bays.new()
+  var bays = LaneBays.new()
   bays.admit(0)
   for _ in 0..20 {
     bays.wait(every_lane, [i16.max_value(); lane_count])
@@ -75,7 +75,7 @@ test "a visit stays settled for longer than a lane could count" {
 }
 
 test "copying a lane leaves nothing of the visit that was there" {
-  var bays = Bays.new(), other = Bays.new()
+  var bays = LaneBays.new(), other = LaneBays.new()
   bays.admit(-100)
   other.admit(each(0..20) * lane_count)
   for actuator in Actuator.all { other.drive(every_lane, actuator, [9; lane_count]) }
@@ -86,5 +86,5 @@ test "copying a lane leaves nothing of the visit that was there" {
     expect bays.sense(every_lane, :brush_load) == other.sense(every_lane, :brush_load)
   }
 
-  expect Bays { ..bays, dice: other.dice } == other
+  expect LaneBays { ..bays, dice: other.dice } == other
 }
