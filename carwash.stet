@@ -3,15 +3,15 @@
 
 pub module
 
-import ./bytecode
-import ./machine
-import ./marks
-import ./numbering
-import ./paths
-import ./profiler
+import ./machine/bytecode
+import ./machine/machine
+import ./profiler/numbering
+import ./profiler/paths
+import ./profiler/profiler
+import ./profiler/saved
 import ./program
-import ./report
-import ./saved
+import ./report/marks
+import ./report/report
 
 pub type Address = bytecode.Address
 pub type Register = bytecode.Register

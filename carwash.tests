@@ -1,7 +1,7 @@
 import ./bay { Actuator, Sensor }
-import ./helpers { ScriptedBay, readme_counts, readme_example, readme_program }
-import ./testing/sample_programs { choices_in_a_row }
 import ./simulation { SimulatedBay }
+import ./testing/helpers { ScriptedBay, readme_counts, readme_example, readme_program }
+import ./testing/sample_programs { choices_in_a_row }
 
 test "the README's example finds the route that no wash takes" {
   washes = readme_example()

@@ -2,8 +2,8 @@
 // jump in one lands on an instruction, and no run can pass its end.
 
 import ./bay { Actuator, Bay, Sensor }
-import ./bytecode { Address, Comparison, Instruction, Operand, Register }
-import ./machine { Cost, OutOfSteps }
+import ./machine/bytecode { Address, Comparison, Instruction, Operand, Register }
+import ./machine/machine { Cost, OutOfSteps }
 
 pub data Label { name: Text, address: Address }
 

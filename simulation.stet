@@ -28,7 +28,7 @@ type Arrival = Int where 0 <= it <= latest_arrival
 type Centimeters = u16 where it <= tunnel_length * 10
 
 // One customer's visit, with its vehicle, its weather and its mishaps.
-// lane_bays.stet has the same simulation in vectors, so change the two together.
+// side_by_side/lane_bays.stet has the same simulation in vectors, so change the two together.
 pub type SimulatedBay {
   rng: random.Rng,
   package: Int,

@@ -1,204 +1,195 @@
-// Why the two washes in proved.stet stay in step.
+// Proves that profiling changes no wash, and counts exactly the paths that ran. It runs a program
+// and its rewritten form side by side on the plain interpreter. No program calls this.
 
-part of proved
+part in_step
 
-spec fn Trace.is_sound(self, paths: Paths) -> Bool {
-  @block < paths.blocks.size
-    and @counts.size == paths.count()
-    and paths.is_prefix(@beginning, @walked, @block, @sum)
-}
+import ../bay { Actuator, Bay, Sensor }
+import ../machine/bytecode { Address, Instruction }
+import ../machine/machine { State, Status }
+import ../profiler/flow { Exit }
+import ../profiler/flow_check
+import ../profiler/instrumented { Instrumented }
+import ../profiler/paths { Beginning, Ending, Path, Paths, entering, leaving, number_is_unique }
+import ../profiler/placement
+import ../profiler/rewrite
 
-spec fn Trace.has_left(self, before: Trace, paths: Paths, choice: Size) -> Bool {
-  exit = paths.blocks.get(before.block)?.exits.get(choice) else return false
-  sum = before.sum + paths.paths_before(before.block, choice)
-  is_counted = has_counted(before.counts, @counts, sum)
-  match exit {
-    :forward(next) =>
-      @is_sound(paths) and @block == next and @sum == sum and @counts == before.counts
-    :back(header) =>
-      @is_sound(paths) and @block == header and @sum == restart_sum(paths, header) and is_counted
-    :halt => is_counted
-  }
-}
-
-spec fn has_counted(before: [Int], after: [Int], number: Int) -> Bool {
-  0 <= number < before.size and after.size == before.size and every other, count in before {
-    after[other] == if other == number { count + 1 } else { count }
-  }
-}
-
-spec fn entrance_to(paths: Paths, header: Size) -> Int {
-  1 + (paths.entrances[1..].find_where(entrance => entrance.block == header) else 0)
-}
-
-spec fn restart_sum(paths: Paths, header: Size) -> Int {
-  paths.paths_before(paths.blocks.size, entrance_to(paths, header))
-}
-
-// The original is at this address in the trace's block, and the rewritten program is where that
-// was moved to. Its path register is short of the trace's sum by the block's debt.
-spec fn are_in_step(
+// Whether the washes are alike after each of the original's first `steps` instructions, and end
+// together. The probes' counts have to be those of a block-by-block trace at each point too.
+pub fn profiling_is_exact(
+  code: [Instruction],
   paths: Paths,
   instrumented: Instrumented,
-  trace: Trace,
-  address: Size,
-  probed: State,
+  readings: List<Int>,
+  counts: List<Int>,
+  step_limit: Int,
+  steps: Size,
 ) -> Bool {
-  block = paths.blocks.get(trace.block) else return false
-  debt = instrumented.placement.debts.get(trace.block) else return false
-  moved = instrumented.rewritten.moved.get(address) else return false
-  block.start <= address <= block.last
-    and probed.next == moved
-    and probed.path == (trace.sum - debt).floor_mod(1 << 32)
-}
+  proved require paths.code == code and instrumented.is_for(paths) and counts.size == paths.count()
+  claim result
 
-// Whether the second is the first, apart from where it jumps to.
-spec fn is_twin(own: Instruction, twin: Instruction) -> Bool {
-  not own.is_probe() and twin == own.with_target(twin.target() else 0)
-}
+  rewritten = instrumented.rewritten.code
+  var plain = Wash { state: State {}, bay: RecordingBay { readings }, counts: [] }
+  var probed = Wash { state: State {}, bay: RecordingBay { readings }, counts }
+  var trace = Trace { beginning: :start, walked: [], block: paths.blocks.size - 1, counts }
+  for _ in 0..steps {
+    invariant are_alike(plain, probed) and probed.counts == trace.counts and trace.is_sound(paths)
+    invariant are_in_step(paths, instrumented, trace, plain.state.next, probed.state)
 
-proof fn restarting(paths: Paths, header: Size, source: Size) {
-  require source < paths.blocks.size and paths.blocks[source].exits.has(:back(header))
+    address = plain.state.next
+    proof locating(paths, instrumented, trace.block, address)
+    proof counting_at_halt(paths, instrumented, trace, address, probed.state)
 
-  spec choice = entrance_to(paths, header)
+    // A halt's probe comes before it, and every other comes after its instruction.
+    if rewritten.get(probed.state.next) is some(:path_count(_)) {
+      if probed.run_probe(rewritten, step_limit) is not :running { return false }
+    }
 
-  claim 1 <= choice < paths.entrances.size and paths.entrances[choice].block == header
-  claim paths.is_prefix(:after_back_edge, [], header, restart_sum(paths, header))
+    status = step_both(edit plain, code, edit probed, rewritten, step_limit) else return false
 
-  prove flow_check.is_block_of(paths.code, paths.blocks, source)
-  entering(paths, Size(choice))
-}
+    block = paths.blocks[trace.block]
+    if address == block.last and status is not :stopped {
+      next = if status is :running {
+        some(Address.of(plain.state.next) else return false)
+      } else {
+        none
+      }
 
-// What the rewritten program has in place of one instruction of a block.
-proof fn locating(paths: Paths, instrumented: Instrumented, index: Size, address: Size) {
-  require instrumented.is_for(paths), index < paths.blocks.size
-  require paths.blocks[index].start <= address <= paths.blocks[index].last
-
-  spec block = paths.blocks[index]
-  spec probes = instrumented.placement.probes[index]
-  spec rewritten = instrumented.rewritten
-
-  claim paths.code.get(address) is some(own)
-    and rewritten.moved.get(address) is some(start)
-    and rewritten.code.get(start) is some(first)
-    and if own is :halt {
-      address == block.last
-        and block.exits == [:halt]
-        and first is :path_count(_)
-        and probes[0] == first
-        and rewritten.code.get(start + 1) == own
-    } else if address < block.last {
-      own.is_straight()
-        and first == own
-        and rewritten.moved.get(address + 1) is some(next)
-        and next == start + 1
+      choice =
+        block.exits.find_where(exit => exit.destination(paths.blocks) == next) else return false
+      spec before = trace
+      if not trace.leave_block(paths, choice) { return false }
+      proof if status is :running {
+        crossing(paths, instrumented, before, choice, trace, probed.state)
+      }
     } else {
-      last = block.exits.size - 1
-      is_twin(own, first)
-        and flow_check.has_exits_of(own, paths.blocks, block)
-        and (not own.falls_through()
-          or rewrite.leads_on(rewritten, start + 1, probes[0], address + 1))
-        and if own.target() is some(target) {
-          first.target() is some(place) and rewrite.leads_on(rewritten, place, probes[last], target)
-        }
+      proof if status is :running { locating(paths, instrumented, trace.block, address + 1) }
     }
 
-  prove flow_check.is_block_of(paths.code, paths.blocks, index)
-  prove rewrite.is_moved(
-    paths.code,
-    rewritten,
-    address,
-    rewrite.around(paths.code, address, if address == block.last { probes } else { [] }),
-  )
-  prove every exit in block.exits {
-    exit.destination(paths.blocks) is not some(_)
-      or (exit.destination(paths.blocks) is some(to) and to < paths.code.size)
-  } by {
-    if exit is :forward(to) | :back(to) {
-      prove flow_check.is_block_of(paths.code, paths.blocks, to)
+    if status is :running and is_edge_probe(rewritten.get(probed.state.next)) {
+      if probed.run_probe(rewritten, step_limit) is not :running { return false }
     }
+
+    if not are_alike(plain, probed) or probed.counts != trace.counts { return false }
+    if status is not :running { break }
   }
 
-  prove every choice, probe in probes {
-    placement.is_probe_for(paths, instrumented.placement.debts, index, choice, probe)
-  }
-
-  prove every choice, exit in block.exits {
-    rewrite.probe_to(probes, exit.destination(paths.blocks)) == probes[choice]
-  }
-
-  prove paths.code[block.last] is :halt or rewrite.probe_to(probes, none) is none
+  true
 }
 
-// A halt's probe counts the trace's sum.
-proof fn counting_at_halt(
-  paths: Paths,
-  instrumented: Instrumented,
-  trace: Trace,
-  address: Size,
-  probed: State,
-) {
-  require instrumented.is_for(paths),
-    trace.is_sound(paths),
-    are_in_step(paths, instrumented, trace, address, probed)
-
-  claim if instrumented.rewritten.code.get(probed.next) is some(:path_count(offset)) {
-    probed.path +% u32.wrap(offset) == trace.sum < trace.counts.size
-      and paths.paths_before(trace.block, 0) == 0
-  }
-
-  locating(paths, instrumented, trace.block, address)
+fn is_edge_probe(instruction: Instruction?) -> Bool {
+  instruction is some(:path_add(_, _)) | some(:path_restart(_, _, _))
 }
 
-// After an edge and its probe, if it has one, the washes are in step again.
-proof fn crossing(
-  paths: Paths,
-  instrumented: Instrumented,
-  before: Trace,
-  choice: Size,
-  after: Trace,
-  probed: State,
-) {
-  require instrumented.is_for(paths), before.is_sound(paths), after.has_left(before, paths, choice)
-  require paths.blocks[before.block].exits[choice].destination(paths.blocks) is some(to)
-    and rewrite.leads_on(
-      instrumented.rewritten,
-      probed.next,
-      instrumented.placement.probes[before.block][choice],
-      to,
-    )
-  require probed.path
-    == (before.sum - instrumented.placement.debts[before.block]).floor_mod(1 << 32)
+data Wash { state: State, bay: RecordingBay, counts: List<Int> }
 
-  spec start = paths.blocks[after.block].start
-  spec instruction = instrumented.rewritten.code.get(probed.next)
+fn are_alike(plain: Wash, probed: Wash) -> Bool {
+  plain.bay == probed.bay
+    and plain.state.registers == probed.state.registers
+    and plain.state.steps() == probed.state.steps()
+}
 
-  claim after.is_sound(paths)
-    and paths.blocks[before.block].exits[choice].destination(paths.blocks) == start
-  claim match instruction {
-    some(:path_add(amount, next)) => after.counts == before.counts
-      and are_in_step(paths, instrumented, after, start, State {
-        next,
-        path: probed.path +% u32.wrap(amount),
-      })
-    some(:path_restart(offset, path, next)) => has_counted(
-      before.counts,
-      after.counts,
-      probed.path +% u32.wrap(offset),
-    ) and are_in_step(paths, instrumented, after, start, State { next, path: u32.wrap(path) })
-    else => after.counts == before.counts and are_in_step(paths, instrumented, after, start, probed)
+// Runs the next instruction of each wash. Returns none if one goes on, halts or is stopped alone.
+fn step_both(
+  edit plain: Wash,
+  code: [Instruction],
+  edit probed: Wash,
+  rewritten: [Instruction],
+  step_limit: Int,
+) -> Status? {
+  proved require are_alike(plain, probed)
+    and plain.state.next < code.size
+    and probed.state.next < rewritten.size
+  proved require is_twin(code[plain.state.next], rewritten[probed.state.next])
+  spec own = code[old plain.state.next]
+  spec twin = rewritten[old probed.state.next]
+
+  claim are_alike(plain, probed)
+    and probed.counts == old probed.counts
+    and probed.state.path == old probed.state.path
+  claim result is some(status)
+    and (status is :halted) == (own is :halt)
+    and if status is :running {
+      has_fallen = own.falls_through()
+        and plain.state.next == old plain.state.next + 1
+        and probed.state.next == old probed.state.next + 1
+      has_jumped = own.target() is some(target)
+        and plain.state.next == target
+        and twin.target() is some(moved)
+        and probed.state.next == moved
+      has_fallen or has_jumped
+    }
+
+  status = plain.step(code, step_limit)
+  if probed.step(rewritten, step_limit) == status { status } else { none }
+}
+
+fn Wash.run_probe(edit self, code: [Instruction], step_limit: Int) -> Status {
+  proved require @state.next < code.size and code[@state.next].is_probe()
+
+  // The counter exists, so the claims aren't met just because a wash panics.
+  proved require match code[@state.next] {
+    :path_count(offset) | :path_restart(offset, _, _) =>
+      @state.path +% u32.wrap(offset) < @counts.size
+    else => true
   }
 
-  prove flow_check.is_block_of(paths.code, paths.blocks, after.block)
-  prove placement.is_probe_for(
-    paths,
-    instrumented.placement.debts,
-    before.block,
-    choice,
-    instrumented.placement.probes[before.block][choice],
-  )
-  locating(paths, instrumented, after.block, start)
-  if paths.blocks[before.block].exits[choice] is :back(header) {
-    restarting(paths, header, before.block)
+  @step(code, step_limit)
+}
+
+inline fn Wash.step(edit self, code: [Instruction], step_limit: Int) -> Status {
+  @state.step(code, edit @bay, edit @counts, step_limit)
+}
+
+// A program knows nothing of a bay but its readings, so this one can stand for any.
+data RecordingBay { readings: List<Int>, calls: List<Call> = [] }
+type Call = sensed(Sensor) | drove(Actuator, Int) | waited(Int)
+
+RecordingBay is Bay {
+  fn sense(edit self, sensor: Sensor) -> Int {
+    @calls.push(:sensed(sensor))
+    @readings.pop() else 0
   }
+
+  fn drive(edit self, actuator: Actuator, level: Int) { @calls.push(:drove(actuator, level)) }
+  fn wait(edit self, seconds: Int) { @calls.push(:waited(seconds)) }
+}
+
+// The blocks that the original program has left on its current path, and the one that it's in.
+data Trace {
+  beginning: Beginning,
+  walked: List<Address>,
+  block: Size,
+  counts: List<Int>,
+
+  // The sum of the values along the path so far.
+  sum: ProofOnly<Int> = proof_only(0),
+}
+
+// Returns false if it ends a path that has no number.
+fn Trace.leave_block(edit self, paths: Paths, choice: Size) -> Bool {
+  proved require @is_sound(paths) and choice < paths.blocks[@block].exits.size
+  claim result and @has_left(old self, paths, choice)
+
+  spec sum = @sum + paths.paths_before(@block, choice)
+  proof leaving(paths, @beginning, @walked, @block, @sum, choice)
+
+  exit = paths.blocks[@block].exits[choice]
+  @walked.push(paths.blocks[@block].start)
+  if paths.ending_of(exit) is some(ending) {
+    proof number_is_unique(paths, sum)
+    number = paths.encode(Path { beginning: @beginning, blocks: @walked, ending }) else return false
+    @counts[number] += 1
+  }
+
+  match exit {
+    :forward(next) => (@block, @sum) = (next, proof_only(sum))
+    :back(header) => {
+      proof restarting(paths, header, @block)
+      (@beginning, @walked, @block) = (:after_back_edge, [], header)
+      @sum = proof_only(restart_sum(paths, header))
+    }
+    :halt => {}
+  }
+
+  true
 }

@@ -2,10 +2,10 @@
 
 import ../bay { Actuator, Bay, Sensor }
 import ../demo/controller
-import ../paths { Path }
-import ../profiler { Profiler }
-import ../reference { Reference }
+import ../profiler/paths { Path }
+import ../profiler/profiler { Profiler }
 import ../simulation { SimulatedBay }
+import ../testing/reference { Reference }
 
 const washes = 100_000
 const step_limit = 10_000

@@ -4,13 +4,13 @@
 import random
 
 import ../demo/controller
-import ../machine { Cost }
-import ../paths { Path }
-import ../profiler { Profiler }
+import ../machine/machine { Cost }
+import ../profiler/paths { Path }
+import ../profiler/profiler { Profiler }
 import ../program { Program }
-import ../random_programs { halting_program, varied_program }
-import ../reference { Reference }
 import ../simulation { SimulatedBay }
+import ../testing/random_programs { halting_program, varied_program }
+import ../testing/reference { Reference }
 
 const constants: List<Int> = [-32_768, -1, 0, 0, 1, 1, 2, 5, 17, 50, 90, 180, 32_767]
 
