@@ -73,3 +73,11 @@ test "a label after the last instruction does no harm if nothing jumps to it" {
   code.label("end")
   expect code.build().listing() == "0: halt\n"
 }
+
+test "a refused program's message says why, and names any label that caused it" {
+  expect "{BuildError.missing_label("dry")}"
+    == "a jump goes to the label dry, which isn't in the program"
+  expect "{BuildError.duplicate_label("dry")}" == "the label dry is in the program twice"
+  expect "{BuildError.runs_past_end}"
+    == "the program has to end with a halt or a jump, and no jump can go to a label after that"
+}

@@ -1,3 +1,6 @@
+import ./profiler/profiler { Profiler }
+import ./program { Builder }
+
 test "a seed repeats its visit, and seeds differ" {
   var first = SimulatedBay.new(7), again = SimulatedBay.new(7), other = SimulatedBay.new(8)
   readings = Sensor.all.map(sensor => first.sense(sensor))
@@ -23,6 +26,25 @@ test "a vehicle that becomes ready during a wait is carried for the rest of it" 
   bay.drive(:conveyor, 20)
   bay.wait(15)
   expect bay.sense(:position) == 20
+}
+
+test "a controller that runs the conveyor and waits long enough never finds a vehicle stuck" {
+  var code = Builder.new()
+  code.label("carry")
+  code.drive(:conveyor, 100)
+  code.wait(700)
+  code.sense(:r0, :position)
+  code.jump_if(:r0, :at_least, 300, "through")
+  code.label("stuck")
+  code.drive(:alarm, 100)
+  code.label("through")
+  code.halt()
+
+  // One wash runs alone, and a thousand run in batches.
+  var washes = Profiler.new(code.build())
+  _ = washes.simulate(first_seed: 0, washes: each(1, 1000))
+  expect washes.unexercised().map(number => washes.describe(number))
+    == ["start > carry > stuck > through > halt"]
 }
 
 type Call = drive(Actuator, Int) | wait(Int)

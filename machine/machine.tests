@@ -71,3 +71,8 @@ test "a program that never halts is stopped at the first jump past the limit" {
   expect code.build().run(edit bay, step_limit) fails OutOfSteps { step_limit }
   expect bay.events.size == waits
 }
+
+test "a stopped run's message names the step limit" {
+  expect "{OutOfSteps { step_limit: 9 }}"
+    == "the program hadn't halted after its step_limit of 9 steps"
+}

@@ -33,3 +33,7 @@ test "the highest limit works, and refuses more paths than a word can count" {
   expect numbering.encode(numbering.decode((1 << 30) - 1)) == (1 << 30) - 1
   expect Numbering.of(ladder(each(31, 64, 200)), 1 << 30) fails TooManyPaths { .. }
 }
+
+test "a refusal's message names the path limit" {
+  expect "{TooManyPaths { path_limit: 9 }}" == "the program has more paths than the path_limit of 9"
+}

@@ -4,7 +4,8 @@ import ../machine/bytecode { Register }
 import ../program { Builder }
 import ../simulation { SimulatedBay }
 import ../testing/helpers {
-  ScriptedBay, choose, programs_of_both_kinds, random_bay, rare_seed, soap_and_rinse,
+  ScriptedBay, choose, programs_of_both_kinds, random_bay, rare_seed, readme_program,
+  soap_and_rinse, stopped_at_the_soap,
 }
 import ../testing/random_programs { varied_program }
 import ../testing/reference { Reference }
@@ -42,6 +43,12 @@ test "a run that's stopped counts only the paths that it finished" {
   var profiler = Profiler.new(code.build()), bay = ScriptedBay {}
   expect profiler.run(edit bay, step_limit: 7) fails OutOfSteps { step_limit: 7 }
   expect profiler.counts == [1, 2]
+}
+
+test "the listing shows the rewritten program" {
+  var code = Builder.new()
+  code.halt()
+  expect Profiler.new(code.build()).listing() == "0: path_count 0\n1: halt\n"
 }
 
 test "code that's never reached is on no path, but stays in the listing" {
@@ -203,6 +210,27 @@ test "if some simulated washes are stopped, the others still count" {
   var profiler = Profiler.new(code.build())
   expect profiler.simulate(0, 2500, 50) fails OutOfSteps { step_limit: 50 }
   expect simulates_alike(code.build(), 0, 2500, 50)
+}
+
+test "stopped washes are counted alike singly and together, tuned or not, and close no gap" {
+  (count, rinsed, stopped) = each((1000, 495, 505), (100_000, 49_662, 50_338))
+  var together = stopped_at_the_soap(0, count), singly = Profiler.new(readme_program())
+  report = together.report()
+  expect together.counts == [0, 0, rinsed] and report.stopped == stopped
+  expect report.gaps.map(gap => (gap.marks, gap.path_count)) == [([Mark.of(:block("soap"))], 2)]
+  expect "{report}".lines()[1]
+    == "!!! {stopped.with_commas()} WASHES STOPPED !!! They ran out of steps, and their last paths "
+      + "aren't counted, so they may have gone through a waiver or a gap."
+
+  for seed in 0..count {
+    if seed == count / 2 { singly.tune() }
+    var bay = SimulatedBay.new(seed)
+    _ = singly.run(edit bay, step_limit: 3) catch _ {}
+  }
+
+  together.tune()
+  expect singly.report() == report and together.report() == report
+  expect singly.save_counts() == together.save_counts()
 }
 
 // Only a clean vehicle that finds the soap tank empty keeps this going.

@@ -4,14 +4,65 @@ import ../bay { Actuator, Sensor }
 import ../machine/bytecode { Address, Comparison, Instruction, Operand, Register }
 import ../machine/machine { OutOfSteps }
 import ../program { Builder, Value }
-import ../report/marks { Mark, joined }
+import ../report/marks { Mark }
 import ../report/report { Report }
-import ../simulation { SimulatedBay }
 import ../testing/helpers {
-  ScriptedBay, choose, programs_of_both_kinds, random_bay, readme_counts, readme_program,
-  soap_and_rinse, three_choices, wash, wash_with, words,
+  ScriptedBay, counts_with_stopped, readme_counts, readme_example, readme_program, soap_and_rinse,
+  stopped_at_the_soap, wash, words,
 }
 import ./profiler { Profiler, profiler_with }
+
+test "the README's example saves a line for each path that ran, however it's tuned or waived" {
+  var washes = readme_example()
+  expect washes.save_counts() == readme_counts
+
+  washes.tune()
+  washes.waive("dirt never reads above 100", [Mark.of(:block("sensor_fault"))])
+  expect washes.save_counts() == readme_counts
+}
+
+test "the README's counts can be added to a fresh profiler, and count twice if they're added twice" {
+  var washes = Profiler.new(readme_program())
+  washes.add_counts(readme_counts)
+  expect washes.counts == [0, 505, 495]
+  expect washes.report() is Report { ran: 2, waived: 0, open: 1, .. }
+  expect washes.save_counts() == readme_counts
+
+  washes.add_counts(readme_counts)
+  expect washes.counts == [0, 1010, 990]
+}
+
+test "the text of a profiler that has run no wash adds nothing" {
+  var washes = readme_example()
+  washes.add_counts(Profiler.new(readme_program()).save_counts())
+  expect washes.counts == [0, 505, 495]
+}
+
+test "stopped washes are saved, and count each time that their text is added" {
+  expect stopped_at_the_soap(0, 1000).save_counts() == counts_with_stopped
+
+  var washes = Profiler.new(readme_program())
+  washes.add_counts(counts_with_stopped)
+  expect washes.report().stopped == 505 and washes.save_counts() == counts_with_stopped
+
+  washes.add_counts(counts_with_stopped)
+  expect washes.report().stopped == 1010
+
+  expect washes.add_counts(counts_with_stopped.replace("505", "504")) fails :damaged
+  expect washes.report().stopped == 1010 and washes.counts == [0, 0, 990]
+}
+
+test "a text from before stopped washes were saved is accepted, and adds none" {
+  var washes = Profiler.new(readme_program())
+  washes.add_counts("""
+    carwash saved counts, version 1
+    program 659d845ca2f2404b
+    path 2, count 495: start > check > rinse > halt
+    end, checksum 45e40d0d8febc5ed
+
+    """)
+  expect washes.counts == [0, 0, 495] and washes.report().stopped == 0
+}
 
 // A program of one block with this label, after one wash.
 fn labeled(name: Str) -> Profiler {
@@ -63,6 +114,28 @@ test "another program's counts are refused, even if only a constant differs" {
   var washes = soap_if_dirty(50, 80)
   expect washes.add_counts(other.save_counts()) fails :other_program
   expect washes.counts == [0, 0]
+}
+
+test "versions of the README's example accept their own counts, and refuse one another's" {
+  versions = match each(0..3) {
+    0 => Comparison.all.map(comparison => readme_program(comparison: comparison))
+    1 => Sensor.all.map(sensor => readme_program(sensor))
+    else => Actuator.all.map(actuator => readme_program(rinse_with: actuator))
+  }
+
+  for giver, saved_from in versions {
+    var first_day = Profiler.new(saved_from)
+    _ = first_day.simulate(first_seed: 0, washes: 10)
+    for taker, program in versions {
+      var washes = Profiler.new(program)
+      if taker == giver {
+        washes.add_counts(first_day.save_counts())
+        expect washes.counts == first_day.counts
+      } else {
+        expect washes.add_counts(first_day.save_counts()) fails :other_program
+      }
+    }
+  }
 }
 
 // Lets the builder take a value that may be of either kind.
@@ -234,6 +307,28 @@ test "the stopped washes have the same limit, and a refusal for either keeps bot
   expect sums_after_adding(text_of([1]), [], limit + 1) == (padded([1]), limit + 1)
 }
 
+test "a count can be doubled 59 times, and the 60th would take it above 10^18" {
+  var washes = Profiler.new(readme_program()), bay = ScriptedBay { readings: [10] }
+  _ = washes.run(edit bay)
+  for _ in 0..59 { washes.add_counts(washes.save_counts()) }
+  expect washes.counts == [0, 0, 576_460_752_303_423_488]
+
+  expect washes.add_counts(washes.save_counts()) fails :count_too_large(2)
+  expect washes.counts == [0, 0, 576_460_752_303_423_488]
+}
+
+test "a stopped wash can be doubled 59 times too" {
+  var washes = Profiler.new(readme_program()), bay = ScriptedBay {}
+  expect washes.run(edit bay, step_limit: 1) fails OutOfSteps { step_limit: 1 }
+  expect washes.counts == [0, 0, 0] and washes.report().stopped == 1
+
+  for _ in 0..59 { washes.add_counts(washes.save_counts()) }
+  expect washes.report().stopped == 576_460_752_303_423_488
+
+  expect washes.add_counts(washes.save_counts()) fails :too_many_stopped
+  expect washes.report().stopped == 576_460_752_303_423_488
+}
+
 test "a text that's over both limits is refused for its path" {
   var washes = Profiler.new(readme_program()), bay = ScriptedBay { readings: [10] }
   wash(edit washes, [10])
@@ -243,6 +338,19 @@ test "a text that's over both limits is refused for its path" {
   expect washes.add_counts(washes.save_counts()) fails :count_too_large(2)
   expect washes.counts == [0, 0, 576_460_752_303_423_488]
   expect washes.report().stopped == 576_460_752_303_423_488
+}
+
+test "a text that isn't saved counts, or is cut short anywhere, is refused and changes nothing" {
+  var washes = readme_example()
+  for text in ["", "\n", "hello", "hello\n{readme_counts}", "{washes.report()}"] {
+    expect washes.add_counts(text) fails :not_saved_counts
+  }
+
+  for size in 1..readme_counts.size {
+    expect washes.add_counts(readme_counts[..size]) fails :cut_short
+  }
+
+  expect washes.counts == [0, 505, 495]
 }
 
 test "a text of another version isn't taken for saved counts" {
@@ -302,7 +410,7 @@ test "a line that no profiler would write is refused, even with the right checks
   expect after_adding(forged([saved_from, first, line])) fails :damaged
 }
 
-test "so is a line for stopped washes that no profiler would write" {
+test "a repeated line of stopped washes, or a bad number in one, is refused whatever the checksum" {
   (saved_from, line) = (program_line(soap_and_rinse()), "stopped washes 3")
   expect sums_after_adding(forged([saved_from, line]), [], 0) == (padded([]), 3)
   expect after_adding(forged([saved_from, line, line])) fails :damaged
@@ -311,126 +419,15 @@ test "so is a line for stopped washes that no profiler would write" {
   expect after_adding(forged([saved_from, "stopped washes {number}"])) fails :damaged
 }
 
-fn two_rigs_added() -> Profiler {
-  var first = three_choices(), second = three_choices()
-  for _ in 0..2 { wash_with(edit first, []) }
-  wash_with(edit first, ["soap"])
-  wash_with(edit second, [])
-  wash_with(edit second, ["wax"])
-  second.add_counts(first.save_counts())
-  second
-}
-
-test "added counts close gaps, and are no longer unexercised" {
-  rig = two_rigs_added()
-  expect [3, 5, 7].map(number => (rig.describe(number), rig.counts[number])) == [
-    ("start > ask_soap > soap > ask_wax > ask_dry > done > halt", 1),
-    ("start > ask_soap > ask_wax > wax > ask_dry > done > halt", 1),
-    ("start > ask_soap > ask_wax > ask_dry > done > halt", 3),
-  ]
-
-  report = rig.report()
-  expect (report.ran, report.waived, report.open) == (3, 0, 5)
-  expect report.gaps.map(gap => (joined(gap.marks), gap.path_count))
-    == [("dry", 4), ("soap and wax", 1)]
-  expect rig.unexercised() == [0, 1, 2, 4, 6]
-}
-
-test "added counts can disprove a waiver, and waivers aren't saved" {
-  var rig = two_rigs_added()
-  rig.waive("the dryer is out of order", [Mark.of(:block("dry"))])
-  expect rig.report() is Report { ran: 3, waived: 4, open: 1, .. }
-
-  var dried = three_choices()
-  wash_with(edit dried, ["dry"])
-  rig.add_counts(dried.save_counts())
-  expect rig.report() is Report { ran: 4, waived: 0, open: 4, .. }
-  expect rig.report().waivers[0].verdict is :disproved(path)
-    and path.description == "start > ask_soap > ask_wax > ask_dry > dry > done > halt"
-
-  var fresh = three_choices()
-  fresh.add_counts(rig.save_counts())
-  expect fresh.report() is Report { ran: 4, waived: 0, open: 4, waivers: [], .. }
-}
-
-test "a campaign that's run in parts, and added up in any order, ends as it does in one go" (
-  seed: u32,
-) {
-  var rng = random.new(seed)
-  for program in programs_of_both_kinds(edit rng, [1, 3, 8, 13]) {
-    var whole = Profiler.new(program), rigs = List.filled(4, Profiler.new(program))
-
-    // Now and then a rig is tuned, or hands its counts to another and is taken away.
-    for _ in 0..12 {
-      rng.shuffle(edit rigs)
-      if rng.below(4) == 0 { rigs[0].tune() }
-      if rng.below(4) == 0 and rigs.size > 1 and rigs.pop() is some(last) {
-        rigs[0].add_counts(last.save_counts())
-      }
-
-      step_limit = rng.below(100)
-      var bay = random_bay(edit rng)
-      var same_bay = copy bay
-      _ = whole.run(edit bay, step_limit) catch _ {}
-      _ = rigs[0].run(edit same_bay, step_limit) catch _ {}
-    }
-
-    var total = Profiler.new(program)
-    for rig in rigs { total.add_counts(rig.save_counts()) }
-    expect total.counts == whole.counts and total.report() == whole.report()
-    expect total.save_counts() == whole.save_counts()
-
-    total.tune()
-    whole.tune()
-    expect total.listing() == whole.listing()
-  }
-}
-
-// How many stopped washes a person finds in the line after the report's totals.
-fn warned_of(rig: Profiler) -> Int {
-  text = "{rig.report(most_gaps: 0)}"
-  warning = text.lines()[1].strip_prefix("!!! ") else return 0
-  warning.cut(' ').0.replace(",", "").to_int() else panic("the warning has no number")
-}
-
-// How many of these washes run out of steps without a profiler.
-fn stopped_among(program: Program, first_seed: Int, washes: Size, step_limit: Int) -> Int {
-  var stopped = 0
-  for seed in first_seed..first_seed + washes {
-    var bay = SimulatedBay.new(seed)
-    _ = program.run(edit bay, step_limit) catch _ { stopped += 1 }
-  }
-
-  stopped
-}
-
-test "a report warns of each stopped wash once, however it was run or handed on" (seed: u32) {
-  var rng = random.new(seed)
-  for program in programs_of_both_kinds(edit rng, [1, 3, 8, 13]) {
-    var rigs = List.filled(2, Profiler.new(program)), stopped = [0, 0]
-    for _ in 0..8 {
-      (rig, first_seed, step_limit) = (rng.below(2), rng.below(1000), rng.below(30))
-      match rng.below(6) {
-        0 => rigs[rig].tune()
-        1..=2 => {
-          giver = rng.below(2)
-          rigs[rig].add_counts(rigs[giver].save_counts())
-          stopped[rig] += stopped[giver]
-        }
-        3 => {
-          var bay = SimulatedBay.new(first_seed)
-          _ = rigs[rig].run(edit bay, step_limit) catch _ {}
-          stopped[rig] += stopped_among(program, first_seed, 1, step_limit)
-        }
-        else => {
-          washes = rng.below(40)
-          _ = rigs[rig].simulate(first_seed, washes, step_limit) catch _ {}
-          stopped[rig] += stopped_among(program, first_seed, washes, step_limit)
-        }
-      }
-
-      expect warned_of(rigs[rig]) == stopped[rig]
-      expect rigs[rig].report(most_gaps: 0).stopped == stopped[rig]
-    }
-  }
+test "a refused text's message says why" {
+  expect "{SavedCountsError.not_saved_counts}" == "the text isn't saved counts"
+  expect "{SavedCountsError.cut_short}"
+    == "the saved counts don't finish with their last line and its line break"
+  expect "{SavedCountsError.damaged}" == "the saved counts have been changed since they were saved"
+  expect "{SavedCountsError.other_program}"
+    == "the counts were saved from a program with different instructions"
+  expect "{SavedCountsError.count_too_large(2)}"
+    == "the text would take the count of path 2 above 10^18"
+  expect "{SavedCountsError.too_many_stopped}"
+    == "the text would take the number of stopped washes above 10^18"
 }

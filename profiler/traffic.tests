@@ -1,5 +1,7 @@
-import ../program { Builder }
+import ../machine/machine { Cost }
+import ../program { Builder, Program }
 import ../testing/helpers { ScriptedBay, choose, soap_and_rinse }
+import ../testing/sample_programs { choices_in_a_row }
 import ./profiler { Profiler }
 
 test "a loop's depth counts the loops around it" {
@@ -58,4 +60,24 @@ test "tuning goes by how often the paths ran, and not by how many of them did" {
   profiler.tune()
   var usual = ScriptedBay { readings: soaps_and_rinses }
   expect profiler.run(edit usual).probes == 1
+}
+
+// The share of instructions that profiling adds over 100,000 washes, to the nearest percent.
+fn percent_added(controller: Program) -> Int {
+  var washes = Profiler.new(controller)
+  Cost { steps, probes } = washes.simulate(first_seed: 0, washes: 100_000)
+  (100 * probes + steps / 2) / steps
+}
+
+test "very short blocks and tight polling loops pay what the README says" {
+  expect percent_added(choices_in_a_row(20)) == 22
+
+  waits = each(true, false)
+  var polling = Builder.new()
+  polling.label("poll")
+  if waits { polling.wait(1) }
+  polling.sense(:r0, :brush_load)
+  polling.jump_if(:r0, :below, 33, "poll")
+  polling.halt()
+  expect percent_added(polling.build()) == if waits { 33 } else { 49 }
 }

@@ -59,3 +59,10 @@ test "a report's mark is a plain one where it can be, and goes by its names in a
   expect names_in(other)
     .feature_of(names_in(program).mark_of(:part(:block(5)))) fails WaiverError.unknown_block("2")
 }
+
+test "a refused waiver's message says why" {
+  expect "{WaiverError.no_marks}" == "a waiver needs at least one mark"
+  expect "{WaiverError.unknown_block("polish")}" == "no block on any path is named polish"
+  expect "{WaiverError.ambiguous_block("2")}" == "several blocks are named 2"
+  expect "{WaiverError.covers_no_path}" == "no path has all of the waiver's marks"
+}

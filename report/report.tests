@@ -2,9 +2,10 @@ import random
 
 import ../profiler/profiler { Profiler }
 import ../program { Builder }
+import ../simulation { SimulatedBay }
 import ../testing/helpers {
-  ScriptedBay, choose, namesakes, programs_of_both_kinds, random_bay, readme_program, three_choices,
-  wash, wash_with,
+  ScriptedBay, choose, namesakes, programs_of_both_kinds, random_bay, readme_counts, readme_program,
+  three_choices, wash, wash_with,
 }
 
 fn block(name: Str) -> Mark { Mark.of(:block(name)) }
@@ -98,7 +99,7 @@ test "the text describes each path that it names, and begins with any disproved 
 }
 
 // Its one wash sounds the alarm on the fifth pass, and never halts.
-fn stopped_after_a_waived_fault(step_limit: Int) -> Report {
+fn stopped_after_a_waived_fault(step_limit: Int) -> Profiler {
   var code = Builder.new()
   code.label("poll")
   code.add(:r0, 1)
@@ -112,15 +113,17 @@ fn stopped_after_a_waived_fault(step_limit: Int) -> Report {
   profiler.waive("it never faults", [block("fault")])
   expect profiler.run(edit bay, step_limit) fails _
   expect bay.events == [:drove(:alarm, 100)]
-  expect profiler.counts == [0, 1, if step_limit == 15 { 0 } else { 1 }, 3]
-  profiler.report()
+  profiler
 }
 
 const one_was_stopped = "!!! 1 WASH STOPPED !!! It ran out of steps, and its last path isn't "
   + "counted, so it may have gone through a waiver or a gap."
 
 test "the text warns of a wash that was stopped, after it went through a waiver that still holds" {
-  expect "{stopped_after_a_waived_fault(step_limit: 15)}" == """
+  // It's stopped at the jump that would end the path through the fault.
+  profiler = stopped_after_a_waived_fault(step_limit: 15)
+  expect profiler.counts == [0, 1, 0, 3]
+  expect "{profiler.report()}" == """
     Paths: 2 ran, 2 waived, 0 open
     {one_was_stopped}
 
@@ -133,9 +136,69 @@ test "the text warns of a wash that was stopped, after it went through a waiver 
 }
 
 test "a disproved waiver still comes first when a wash was stopped" {
-  text = "{stopped_after_a_waived_fault(step_limit: 16)}"
+  // It finishes the path through the fault, and is stopped on the next.
+  profiler = stopped_after_a_waived_fault(step_limit: 16)
+  expect profiler.counts == [0, 1, 1, 3]
+  text = "{profiler.report()}"
   expect text.lines()[..3]
     == ["!!! 1 WAIVER DISPROVED !!!", "Paths: 3 ran, 0 waived, 1 open", one_was_stopped]
+}
+
+test "if the step limit stops no wash, neither the text nor the saved counts mention any" {
+  var washes = Profiler.new(readme_program())
+  _ = washes.simulate(first_seed: 0, washes: 1000, step_limit: 4)
+  expect washes.report().stopped == 0
+  expect "{washes.report(most_gaps: 0)}" == "Paths: 2 ran, 0 waived, 1 open\n\n1 open path remains."
+  expect washes.save_counts() == readme_counts
+}
+
+// How many stopped washes a person finds in the line after the report's totals.
+fn warned_of(rig: Profiler) -> Int {
+  text = "{rig.report(most_gaps: 0)}"
+  warning = text.lines()[1].strip_prefix("!!! ") else return 0
+  warning.cut(' ').0.replace(",", "").to_int() else panic("the warning has no number")
+}
+
+// How many of these washes run out of steps without a profiler.
+fn stopped_among(program: Program, first_seed: Int, washes: Size, step_limit: Int) -> Int {
+  var stopped = 0
+  for seed in first_seed..first_seed + washes {
+    var bay = SimulatedBay.new(seed)
+    _ = program.run(edit bay, step_limit) catch _ { stopped += 1 }
+  }
+
+  stopped
+}
+
+test "a report warns of each stopped wash once, however it was run or handed on" (seed: u32) {
+  var rng = random.new(seed)
+  for program in programs_of_both_kinds(edit rng, [1, 3, 8, 13]) {
+    var rigs = List.filled(2, Profiler.new(program)), stopped = [0, 0]
+    for _ in 0..8 {
+      (rig, first_seed, step_limit) = (rng.below(2), rng.below(1000), rng.below(30))
+      match rng.below(6) {
+        0 => rigs[rig].tune()
+        1..=2 => {
+          giver = rng.below(2)
+          rigs[rig].add_counts(rigs[giver].save_counts())
+          stopped[rig] += stopped[giver]
+        }
+        3 => {
+          var bay = SimulatedBay.new(first_seed)
+          _ = rigs[rig].run(edit bay, step_limit) catch _ {}
+          stopped[rig] += stopped_among(program, first_seed, 1, step_limit)
+        }
+        else => {
+          washes = rng.below(40)
+          _ = rigs[rig].simulate(first_seed, washes, step_limit) catch _ {}
+          stopped[rig] += stopped_among(program, first_seed, washes, step_limit)
+        }
+      }
+
+      expect warned_of(rigs[rig]) == stopped[rig]
+      expect rigs[rig].report(most_gaps: 0).stopped == stopped[rig]
+    }
+  }
 }
 
 test "the text leaves out the lists that are empty" {

@@ -4,6 +4,7 @@ import random
 
 import ../bay { Actuator, Bay, Sensor }
 import ../machine/bytecode { Comparison, Instruction, Register }
+import ../machine/machine { OutOfSteps }
 import ../profiler/paths { Paths }
 import ../profiler/placement
 import ../profiler/profiler { Profiler }
@@ -221,5 +222,22 @@ pub const readme_counts = """
   path 1, count 505: start > check > soap > rinse > halt
   path 2, count 495: start > check > rinse > halt
   end, checksum 3445b24bba26820f
+
+  """
+
+// The README's controller after washes with a limit of 3 steps, which stops each that soaps.
+pub fn stopped_at_the_soap(first_seed: Int, count: Size) -> Profiler {
+  var washes = Profiler.new(readme_program())
+  expect washes.simulate(first_seed, count, step_limit: 3) fails OutOfSteps { step_limit: 3 }
+  washes
+}
+
+// What the first 1,000 of those save. Testers keep texts like this one too.
+pub const counts_with_stopped = """
+  carwash saved counts, version 1
+  program 659d845ca2f2404b
+  stopped washes 505
+  path 2, count 495: start > check > rinse > halt
+  end, checksum b787597f78c90b4d
 
   """
