@@ -2,7 +2,8 @@
 // the sums along the paths are 0, 1, 2 and so on, each once.
 //
 // Paths begin at the last node. Here a path is a list of choices: at each node in turn, the index
-// of the edge that it takes.
+// of the edge that it takes. That every path has a number of its own is proved in paths.stet, of a
+// program's paths, from the claims here.
 
 part proofs/numbering
 
@@ -156,27 +157,6 @@ pub fn Numbering.decode(self, number: Int) -> List<Size> {
   }
 
   choices
-}
-
-// Every number below the count decodes to a path that has that number. So there are no gaps.
-pub proof fn every_number_has_a_path(numbering: Numbering, number: Int) {
-  require 0 <= number < numbering.path_count()
-
-  claim numbering.has_path(numbering.decode(number))
-  claim numbering.encode(numbering.decode(number)) == number
-
-  decoded_is_path(numbering.nodes, numbering.nodes.size - 1, number)
-}
-
-// Every path has a number below the count, which decodes back to it. So no two share a number.
-pub proof fn every_path_has_its_own_number(numbering: Numbering, choices: [Size]) {
-  require numbering.has_path(choices)
-
-  claim numbering.encode(choices) is some(number)
-    and 0 <= number < numbering.path_count()
-    and numbering.decode(number) == choices
-
-  path_decodes(numbering.nodes, numbering.nodes.size - 1, choices)
 }
 
 // The claims above are written in terms of these definitions.

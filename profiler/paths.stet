@@ -226,6 +226,8 @@ pub fn Paths.ending_of(self, exit: flow.Exit) -> Ending? {
   }
 }
 
+// These two carry the rule that paths and their numbers match one to one.
+
 // Every number below the count decodes to a path that has that number. So there are no gaps.
 pub proof fn every_number_has_a_path(paths: Paths, number: Int) {
   require 0 <= number < paths.count()

@@ -1,5 +1,5 @@
-// Compares reports with a slow and plain version. It's written from the ticket's words, looks at
-// one whole path at a time, and shares no logic with the real one. Keep it that way.
+// Compares reports with a slow and plain version. It follows the rules in README.md's "The report",
+// looks at one whole path at a time, and shares no logic with the real one. Keep it that way.
 
 import random
 

@@ -15,18 +15,6 @@ proof fn decoded_is_path(nodes: [Node], from: Size?, number: Int) {
   }
 }
 
-proof fn path_decodes(nodes: [Node], from: Size?, choices: [Size]) {
-  require is_numbered(nodes) and is_path_from(nodes, from, choices)
-
-  claim 0 <= sum_from(nodes, from, choices) < paths_from(nodes, from)
-  claim decoded_from(nodes, from, sum_from(nodes, from, choices)) == choices
-  decreases choices.size
-
-  if from is some(node) {
-    path_decodes(nodes, nodes[node].edges[choices[0]].target, choices[1..])
-  }
-}
-
 // The paths that take an edge are among those of its node.
 pub proof fn edge_fits(graph: [List<Size?>], node: Size, choice: Size) {
   require node < graph.size, choice < graph[node].size
@@ -67,8 +55,7 @@ pub proof fn share_decodes(numbering: Numbering, node: Size, choice: Size) {
   claim every number in first..end { numbering.choice_at(node, number) == choice }
 }
 
-// As `every_number_has_a_path`, for a caller that has the choices but didn't get them from
-// `decode`.
+// The choices that a number is decoded to are a whole path, whose values add up to that number.
 pub proof fn choices_have_their_number(numbering: Numbering, number: Int, choices: [Size]) {
   require 0 <= number < numbering.path_count(), choices.size <= Size.max_items()
   require choices == numbering.choices_from(Size(numbering.graph.size - 1), number)
