@@ -64,7 +64,7 @@ pub fn resume(
 
 pub type Status = running | halted | stopped
 
-// Runs one instruction. proofs/proved.stet calls this too, so keep all that a run does in here.
+// Runs one instruction. proofs/exactness.stet calls this too, so keep all that a run does in here.
 pub inline fn State.step(
   edit self,
   code: [Instruction],

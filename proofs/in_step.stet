@@ -1,6 +1,6 @@
-// Why the two washes in proved.stet stay in step.
+// Why the two washes in exactness.stet stay in step.
 
-part of proved
+part of exactness
 
 spec fn Trace.is_sound(self, paths: Paths) -> Bool {
   @block < paths.blocks.size

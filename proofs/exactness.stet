@@ -6,7 +6,6 @@ part in_step
 import ../bay { Actuator, Bay, Sensor }
 import ../machine/bytecode { Address, Instruction }
 import ../machine/machine { State, Status }
-import ../profiler/flow { Exit }
 import ../profiler/flow_check
 import ../profiler/instrumented { Instrumented }
 import ../profiler/paths { Beginning, Ending, Path, Paths, entering, leaving, number_is_unique }
